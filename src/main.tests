@@ -1,19 +1,31 @@
 // These tests run the real server on a simulated network, disk and clock.
 import server/access_test { Customer }
 import server/request_search
-import server/scenarios { TestClient, anonymous, as_user }
+import server/scenarios { anonymous }
+import ./helpers { new_production, sign_up }
 
 fn with_server(scenario: fn()) { scenarios.run(main, scenario) }
 
-fn sign_up(name: Str) -> TestClient {
-  as_user(name).with_login(anonymous().post("/join", "name={name}&password={name}+password", :form))
+fn set_up_company(name: Str) -> Customer {
+  play = new_production(name)
+  manager = play.hire("{name}manager", "stage_manager")
+  describer = play.hire("{name}describer", "describer")
+  operator = play.hire("{name}operator", "operator")
+  spare = play.hire("{name}spare", "describer")
+  Customer {
+    people: [play.client, manager.client, describer.client, operator.client],
+    leavers: [(spare.client, play.client.new_request("DELETE", "{play.path}/crew/{spare.id}", ""))],
+  }
 }
-
-fn set_up_company(name: Str) -> Customer { Customer { people: [sign_up(name)] } }
 
 test "each route keeps companies apart" with scenarios {
   set_time_limit(5m)
-  access_test.run(with_server, set_up_company)
+
+  // Describers work for several companies, so any owner may appoint a member whose id they're
+  // given.
+  access_test.run(with_server, set_up_company, [
+    :shared_input("PUT /plays/:play/crew/:member", "member"),
+  ])
 }
 
 test "no sequence of requests breaks a rule" (seed: request_search.Seed) with scenarios {
@@ -22,9 +34,46 @@ test "no sequence of requests breaks a rule" (seed: request_search.Seed) with sc
 
 test "whoever creates a play owns it" with scenarios {
   with_server(() => {
-    ann = sign_up("ann")
+    ann = sign_up("ann").client
     expect ann.post("/plays", `{"title":"Hamlet"}`).text_at("role") == "owner"
     expect ann.post("/plays", `{"title":""}`).status() == 400
     expect anonymous().post("/plays", `{"title":"Hamlet"}`).status() == 401
+  })
+}
+
+test "a member sees a play only while they're on its crew" with scenarios {
+  with_server(() => {
+    (play, bo) = (new_production("ann"), sign_up("bo"))
+    expect play.called_by(bo).get("").status() == 404
+
+    expect play.appoint(bo.id, "operator").status() == 204
+    expect play.called_by(bo).get("").text_at("crew.1.name") == "bo"
+    expect bo.client.get("/plays").text_at("plays.0.role") == "operator"
+
+    expect play.delete("/crew/{bo.id}").status() == 204
+    expect play.called_by(bo).get("").status() == 404
+    expect bo.client.get("/plays").int_at("plays.size") == 0
+  })
+}
+
+test "only the owner changes the crew, and they stay its one owner" with scenarios {
+  with_server(() => {
+    play = new_production("ann")
+    (ann_id, bo) = (play.get("").text_at("crew.0.id"), play.hire("bo", "stage_manager"))
+    expect play.called_by(bo).appoint(bo.id, "describer").status() == 403
+    expect play.called_by(bo).delete("/crew/{ann_id}").status() == 403
+    expect play.appoint(bo.id, "owner").status() == 400
+    expect play.appoint("nobody", "operator").status() == 404
+    expect play.appoint(ann_id, "operator").status() == 409
+    expect play.delete("/crew/{ann_id}").status() == 409
+  })
+}
+
+test "a member may leave a crew" with scenarios {
+  with_server(() => {
+    play = new_production("ann")
+    bo = play.hire("bo", "operator")
+    expect play.called_by(bo).delete("/crew/{bo.id}").status() == 204
+    expect play.get("").int_at("crew.size") == 1
   })
 }

@@ -4,20 +4,40 @@ import server/saved_state { Tx }
 import server/store
 
 const max_plays_per_owner = 200
+const max_crew = 200
+const plays_per_page = 100
 
 pub type Title = Text where 1 <= it.char_count() <= 200
 
 pub type Role = owner | stage_manager | describer | operator
 pub Role is Json
 
+pub type Action = manage | describe | measure | issue | leave
+
+table may(role: Role, action: Action) -> Bool {
+  :owner         | _                  => true
+  :stage_manager | :measure or :issue => true
+  :describer     | :describe          => true
+  :operator      | :issue             => true
+  _              | :leave             => true
+  _              | _                  => false
+}
+
 // `crew` has each person's role, by their member id.
 pub data Play { title: Title, crew: Map<Text, Role> }
 
-data PlayIndexes { owner: store.Index<Text> }
+fn Play.without(self, member: Str) -> Play {
+  var crew = copy @crew
+  crew.retain((other, _) => other != member)
+  Play { ..self, crew }
+}
+
+data PlayIndexes { member: store.Index<Text>, owner: store.Index<Text> }
 
 PlayIndexes is store.Indexes<Text, Play> {
   fn add_keys(edit self, _id: Text, play: Play) {
     for member, role in play.crew {
+      @member.add(member)
       if role is :owner { @owner.add(member) }
     }
   }
@@ -29,10 +49,39 @@ pub State is store.Tables
 
 pub const database = saved_state.Database<State>.new()
 
+pub fn State.role(self, member: Str, play: Str) -> Role? {
+  found = try @plays.get(play)
+  found.crew.get(member)
+}
+
+pub fn State.allows(self, member: Str, play: Str, action: Action) -> Bool {
+  @role(member, play) is some(role) and may(role, action)
+}
+
+// Returns the play only if the member is on its crew.
+pub fn State.play_of(self, member: Str, id: Str) -> Play? {
+  play = try @plays.get(id)
+  if play.crew.has(member) { play } else { none }
+}
+
+pub fn State.plays_of(self, member: Str, cursor: Str) -> store.Page<(Text, Play)> {
+  @plays
+    .all_with_key(it => it.member, member)
+    .page(cursor, plays_per_page, (id, play) => (id, play))
+}
+
 pub fn State.add_play(edit self, id: Str, title: Title, owner: Str) {
   var crew = Map<Text, Role>()
   crew[owner] = :owner
   @plays.insert(id, Play { title, crew })
+}
+
+pub fn State.set_role(edit self, id: Str, member: Str, role: Role) {
+  _ = @plays.update(id, play => { play.crew[member] = role })
+}
+
+pub fn State.remove_from_crew(edit self, id: Str, member: Str) {
+  _ = @plays.update(id, play => { play = play.without(member) })
 }
 
 pub State is saved_state.Stored {
@@ -43,15 +92,22 @@ pub State is saved_state.Stored {
     State { plays } = after
 
     by_owner = plays.all_changes(before.plays, (_, old_play, new_play) => {
-      (old_play else new_play) is some(play) and play.crew.get(tx.user_id) == :owner
+      is_owner = (old_play else new_play) is some(play) and play.crew.get(tx.user_id) == :owner
+      is_owner or (old_play is some(left) and new_play == left.without(tx.user_id))
     })
 
-    tx.guard_rule("only its owner changes a play or its crew", by_owner)
+    tx.guard_rule("only its owner changes a play, except by leaving it", by_owner)
 
     tx.guard_rule(
       "a member owns a limited number of plays",
       plays.count_by(it => it.owner, tx.user_id) <= max_plays_per_owner,
       message: "You have too many plays.",
+    )
+
+    tx.guard_rule(
+      "a crew has a limited size",
+      plays.all_new_values(before.plays, play => play.crew.size, size => size <= max_crew),
+      message: "This play's crew is full.",
     )
   }
 }

@@ -4,6 +4,9 @@
 fn with_hamlet() -> State {
   var state = State {}
   state.add_play("hamlet", "Hamlet", "ann")
+  state.set_role("hamlet", "sam", :stage_manager)
+  state.set_role("hamlet", "dee", :describer)
+  state.set_role("hamlet", "opal", :operator)
   state
 }
 
@@ -16,13 +19,24 @@ fn is_allowed(user_id: Str, make_edit: fn(edit State)) -> Bool {
   tx.broken_rule is none
 }
 
-test "only its owner changes a play or its crew" {
+test "only its owner changes a play, except by leaving it" {
   expect is_allowed("ann", state => state.plays.remove("hamlet"))
   expect not is_allowed("bo", state => state.plays.remove("hamlet"))
   expect not is_allowed("bo", state => state.add_play("lear", "Lear", "ann"))
+  expect not is_allowed("bo", state => state.set_role("hamlet", "bo", :owner))
+  expect is_allowed("dee", state => state.remove_from_crew("hamlet", "dee"))
+  expect not is_allowed("dee", state => state.remove_from_crew("hamlet", "sam"))
 }
 
 test "a member owns at most 200 plays" {
   expect is_allowed("bo", state => for i in 0..200 { state.add_play("{i}", "Lear", "bo") })
   expect not is_allowed("bo", state => for i in 0..201 { state.add_play("{i}", "Lear", "bo") })
+}
+
+test "a crew has at most 200 people" {
+  expect is_allowed("ann", state => for i in 4..200 { state.set_role("hamlet", "{i}", :operator) })
+  expect not is_allowed(
+    "ann",
+    state => for i in 4..201 { state.set_role("hamlet", "{i}", :operator) },
+  )
 }

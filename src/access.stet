@@ -1,0 +1,34 @@
+// Who may do what. All of a play's crew may read all of it, and their role says what they may
+// change. Handlers look inside rows only through these functions.
+import error
+import server/http
+import server/private_rows { Reader }
+import server/saved_state { Tx }
+import ./state { Action, State }
+
+// A member of one play's crew.
+pub check Viewer { reader: Reader }
+
+// To anyone outside its crew, a play doesn't exist.
+pub fn viewer_for(state: State, caller: http.SignedIn<Text>, play: Str) -> Viewer {
+  claim if succeeds {
+    result.reader.owner == play and state.role(caller.id, play) is not none
+  }
+
+  _ = error.found(state.role(caller.id, play))
+  Viewer { reader: private_rows.read_as(play) }
+}
+
+// Fails unless the member who's making this change may take `action` in the play.
+pub fn writer_for(state: State, tx: Tx, play: Str, action: Action) -> Viewer {
+  claim if succeeds {
+    result.reader.owner == play and state.allows(tx.user_id, play, action)
+  }
+
+  _ = error.found(state.role(tx.user_id, play))
+  if not state.allows(tx.user_id, play, action) {
+    fail error.forbidden("Your role in this play doesn't allow that.", code: "not_allowed")
+  }
+
+  Viewer { reader: private_rows.read_as(play) }
+}
