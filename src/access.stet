@@ -2,9 +2,10 @@
 // change. Handlers look inside rows only through these functions.
 import error
 import server/http
-import server/private_rows { Reader }
+import server/private_rows { Private, Reader }
 import server/saved_state { Tx }
 import ./state { Action, State }
+import ./timeline { Pauses }
 
 // A member of one play's crew.
 pub check Viewer { reader: Reader }
@@ -31,4 +32,14 @@ pub fn writer_for(state: State, tx: Tx, play: Str, action: Action) -> Viewer {
   }
 
   Viewer { reader: private_rows.read_as(play) }
+}
+
+// A play has no pauses until they've been measured.
+pub fn Viewer.pauses(self, state: State) -> Pauses {
+  stored = state.pauses.get(@reader.owner) else return Pauses.empty()
+  @open(stored)
+}
+
+fn Viewer.open<T: Copy>(self, stored: Private<T>) -> T {
+  stored.read(@reader) else panic("a row belongs to the play in its key")
 }

@@ -36,3 +36,9 @@ pub fn Production.hire(self, name: Str, role: Str) -> Person {
   expect @appoint(person.id, role).status() == 204
   person
 }
+
+pub fn Production.measure(self, pauses: [(Int, Int)]) -> Reply {
+  spans =
+    pauses.map(((start, end)) => json.object().put("start_ms", start).put("end_ms", end).finish())
+  @client.put("{@path}/pauses", "\{\"pauses\":[{spans.map(span => "{span}").join(",")}]}")
+}

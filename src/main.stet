@@ -12,6 +12,7 @@ import server/saved_state
 import ./access
 import ./accounts
 import ./plays
+import ./rehearsal
 import ./state { database }
 
 // With the claims on these two functions, this says that a play's rows are only read for its crew.
@@ -20,6 +21,7 @@ claim never uses private_rows.read_as except [access.viewer_for, access.writer_f
 fn add_routes(edit router: http.Router<Text>) {
   accounts.add_routes(edit router)
   plays.add_routes(edit router)
+  rehearsal.add_routes(edit router)
   router.health("/healthz", () => true)
 }
 

@@ -12,6 +12,7 @@ fn set_up_company(name: Str) -> Customer {
   describer = play.hire("{name}describer", "describer")
   operator = play.hire("{name}operator", "operator")
   spare = play.hire("{name}spare", "describer")
+  expect play.measure([(1_000, 6_000)]).status() == 204
   Customer {
     people: [play.client, manager.client, describer.client, operator.client],
     leavers: [(spare.client, play.client.new_request("DELETE", "{play.path}/crew/{spare.id}", ""))],
@@ -75,5 +76,22 @@ test "a member may leave a crew" with scenarios {
     bo = play.hire("bo", "operator")
     expect play.called_by(bo).delete("/crew/{bo.id}").status() == 204
     expect play.get("").int_at("crew.size") == 1
+  })
+}
+
+test "new pauses replace the old ones, unless they make no sense" with scenarios {
+  with_server(() => {
+    play = new_production("ann")
+    expect play.get("/pauses").int_at("pauses.size") == 0
+    expect play.measure([(0, 5)]).status() == 204
+    expect play.measure([(30, 40), (10, 20)]).status() == 204
+
+    expect play.measure([(0, 20), (19, 30)]).text_at("message") == "Two pauses overlap at 19 ms."
+    for bad in [(5, 5), (6, 5), (-1, 5), (0, 86_400_001)] {
+      expect play.measure([bad]).status() == 400
+    }
+
+    expect play.get("/pauses").body
+      == `{"pauses":[{"start_ms":10,"end_ms":20},{"start_ms":30,"end_ms":40}]}`
   })
 }

@@ -1,7 +1,9 @@
 // The stored data, and the rules that every change to it follows.
 import json { Json }
+import server/private_rows { Private }
 import server/saved_state { Tx }
 import server/store
+import ./timeline { Pauses }
 
 const max_plays_per_owner = 200
 const max_crew = 200
@@ -43,7 +45,11 @@ PlayIndexes is store.Indexes<Text, Play> {
   }
 }
 
-pub type State { plays: store.Table<Text, Play, store.InMemory, PlayIndexes> = store.Table() }
+// Every key begins with a play's id, and that play is the owner of the `Private` row.
+pub type State {
+  plays: store.Table<Text, Play, store.InMemory, PlayIndexes> = store.Table(),
+  pub pauses: store.Table<Text, Private<Pauses>> = store.Table(),
+}
 
 pub State is store.Tables
 
@@ -84,12 +90,16 @@ pub fn State.remove_from_crew(edit self, id: Str, member: Str) {
   _ = @plays.update(id, play => { play = play.without(member) })
 }
 
+fn belongs_to<T>(row: Private<T>?, play: Str) -> Bool {
+  if row is some(stored) { stored.owner == play } else { true }
+}
+
 pub State is saved_state.Stored {
   keeps_members = true
 
   fn rules(before: State, after: State, edit tx: Tx) {
     // A new table won't compile until it's listed here.
-    State { plays } = after
+    State { plays, pauses } = after
 
     by_owner = plays.all_changes(before.plays, (_, old_play, new_play) => {
       is_owner = (old_play else new_play) is some(play) and play.crew.get(tx.user_id) == :owner
@@ -97,6 +107,15 @@ pub State is saved_state.Stored {
     })
 
     tx.guard_rule("only its owner changes a play, except by leaving it", by_owner)
+
+    by_stage_manager = pauses.all_changes(before.pauses, (play, _, _) => {
+      before.allows(tx.user_id, play, :measure)
+    })
+
+    tx.guard_rule("only a stage manager or the owner changes the pauses", by_stage_manager)
+
+    in_own_play = pauses.all_changes(before.pauses, (play, _, row) => belongs_to(row, play))
+    tx.guard_rule("a row belongs to the play in its key", in_own_play)
 
     tx.guard_rule(
       "a member owns a limited number of plays",

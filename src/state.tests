@@ -40,3 +40,14 @@ test "a crew has at most 200 people" {
     state => for i in 4..201 { state.set_role("hamlet", "{i}", :operator) },
   )
 }
+
+test "only a stage manager or the owner changes the pauses" {
+  member = each("ann", "sam", "dee", "opal", "bo", "")
+  allowed =
+    is_allowed(member, state => state.pauses.put("hamlet", Private("hamlet", Pauses.empty())))
+  expect allowed == (member is "ann" | "sam")
+}
+
+test "a row belongs to the play in its key" {
+  expect not is_allowed("ann", state => state.pauses.put("hamlet", Private("lear", Pauses.empty())))
+}
