@@ -5,6 +5,7 @@ import server/http
 import server/private_rows { Private, Reader }
 import server/saved_state { Tx }
 import ./state { Action, State }
+import ./story { Description, Entry }
 import ./timeline { Pauses }
 
 // A member of one play's crew.
@@ -38,6 +39,16 @@ pub fn writer_for(state: State, tx: Tx, play: Str, action: Action) -> Viewer {
 pub fn Viewer.pauses(self, state: State) -> Pauses {
   stored = state.pauses.get(@reader.owner) else return Pauses.empty()
   @open(stored)
+}
+
+pub fn Viewer.description(self, state: State, id: Str) -> Description {
+  @open(error.found(state.descriptions.get((@reader.owner, id))))
+}
+
+// Returns all of the play's descriptions, in story order.
+pub fn Viewer.story(self, state: State) -> List<Entry> {
+  rows = state.descriptions.all().under(@reader.owner).to_list()
+  story.in_story_order(rows.map((((_, id), stored)) => Entry { id, description: @open(stored) }))
 }
 
 fn Viewer.open<T: Copy>(self, stored: Private<T>) -> T {

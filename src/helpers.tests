@@ -1,5 +1,5 @@
 // What the scenes in main.tests share.
-import json
+import json { Json }
 import server/scenarios { Reply, TestClient, anonymous, as_user }
 
 pub data Person { id: Text, client: TestClient }
@@ -37,8 +37,27 @@ pub fn Production.hire(self, name: Str, role: Str) -> Person {
   person
 }
 
-pub fn Production.measure(self, pauses: [(Int, Int)]) -> Reply {
-  spans =
-    pauses.map(((start, end)) => json.object().put("start_ms", start).put("end_ms", end).finish())
-  @client.put("{@path}/pauses", "\{\"pauses\":[{spans.map(span => "{span}").join(",")}]}")
+// These are the server's inputs without their limits, so that a test can send bad ones.
+data SentPause { start_ms: Int, end_ms: Int }
+data SentPauses is Json { pauses: List<SentPause> }
+
+pub data Draft is Json {
+  label: Text,
+  position: Int = 1,
+  importance: Int = 5,
+  earliest_ms: Int = 0,
+  latest_ms: Int = 60_000,
+}
+
+pub fn Production.measure(self, spans: [(Int, Int)]) -> Reply {
+  pauses = spans.map(((start_ms, end_ms)) => SentPause { start_ms, end_ms })
+  @client.put("{@path}/pauses", json.encode(SentPauses { pauses }))
+}
+
+pub fn Production.describe(self, draft: Draft) -> Reply {
+  @client.post("{@path}/descriptions", json.encode(draft))
+}
+
+pub fn Production.revise(self, id: Str, draft: Draft) -> Reply {
+  @client.put("{@path}/descriptions/{id}", json.encode(draft))
 }

@@ -2,7 +2,7 @@
 import server/access_test { Customer }
 import server/request_search
 import server/scenarios { anonymous }
-import ./helpers { new_production, sign_up }
+import ./helpers { Draft, new_production, sign_up }
 
 fn with_server(scenario: fn()) { scenarios.run(main, scenario) }
 
@@ -13,6 +13,7 @@ fn set_up_company(name: Str) -> Customer {
   operator = play.hire("{name}operator", "operator")
   spare = play.hire("{name}spare", "describer")
   expect play.measure([(1_000, 6_000)]).status() == 204
+  _ = play.describe(Draft { label: "{name}'s ghost" }).text_at("id")
   Customer {
     people: [play.client, manager.client, describer.client, operator.client],
     leavers: [(spare.client, play.client.new_request("DELETE", "{play.path}/crew/{spare.id}", ""))],
@@ -93,5 +94,36 @@ test "new pauses replace the old ones, unless they make no sense" with scenarios
 
     expect play.get("/pauses").body
       == `{"pauses":[{"start_ms":10,"end_ms":20},{"start_ms":30,"end_ms":40}]}`
+  })
+}
+
+test "descriptions are listed by position, then earliest moment, then age" with scenarios {
+  with_server(() => {
+    play = new_production("ann")
+    _ = play.describe(Draft { label: "c", position: 20, earliest_ms: 7 })
+    _ = play.describe(Draft { label: "d", position: 20, earliest_ms: 7 })
+    _ = play.describe(Draft { label: "b", position: 20, earliest_ms: 6 })
+    _ = play.describe(Draft { label: "a", position: 3, earliest_ms: 9 })
+    listed = play.get("/descriptions")
+    for i, label in ["a", "b", "c", "d"] {
+      expect listed.text_at("descriptions.{i}.label") == label
+    }
+  })
+}
+
+test "a description can be revised and deleted, but has to make sense" with scenarios {
+  with_server(() => {
+    play = new_production("ann")
+    id = play.describe(Draft { label: "Ghost" }).text_at("id")
+    expect play.revise(id, Draft { label: "Ghost", importance: 10 }).status() == 200
+    for importance in [0, 11] {
+      expect play.revise(id, Draft { label: "Ghost", importance }).status() == 400
+    }
+
+    expect play.revise(id, Draft { label: "Ghost", earliest_ms: 5, latest_ms: 5 }).status() == 400
+    expect play.get("/descriptions").int_at("descriptions.0.importance") == 10
+
+    expect play.delete("/descriptions/{id}").status() == 204
+    expect play.revise(id, Draft { label: "Ghost" }).status() == 404
   })
 }

@@ -3,10 +3,12 @@ import json { Json }
 import server/private_rows { Private }
 import server/saved_state { Tx }
 import server/store
+import ./story { Description }
 import ./timeline { Pauses }
 
 const max_plays_per_owner = 200
 const max_crew = 200
+const max_descriptions_per_play = 1_000
 const plays_per_page = 100
 
 pub type Title = Text where 1 <= it.char_count() <= 200
@@ -49,6 +51,7 @@ PlayIndexes is store.Indexes<Text, Play> {
 pub type State {
   plays: store.Table<Text, Play, store.InMemory, PlayIndexes> = store.Table(),
   pub pauses: store.Table<Text, Private<Pauses>> = store.Table(),
+  pub descriptions: store.Table<(Text, Text), Private<Description>> = store.Table(),
 }
 
 pub State is store.Tables
@@ -90,6 +93,10 @@ pub fn State.remove_from_crew(edit self, id: Str, member: Str) {
   _ = @plays.update(id, play => { play = play.without(member) })
 }
 
+pub fn State.save_description(edit self, play: Str, id: Str, description: Description) {
+  @descriptions.put((play, id), Private(play, description))
+}
+
 fn belongs_to<T>(row: Private<T>?, play: Str) -> Bool {
   if row is some(stored) { stored.owner == play } else { true }
 }
@@ -99,7 +106,7 @@ pub State is saved_state.Stored {
 
   fn rules(before: State, after: State, edit tx: Tx) {
     // A new table won't compile until it's listed here.
-    State { plays, pauses } = after
+    State { plays, pauses, descriptions } = after
 
     by_owner = plays.all_changes(before.plays, (_, old_play, new_play) => {
       is_owner = (old_play else new_play) is some(play) and play.crew.get(tx.user_id) == :owner
@@ -114,7 +121,17 @@ pub State is saved_state.Stored {
 
     tx.guard_rule("only a stage manager or the owner changes the pauses", by_stage_manager)
 
+    by_describer = descriptions.all_changes(before.descriptions, ((play, _), _, _) => {
+      before.allows(tx.user_id, play, :describe)
+    })
+
+    tx.guard_rule("only a describer or the owner changes a description", by_describer)
+
     in_own_play = pauses.all_changes(before.pauses, (play, _, row) => belongs_to(row, play))
+      and descriptions.all_changes(
+        before.descriptions,
+        ((play, _), _, row) => belongs_to(row, play),
+      )
     tx.guard_rule("a row belongs to the play in its key", in_own_play)
 
     tx.guard_rule(
@@ -127,6 +144,14 @@ pub State is saved_state.Stored {
       "a crew has a limited size",
       plays.all_new_values(before.plays, play => play.crew.size, size => size <= max_crew),
       message: "This play's crew is full.",
+    )
+
+    tx.guard_rule(
+      "a play has a limited number of descriptions",
+      descriptions.all_changes(before.descriptions, ((play, _), _, _) => {
+        descriptions.count_under(play) <= max_descriptions_per_play
+      }),
+      message: "This play has too many descriptions.",
     )
   }
 }

@@ -1,5 +1,11 @@
 // These tests break each rule in `State.rules` on purpose. The routes never do, so nothing else
 // would notice if a rule were weakened or removed.
+import ./story { Details }
+
+fn ghost() -> Description {
+  details = Details { label: "Ghost", position: 1, importance: 5, earliest_ms: 0, latest_ms: 9 }
+  Description { details }
+}
 
 fn with_hamlet() -> State {
   var state = State {}
@@ -50,4 +56,23 @@ test "only a stage manager or the owner changes the pauses" {
 
 test "a row belongs to the play in its key" {
   expect not is_allowed("ann", state => state.pauses.put("hamlet", Private("lear", Pauses.empty())))
+  expect not is_allowed(
+    "ann",
+    state => state.descriptions.put(("hamlet", "1"), Private("lear", ghost())),
+  )
+}
+
+test "only a describer or the owner changes a description" {
+  member = each("ann", "sam", "dee", "opal", "bo", "")
+  allowed = is_allowed(member, state => state.save_description("hamlet", "1", ghost()))
+  expect allowed == (member is "ann" | "dee")
+}
+
+test "a play has at most 1,000 descriptions" {
+  count = each(1_000, 1_001)
+  allowed = is_allowed(
+    "dee",
+    state => for i in 0..count { state.save_description("hamlet", "{i}", ghost()) },
+  )
+  expect allowed == (count == 1_000)
 }
