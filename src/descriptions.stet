@@ -5,7 +5,7 @@ import server/http { Created, Reply, Request, Response, SignedIn }
 import server/verbs { Verbs }
 import ./access
 import ./state { database }
-import ./story { Description, Details }
+import ./story { Description, Details, Recording }
 
 pub fn add_routes(edit router: http.Router<Text>) {
   router.read("GET /plays/:play/descriptions", list)
@@ -14,10 +14,29 @@ pub fn add_routes(edit router: http.Router<Text>) {
   router.write("DELETE /plays/:play/descriptions/:id", delete)
 }
 
-data DescriptionView is Json { id: Text, details: format.Flat<Details> }
+data RecordingView { duration_ms: Int, bytes: Int, sha256: Text }
+
+fn recording_view(recording: Recording) -> RecordingView {
+  Recording { duration_ms, file, .. } = recording
+  RecordingView { duration_ms, bytes: file.blob.size, sha256: file.sha256 }
+}
+
+data DescriptionView {
+  id: Text,
+  details: format.Flat<Details>,
+  long: RecordingView?,
+  short: RecordingView?,
+}
+
+DescriptionView is Json { writes_null = true }
 
 fn view_of(id: Str, description: Description) -> DescriptionView {
-  DescriptionView { id, details: format.Flat { value: description.details } }
+  DescriptionView {
+    id,
+    details: format.Flat { value: description.details },
+    long: description.long.map(recording_view),
+    short: description.short.map(recording_view),
+  }
 }
 
 data DescriptionList is Json { descriptions: List<DescriptionView> }

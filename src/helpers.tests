@@ -61,3 +61,19 @@ pub fn Production.describe(self, draft: Draft) -> Reply {
 pub fn Production.revise(self, id: Str, draft: Draft) -> Reply {
   @client.put("{@path}/descriptions/{id}", json.encode(draft))
 }
+
+// The audio is sent as text. The access test repeats this request as another company, and only in
+// text can it replace the first company's name, which it would otherwise take for a leak.
+pub fn Production.record(self, id: Str, version: Str, duration_ms: Int, audio: Str) -> Reply {
+  path = "{@path}/descriptions/{id}/{version}?duration_ms={duration_ms}"
+  @client.with_header("content-type", "audio/x-wav").put(path, audio, :text)
+}
+
+// Adds a description with recordings of these durations, and returns its id. The audio is text such
+// as "Ghost, long".
+pub fn Production.add_recorded(self, draft: Draft, long: Int, short: Int) -> Text {
+  id = @describe(draft).text_at("id")
+  expect @record(id, "long", long, "{draft.label}, long").status() == 204
+  expect @record(id, "short", short, "{draft.label}, short").status() == 204
+  id
+}

@@ -13,6 +13,7 @@ import ./access
 import ./accounts
 import ./descriptions
 import ./plays
+import ./recordings
 import ./rehearsal
 import ./state { database }
 
@@ -24,6 +25,7 @@ fn add_routes(edit router: http.Router<Text>) {
   plays.add_routes(edit router)
   rehearsal.add_routes(edit router)
   descriptions.add_routes(edit router)
+  recordings.add_routes(edit router)
   router.health("/healthz", () => true)
 }
 
@@ -39,7 +41,7 @@ fn main() {
 
   // Check the settings first, since opening the data may upgrade it, and that can't be undone.
   http_config.validate(host)
-  with saved_state.Store = database.open() {
+  with saved_state.Store = database.open(saved_state.Options { files: recordings.quota }) {
     cores.each(config.core_count(port), _ => {
       http.serve(
         host,

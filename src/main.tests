@@ -1,7 +1,7 @@
 // These tests run the real server on a simulated network, disk and clock.
 import server/access_test { Customer }
 import server/request_search
-import server/scenarios { anonymous }
+import server/scenarios { anonymous, power_loss, start }
 import ./helpers { Draft, new_production, sign_up }
 
 fn with_server(scenario: fn()) { scenarios.run(main, scenario) }
@@ -13,7 +13,7 @@ fn set_up_company(name: Str) -> Customer {
   operator = play.hire("{name}operator", "operator")
   spare = play.hire("{name}spare", "describer")
   expect play.measure([(1_000, 6_000)]).status() == 204
-  _ = play.describe(Draft { label: "{name}'s ghost" }).text_at("id")
+  _ = play.add_recorded(Draft { label: "{name}'s ghost" }, long: 4_000, short: 2_000)
   Customer {
     people: [play.client, manager.client, describer.client, operator.client],
     leavers: [(spare.client, play.client.new_request("DELETE", "{play.path}/crew/{spare.id}", ""))],
@@ -125,5 +125,37 @@ test "a description can be revised and deleted, but has to make sense" with scen
 
     expect play.delete("/descriptions/{id}").status() == 204
     expect play.revise(id, Draft { label: "Ghost" }).status() == 404
+  })
+}
+
+test "recordings outlast a revision and a power loss, until they're replaced or deleted"
+    with scenarios {
+  with_server(() => {
+    play = new_production("ann")
+    id = play.add_recorded(Draft { label: "Ghost" }, long: 4_000, short: 2_000)
+    expect play.revise(id, Draft { label: "The king" }).int_at("long.duration_ms") == 4_000
+    power_loss()
+    start([])
+
+    audio = play.get("/descriptions/{id}/short")
+    expect audio.body == "Ghost, short" and audio.header("content-type") == "audio/wav"
+
+    expect play.record(id, "long", 3_000, "second take").status() == 204
+    expect play.delete("/descriptions/{id}/short").status() == 204
+    expect play.get("/descriptions/{id}/short").status() == 404
+    expect play.get("/descriptions/{id}/long").body == "second take"
+    expect play.get("/descriptions").int_at("descriptions.0.long.duration_ms") == 3_000
+  })
+}
+
+test "a recording needs a description, a version, a duration and some audio" with scenarios {
+  with_server(() => {
+    play = new_production("ann")
+    id = play.describe(Draft { label: "Ghost" }).text_at("id")
+    expect play.record("nothing", "long", 1, "audio").status() == 404
+    expect play.record(id, "medium", 1, "audio").status() == 404
+    expect play.record(id, "long", 0, "audio").status() == 400
+    expect play.record(id, "long", 1, "").text_at("error") == "no_audio"
+    expect play.get("/descriptions/{id}/long").status() == 404
   })
 }

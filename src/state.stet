@@ -103,6 +103,7 @@ fn belongs_to<T>(row: Private<T>?, play: Str) -> Bool {
 
 pub State is saved_state.Stored {
   keeps_members = true
+  keeps_files = true
 
   fn rules(before: State, after: State, edit tx: Tx) {
     // A new table won't compile until it's listed here.

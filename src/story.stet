@@ -1,6 +1,7 @@
 // What the describers supply.
 import json { Json }
-import ./timeline { Time }
+import server/attachments
+import ./timeline { Length, Time }
 
 pub type Label = Text where 1 <= it.char_count() <= 200
 
@@ -18,7 +19,50 @@ pub data Details {
 
 pub Details is Json
 
-pub data Description { details: Details }
+// The audio is never decoded. Its format only decides how a download is labeled.
+pub table AudioFormat | media_type: Str            | extension: Str {
+  wav                 | "audio/wav"                | ".wav"
+  aiff                | "audio/aiff"               | ".aiff"
+  flac                | "audio/flac"               | ".flac"
+  mp3                 | "audio/mpeg"               | ".mp3"
+  m4a                 | "audio/mp4"                | ".m4a"
+  ogg                 | "audio/ogg"                | ".ogg"
+  unknown             | "application/octet-stream" | ""
+}
+
+pub fn AudioFormat.of_content_type(header: Str) -> AudioFormat {
+  (media_type, _) = header.cut(';')
+  match media_type.trim().lower_ascii() {
+    "audio/wav" | "audio/x-wav" | "audio/wave" | "audio/vnd.wave" => :wav
+    "audio/aiff" | "audio/x-aiff" => :aiff
+    "audio/flac" | "audio/x-flac" => :flac
+    "audio/mpeg" | "audio/mp3" => :mp3
+    "audio/mp4" | "audio/x-m4a" => :m4a
+    "audio/ogg" => :ogg
+    else => :unknown
+  }
+}
+
+pub data Recording { duration_ms: Length, format: AudioFormat, file: attachments.File }
+
+pub type Version = long | short
+pub Version is Json
+
+pub data Description { details: Details, long: Recording? = none, short: Recording? = none }
+
+pub fn Description.recording(self, version: Version) -> Recording? {
+  match version {
+    :long => @long
+    :short => @short
+  }
+}
+
+pub fn Description.set_recording(edit self, version: Version, take recording: Recording?) {
+  match version {
+    :long => @long = recording
+    :short => @short = recording
+  }
+}
 
 pub data Entry { id: Text, description: Description }
 

@@ -7,6 +7,9 @@ pub const last_ms = 86_400_000  // a whole day
 // Milliseconds since the performance began.
 pub type Time = Int where 0 <= it <= last_ms
 
+// How long a clip plays for, in milliseconds.
+pub type Length = Int where 1 <= it <= last_ms
+
 // A span doesn't include its end, so the next one may start at that same time.
 pub data Span { start_ms: Time, end_ms: Time } where start_ms < end_ms, "must end after it starts"
 pub Span is Json

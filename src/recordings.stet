@@ -1,0 +1,100 @@
+// The routes that upload and download a description's audio.
+import error
+import server/attachments
+import server/http { Request, Response, SignedIn }
+import server/rules
+import server/verbs { Verbs }
+import ./access
+import ./state { database }
+import ./story { AudioFormat, Recording, Version }
+import ./timeline { Length }
+
+const max_recording_bytes = 100 << 20
+
+pub const quota = attachments.Options { max_bytes_per_owner: 8 << 30 }  // The owner is a play.
+
+pub fn add_routes(edit router: http.Router<Text>) {
+  router.with(http.Options { max_body: max_recording_bytes, stream_body: true }, group => {
+    group.write_stream("PUT /plays/:play/descriptions/:id/:version", upload)
+  })
+
+  router.stream("GET /plays/:play/descriptions/:id/:version", download)
+  router.write("DELETE /plays/:play/descriptions/:id/:version", delete)
+}
+
+data Timing is http.Query { duration_ms: Length }
+
+// The audio and its duration arrive together, so neither can be replaced without the other.
+fn upload(
+  caller: SignedIn<Text>,
+  edit out: http.Stream,
+  request: Request,
+  play: Str,
+  id: Str,
+  version: Version,
+  timing: Timing,
+) {
+  format = AudioFormat.of_content_type(request.header("content-type") else "")
+  attachments.receive(
+    request,
+    rules.caller(caller),
+    database.upload_folder(),
+    max_recording_bytes,
+    edit out,
+    database,
+    (state, tx) => {
+      _ = access.writer_for(state, tx, play, :describe).description(state, id)
+      play
+    },
+    (state, tx, file) => {
+      error.check(file.blob.size > 0, "Send the audio as the request's body.", code: "no_audio")
+      var description = access.writer_for(state, tx, play, :describe).description(state, id)
+      description.set_recording(version, Recording {
+        duration_ms: timing.duration_ms,
+        format,
+        file,
+      })
+
+      state.save_description(play, id, description)
+      http.empty(204)
+    },
+  )
+}
+
+fn download(
+  caller: SignedIn<Text>,
+  edit out: http.Stream,
+  request: Request,
+  play: Str,
+  id: Str,
+  version: Version,
+) {
+  recording = database.read(request, state => {
+    error.found(access.viewer_for(state, caller, play).description(state, id).recording(version))
+  })
+
+  send(request, recording, "{id}-{version}", edit out)
+}
+
+// Sends the audio as a file called `stem`, with its format's extension.
+pub fn send(request: Request, recording: Recording, stem: Str, edit out: http.Stream) {
+  Recording { format, file, .. } = recording
+  name = "{stem}{format.extension}"
+  attachments.send(request, database.upload_folder(), file, format.media_type, name, edit out)
+}
+
+fn delete(
+  caller: SignedIn<Text>,
+  request: Request,
+  play: Str,
+  id: Str,
+  version: Version,
+) -> Response {
+  database.write(request, caller, (state, tx) => {
+    var description = access.writer_for(state, tx, play, :describe).description(state, id)
+    _ = error.found(description.recording(version))
+    description.set_recording(version, none)
+    state.save_description(play, id, description)
+    http.empty(204)
+  })
+}
