@@ -37,3 +37,52 @@ pub fn Pauses.new(measured: [Span]) -> Pauses {
 
   Pauses { spans }
 }
+
+// Whether all of the time from `start` to `end` is inside one pause.
+pub spec fn Pauses.is_silent(self, start: Int, end: Int) -> Bool {
+  any pause in @spans { pause.start_ms <= start and end <= pause.end_ms }
+}
+
+spec fn Pauses.can_start(self, start: Int, length: Int, from: Int, until: Int) -> Bool {
+  from <= start and start + length <= until and @is_silent(start, start + length)
+}
+
+// Returns the earliest start for a clip that has to play between `from` and `until`.
+pub fn Pauses.first_start(self, length: Length, from: Time, until: Time) -> Time? {
+  claim if result is some(start) { @can_start(start, length, from, until) }
+  claim every other: Time {
+    if @can_start(other, length, from, until) { result is some(start) and start <= other }
+  }
+
+  first = @spans.partition_point(pause => pause.end_ms < from + length)
+  for i in first..@spans.size {
+    start = max(from, @spans[i].start_ms)
+    if start + length > until { return none }
+    if start + length <= @spans[i].end_ms { return start }
+  }
+
+  none
+}
+
+// Returns the latest start for a clip that has to play between `from` and `until`.
+pub fn Pauses.last_start(self, length: Length, from: Time, until: Time) -> Time? {
+  claim if result is some(start) { @can_start(start, length, from, until) }
+  claim every other: Time {
+    if @can_start(other, length, from, until) { result is some(start) and other <= start }
+  }
+
+  count = @spans.partition_point(pause => pause.start_ms + length <= until)
+  for i in reverse 0..count {
+    start = min(until, @spans[i].end_ms) - length
+    if start < from { return none }
+    if start >= @spans[i].start_ms { return start }
+  }
+
+  none
+}
+
+// Leaves out the pauses that are too short for a clip. The searches above step over those one by
+// one, so do this first if you'll search many times for the same clip.
+pub fn Pauses.lasting(self, length: Length) -> Pauses {
+  Pauses { spans: @spans.filter(pause => pause.end_ms - pause.start_ms >= length) }
+}
