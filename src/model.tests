@@ -1,0 +1,76 @@
+// A slow and obvious model of fitting, and small plays to try it on. It tries every subset and
+// every start, and calls none of the code that it checks.
+import random
+import ./selection { Candidate }
+import ./timeline { Span }
+
+pub const play_ms = 40
+
+pub data Sample { candidates: List<Candidate>, pauses: List<Span> }
+
+// The play is crowded, and has ties, pauses that touch, and windows that aren't in story order.
+pub fn sample(edit rng: random.Rng) -> Sample {
+  var pauses = List<Span>(), start_ms = rng.below(4)
+  while start_ms < play_ms {
+    end_ms = min(start_ms + 1 + rng.below(12), play_ms)
+    pauses.push(Span { start_ms, end_ms })
+    start_ms = end_ms + rng.below(7)
+  }
+
+  top_importance = 1 + rng.below(10)
+  var candidates = List<Candidate>()
+  for _ in 0..rng.below(8) {
+    earliest = rng.below(20)
+    candidates.push(Candidate {
+      importance: 1 + rng.below(top_importance),
+      earliest,
+      latest: earliest + 1 + rng.below(play_ms - earliest),
+      length: if rng.below(10) == 0 { none } else { 1 + rng.below(8) },
+    })
+  }
+
+  Sample { candidates, pauses }
+}
+
+// Whether these can all play, one after another, from `from` on.
+pub fn can_all_play(clips: [Candidate], pauses: [Span], from: Int = 0) -> Bool {
+  clip = clips.first() else return true
+  length = clip.length else return false
+  for start in from..play_ms {
+    end = start + length
+    makes_sense = clip.earliest <= start and end <= clip.latest
+    if makes_sense and pauses.any(pause => pause.start_ms <= start and end <= pause.end_ms) {
+      if can_all_play(clips[1..], pauses, end) { return true }
+    }
+  }
+
+  false
+}
+
+pub fn Sample.only(self, is_chosen: [Bool]) -> List<Candidate> {
+  var chosen = List<Candidate>()
+  for i, candidate in @candidates {
+    if is_chosen[i] { chosen.push(candidate) }
+  }
+
+  chosen
+}
+
+// Returns which candidates are in the most valuable selection.
+pub fn Sample.best(self) -> List<Bool> {
+  count = @candidates.size
+  var best = List.filled(count, false), best_value = 0
+
+  // The first candidate is the highest bit, so a later subset wins a tie.
+  for subset in 0..(1 << count) {
+    is_chosen = List.filled_by(count, i => ((subset >> (count - 1 - i)) & 1) == 1)
+    chosen = @only(is_chosen)
+    value = chosen.sum(candidate => candidate.importance)
+    if value >= best_value and can_all_play(chosen, @pauses) {
+      best = is_chosen
+      best_value = value
+    }
+  }
+
+  best
+}
