@@ -1,10 +1,37 @@
 // A slow and obvious model of fitting, and small plays to try it on. It tries every subset and
 // every start, and calls none of the code that it checks.
 import random
+import server/attachments
 import ./selection { Candidate }
-import ./timeline { Span }
+import ./story { Description, Details, Entry, Importance, Recording }
+import ./timeline { Length, Span, Time }
 
 pub const play_ms = 40
+
+fn recording(duration_ms: Length) -> Recording {
+  Recording { duration_ms, format: :wav, file: attachments.fake_file("{duration_ms}") }
+}
+
+pub fn entry(
+  importance: Importance = 1,
+  long: Length? = none,
+  short: Length? = none,
+  earliest: Time = 0,
+  latest: Time = play_ms,
+) -> Entry {
+  details = Details {
+    label: "Ghost",
+    position: 0,
+    importance,
+    earliest_ms: earliest,
+    latest_ms: latest,
+  }
+
+  Entry {
+    id: "",
+    description: Description { details, long: long.map(recording), short: short.map(recording) },
+  }
+}
 
 pub data Sample { candidates: List<Candidate>, pauses: List<Span> }
 

@@ -57,6 +57,23 @@ pub fn Description.recording(self, version: Version) -> Recording? {
   }
 }
 
+pub fn Description.duration(self, version: Version) -> Length? {
+  match version {
+    :long => @long?.duration_ms
+    :short => @short?.duration_ms
+  }
+}
+
+// A description may have only one recording, or have had its long one cut below its short one.
+pub fn Description.briefest(self) -> Version? {
+  match (@duration(:long), @duration(:short)) {
+    (some(long), some(short)) if short < long => :short
+    (some(_), _) => :long
+    (none, some(_)) => :short
+    (none, none) => none
+  }
+}
+
 pub fn Description.set_recording(edit self, version: Version, take recording: Recording?) {
   match version {
     :long => @long = recording
