@@ -12,6 +12,7 @@ import server/saved_state
 import ./access
 import ./accounts
 import ./descriptions
+import ./lists
 import ./plays
 import ./recordings
 import ./rehearsal
@@ -26,6 +27,7 @@ fn add_routes(edit router: http.Router<Text>) {
   rehearsal.add_routes(edit router)
   descriptions.add_routes(edit router)
   recordings.add_routes(edit router)
+  lists.add_routes(edit router)
   router.health("/healthz", () => true)
 }
 

@@ -159,3 +159,32 @@ test "a recording needs a description, a version, a duration and some audio" wit
     expect play.get("/descriptions/{id}/long").status() == 404
   })
 }
+
+test "the plan is refitted whenever the pauses change" with scenarios {
+  with_server(() => {
+    play = new_production("ann")
+    _ = play.add_recorded(
+      Draft { label: "Duel", position: 2, importance: 9 },
+      long: 4_000,
+      short: 2_000,
+    )
+    _ = play.add_recorded(
+      Draft { label: "Ghost", position: 1, earliest_ms: 1_500 },
+      long: 3_000,
+      short: 1_000,
+    )
+    expect play.get("/plan").int_at("omitted.size") == 2
+
+    _ = play.measure([(1_000, 9_000)])
+    roomy = play.get("/plan")
+    expect roomy.int_at("value") == 14
+    expect (roomy.int_at("cues.0.start_ms"), roomy.int_at("cues.0.end_ms")) == (1_500, 4_500)
+    expect (roomy.int_at("cues.1.start_ms"), roomy.int_at("cues.1.end_ms")) == (4_500, 8_500)
+    expect play.client.get(roomy.text_at("cues.0.url")).body == "Ghost, long"
+
+    _ = play.measure([(1_000, 3_500)])
+    tight = play.get("/plan")
+    expect tight.int_at("cues.size") == 1 and tight.text_at("omitted.0.label") == "Ghost"
+    expect play.client.get(tight.text_at("cues.0.url")).body == "Duel, short"
+  })
+}

@@ -1,0 +1,51 @@
+import random
+import ./model { entry }
+import ./timeline { Span }
+
+test "no description is dropped to make way for a long recording" {
+  entries = [entry(10, long: 10, short: 5), entry(1, long: 9, short: 5)]
+  plan = fit(entries, Pauses([Span { start_ms: 0, end_ms: 10 }]))
+  expect plan.value == 11 and plan.cues.map(cue => cue.recording.duration_ms) == [5, 5]
+}
+
+// Gives a candidate a second recording that's no briefer, or none. Either may be the long one.
+fn with_two_takes(candidate: Candidate, edit rng: random.Rng) -> Entry {
+  Candidate { importance, earliest, latest, length } = candidate
+  extra = rng.below(6)
+  var long: Length? = none, short: Length? = length
+  if length is some(briefest) and extra < 5 { long = briefest + extra }
+  if rng.below(4) == 0 { swap(edit long, edit short) }
+  entry(importance, long, short, earliest, latest)
+}
+
+test "the best selection plays, the rest are reported, and no more long recordings would fit" (
+  seed: u64,
+) {
+  var rng = random.new(seed)
+  for _ in 0..10 {
+    sample = model.sample(edit rng)
+    entries = List.filled_by(sample.candidates.size, i => Entry {
+      ..with_two_takes(sample.candidates[i], edit rng),
+      id: "{i}",
+    })
+
+    plan = fit(entries, Pauses(sample.pauses))
+    for i, is_best in sample.best() {
+      expect plan.cues.any(cue => cue.id == "{i}") == is_best
+      expect plan.omitted.any(omission => omission.id == "{i}") != is_best
+    }
+
+    played = plan.cues.map(cue => Candidate {
+      ..sample.candidates[cue.slot.index],
+      length: cue.recording.duration_ms,
+    })
+
+    expect plan.value == played.sum(clip => clip.importance)
+    for at, cue in plan.cues {
+      if cue.slot.version is :long { continue }
+      var longer = copy played
+      longer[at].length = entries[cue.slot.index].description.long?.duration_ms
+      expect not model.can_all_play(longer, sample.pauses)
+    }
+  }
+}
