@@ -188,3 +188,19 @@ test "the plan is refitted whenever the pauses change" with scenarios {
     expect play.client.get(tight.text_at("cues.0.url")).body == "Duel, short"
   })
 }
+
+test "an omitted description gets in once it's cut as the plan says" with scenarios {
+  with_server(() => {
+    play = new_production("ann")
+    _ = play.measure([(1_000, 6_000)])
+    _ = play.add_recorded(Draft { label: "Ghost", importance: 9 }, long: 4_000, short: 3_500)
+    duel = play.add_recorded(Draft { label: "Duel", position: 2 }, long: 4_000, short: 2_000)
+    expect play.get("/plan").json_at("omitted.0.to_fit")
+      == `{"max_ms":1500,"max_ms_keeping_others":1500}`
+
+    _ = play.record(duel, "short", 1_501, "They fight.")
+    expect play.get("/plan").int_at("omitted.0.duration_ms") == 1_501
+    _ = play.record(duel, "short", 1_500, "A fight.")
+    expect play.get("/plan").int_at("cues.size") == 2
+  })
+}

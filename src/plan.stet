@@ -1,6 +1,7 @@
 // Fits a play's descriptions into its pauses.
 import ./schedule { Slot }
 import ./selection { Candidate }
+import ./shortening { Advice }
 import ./story { Description, Entry, Importance, Recording }
 import ./timeline { Length, Pauses }
 
@@ -8,7 +9,13 @@ import ./timeline { Length, Pauses }
 pub data Cue { id: Text, label: Text, slot: Slot, recording: Recording }
 
 // A description that was left out. `duration_ms` is that of its briefest recording, if it has any.
-pub data Omission { id: Text, label: Text, importance: Importance, duration_ms: Length? }
+pub data Omission {
+  id: Text,
+  label: Text,
+  importance: Importance,
+  duration_ms: Length?,
+  to_fit: Advice,
+}
 
 pub type Plan {
   pub readonly value: Int,
@@ -46,14 +53,15 @@ pub fn fit(entries: [Entry], pauses: Pauses) -> Plan {
     .map(slot => cue_for(entries[slot.index], slot))
 
   var omitted = List<Omission>()
-  for i, entry in entries {
-    if chosen.is_chosen[i] { continue }
-    details = entry.description.details
+  for i, advice in shortening.advise(candidates, chosen, pauses) {
+    to_fit = advice else continue
+    details = entries[i].description.details
     omitted.push(Omission {
-      id: entry.id,
+      id: entries[i].id,
       label: details.label,
       importance: details.importance,
       duration_ms: candidates[i].length,
+      to_fit,
     })
   }
 

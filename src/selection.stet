@@ -9,6 +9,11 @@ import ./timeline { Length, Pauses, Time }
 // A description, as the search sees it. It has no `length` until it's been recorded.
 pub data Candidate { importance: Importance, earliest: Time, latest: Time, length: Length? }
 
+// Narrows a stretch of time to the part in which the candidate makes sense, which may be empty.
+pub fn Candidate.window(self, from: Time, until: Time) -> (Time, Time) {
+  (max(from, @earliest), min(until, @latest))
+}
+
 // Returns when the candidate ends, if it starts as soon as it can from `from` on.
 pub fn Candidate.first_end(self, pauses: Pauses, from: Time) -> Time? {
   length = try @length

@@ -86,3 +86,18 @@ pub fn Pauses.last_start(self, length: Length, from: Time, until: Time) -> Time?
 pub fn Pauses.lasting(self, length: Length) -> Pauses {
   Pauses { spans: @spans.filter(pause => pause.end_ms - pause.start_ms >= length) }
 }
+
+// Returns the longest part of a pause that's inside one of these windows, or 0 if there's none.
+// Each window is a start and an end, and neither may be before that of the window in front of it.
+pub fn Pauses.longest_silence(self, windows: [(Time, Time)]) -> Size {
+  var longest = 0, next = 0
+  for (from, until) in windows {
+    while @spans.get(next) is some(pause) {
+      longest = max(longest, min(until, pause.end_ms) - max(from, pause.start_ms))
+      if pause.end_ms > until { break }
+      next += 1  // No later window has more of this pause.
+    }
+  }
+
+  longest
+}
