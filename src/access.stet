@@ -4,7 +4,7 @@ import error
 import server/http
 import server/private_rows { Private, Reader }
 import server/saved_state { Tx }
-import ./state { Action, State }
+import ./state { Action, IssuedList, State }
 import ./story { Description, Entry }
 import ./timeline { Pauses }
 
@@ -49,6 +49,15 @@ pub fn Viewer.description(self, state: State, id: Str) -> Description {
 pub fn Viewer.story(self, state: State) -> List<Entry> {
   rows = state.descriptions.all().under(@reader.owner).to_list()
   story.in_story_order(rows.map((((_, id), stored)) => Entry { id, description: @open(stored) }))
+}
+
+pub fn Viewer.issued_list(self, state: State, performance: Str) -> IssuedList {
+  @open(error.found(state.lists.get((@reader.owner, performance))))
+}
+
+// Returns the names of the performances that have a list, in alphabetical order.
+pub fn Viewer.performances(self, state: State) -> List<Text> {
+  state.lists.all().under(@reader.owner).keys().map(((_, name)) => name)
 }
 
 fn Viewer.open<T: Copy>(self, stored: Private<T>) -> T {

@@ -77,3 +77,7 @@ pub fn Production.add_recorded(self, draft: Draft, long: Int, short: Int) -> Tex
   expect @record(id, "short", short, "{draft.label}, short").status() == 204
   id
 }
+
+pub fn Production.issue(self, name: Str) -> Reply {
+  @client.post("{@path}/performances", json.object().put("name", name).finish())
+}

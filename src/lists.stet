@@ -1,13 +1,23 @@
-// The routes for download lists.
+// The routes for a play's working plan, and for the lists that are issued from it.
+import error
+import format
 import json { Json }
-import server/http { Request, SignedIn }
+import server/http { Created, Reply, Request, Response, SignedIn }
+import server/private_rows { Private }
 import server/verbs { Verbs }
 import ./access
 import ./plan { Cue, Omission, Plan }
-import ./state { database }
+import ./recordings
+import ./state { database, IssuedList, PerformanceName }
 import ./story { Version }
 
-pub fn add_routes(edit router: http.Router<Text>) { router.read("GET /plays/:play/plan", preview) }
+pub fn add_routes(edit router: http.Router<Text>) {
+  router.read("GET /plays/:play/plan", preview)
+  router.write("POST /plays/:play/performances", issue)
+  router.read("GET /plays/:play/performances", list_performances)
+  router.read("GET /plays/:play/performances/:name", show)
+  router.stream("GET /plays/:play/performances/:name/cues/:number", download)
+}
 
 data CueView {
   number: Int,
@@ -51,4 +61,72 @@ fn preview(caller: SignedIn<Text>, request: Request, play: Str) -> PlanView {
     fitted = plan.fit(viewer.story(state), viewer.pauses(state))
     view_of(fitted, (_, cue) => "/plays/{play}/descriptions/{cue.id}/{cue.slot.version}")
   })
+}
+
+data IssuedView { name: Text, issued_at: Moment, plan: format.Flat<PlanView> }
+IssuedView is Json { writes_null = true }
+
+fn issued_view(play: Str, name: Str, issued: IssuedList) -> IssuedView {
+  view = view_of(issued.plan, (number, _) => "/plays/{play}/performances/{name}/cues/{number}")
+  IssuedView { name, issued_at: issued.issued_at, plan: format.Flat { value: view } }
+}
+
+data NewPerformance is Json { name: PerformanceName }
+
+fn issue(caller: SignedIn<Text>, request: Request, play: Str, new: NewPerformance) -> Response {
+  // Fit outside the change, since every other writer waits for that.
+  (fitted_entries, fitted_pauses, fitted) = database.read(request, state => {
+    viewer = access.viewer_for(state, caller, play)
+    (entries, pauses) = (viewer.story(state), viewer.pauses(state))
+    (entries, pauses, plan.fit(entries, pauses))
+  })
+
+  database.write(request, caller, (state, tx) => {
+    viewer = access.writer_for(state, tx, play, :issue)
+    if state.lists.has((play, new.name)) {
+      fail error.conflict("That performance already has its list.", code: "already_issued")
+    }
+
+    if viewer.story(state) != fitted_entries or viewer.pauses(state) != fitted_pauses {
+      fail error.conflict(
+        "The play changed while it was being fitted. Try again.",
+        code: "play_changed",
+      )
+    }
+
+    issued = IssuedList { issued_at: tx.now, plan: fitted }
+    state.lists.insert((play, new.name), Private(play, issued))
+    Created(issued_view(play, new.name, issued)).respond()
+  })
+}
+
+data Performances is Json { performances: List<Text> }
+
+fn list_performances(caller: SignedIn<Text>, request: Request, play: Str) -> Performances {
+  database.read(request, state => {
+    Performances { performances: access.viewer_for(state, caller, play).performances(state) }
+  })
+}
+
+fn show(caller: SignedIn<Text>, request: Request, play: Str, name: Str) -> IssuedView {
+  database.read(request, state => {
+    issued_view(play, name, access.viewer_for(state, caller, play).issued_list(state, name))
+  })
+}
+
+// The files are named so that they sort in the order that they play.
+fn download(
+  caller: SignedIn<Text>,
+  edit out: http.Stream,
+  request: Request,
+  play: Str,
+  name: Str,
+  number: Size,
+) {
+  cue = database.read(request, state => {
+    issued = access.viewer_for(state, caller, play).issued_list(state, name)
+    error.found(issued.plan.cues.get(number - 1))
+  })
+
+  recordings.send(request, cue.recording, "{name}-{number.zero_pad(4)}", edit out)
 }

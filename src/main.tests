@@ -1,7 +1,7 @@
 // These tests run the real server on a simulated network, disk and clock.
 import server/access_test { Customer }
 import server/request_search
-import server/scenarios { anonymous, power_loss, start }
+import server/scenarios { anonymous, power_loss, start, wait }
 import ./helpers { Draft, new_production, sign_up }
 
 fn with_server(scenario: fn()) { scenarios.run(main, scenario) }
@@ -14,6 +14,7 @@ fn set_up_company(name: Str) -> Customer {
   spare = play.hire("{name}spare", "describer")
   expect play.measure([(1_000, 6_000)]).status() == 204
   _ = play.add_recorded(Draft { label: "{name}'s ghost" }, long: 4_000, short: 2_000)
+  expect play.issue("{name}-opening").status() == 201
   Customer {
     people: [play.client, manager.client, describer.client, operator.client],
     leavers: [(spare.client, play.client.new_request("DELETE", "{play.path}/crew/{spare.id}", ""))],
@@ -202,5 +203,50 @@ test "an omitted description gets in once it's cut as the plan says" with scenar
     expect play.get("/plan").int_at("omitted.0.duration_ms") == 1_501
     _ = play.record(duel, "short", 1_500, "A fight.")
     expect play.get("/plan").int_at("cues.size") == 2
+  })
+}
+
+test "an issued list and its audio outlast every change to the play" with scenarios {
+  with_server(() => {
+    play = new_production("ann")
+    _ = play.measure([(1_000, 9_000)])
+    ghost = play.add_recorded(Draft { label: "Ghost" }, long: 4_000, short: 2_000)
+    duel = play.add_recorded(Draft { label: "Duel", position: 2 }, long: 5_000, short: 2_000)
+    opening = play.issue("opening")
+    expect opening.status() == 201
+
+    expect play.record(ghost, "long", 3_000, "second take").status() == 204
+    expect play.revise(ghost, Draft { label: "The king" }).status() == 200
+    expect play.delete("/descriptions/{duel}").status() == 204
+    expect play.measure([(20_000, 30_000)]).status() == 204
+    expect play.issue("opening").text_at("error") == "already_issued"
+    wait(48h)  // Unused files are gone by now.
+    power_loss()
+    start([])
+
+    expect play.get("/performances/opening").body == opening.body
+    expect play.client.get(opening.text_at("cues.0.url")).body == "Ghost, long"
+    second_cue = play.client.get(opening.text_at("cues.1.url"))
+    expect second_cue.body == "Duel, short" and second_cue.contains("opening-0002.wav")
+
+    matinee = play.issue("matinee")
+    expect matinee.int_at("cues.0.start_ms") == 20_000
+    expect play.client.get(matinee.text_at("cues.0.url")).body == "second take"
+    expect play.get("/performances").json_at("performances") == `["matinee","opening"]`
+  })
+}
+
+test "a performance needs a plain name, and has only the cues in its list" with scenarios {
+  with_server(() => {
+    play = new_production("ann")
+    for name in ["", "Opening", "a/b", "..", "a".repeat(65)] {
+      expect play.issue(name).status() == 400
+    }
+
+    expect play.get("/performances/opening").status() == 404
+    expect play.issue("opening").int_at("cues.size") == 0
+    for number in [-1, 0, 1] {
+      expect play.get("/performances/opening/cues/{number}").status() == 404
+    }
   })
 }

@@ -1,4 +1,5 @@
 // Fits a play's descriptions into its pauses.
+import server/store
 import ./schedule { Slot }
 import ./selection { Candidate }
 import ./shortening { Advice }
@@ -17,11 +18,15 @@ pub data Omission {
   to_fit: Advice,
 }
 
+// Only `fit` makes one, so its claims hold of every plan that's shown or issued.
 pub type Plan {
   pub readonly value: Int,
   pub readonly cues: List<Cue>,
   pub readonly omitted: List<Omission>,
 }
+
+pub Plan is store.Row
+pub Plan is Equal
 
 spec fn Cue.is_heard_at(self, ms: Int) -> Bool {
   @slot.start_ms <= ms < @slot.start_ms + @recording.duration_ms

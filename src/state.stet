@@ -3,12 +3,14 @@ import json { Json }
 import server/private_rows { Private }
 import server/saved_state { Tx }
 import server/store
+import ./plan { Plan }
 import ./story { Description }
 import ./timeline { Pauses }
 
 const max_plays_per_owner = 200
 const max_crew = 200
 const max_descriptions_per_play = 1_000
+const max_lists_per_play = 2_000
 const plays_per_page = 100
 
 pub type Title = Text where 1 <= it.char_count() <= 200
@@ -47,11 +49,23 @@ PlayIndexes is store.Indexes<Text, Play> {
   }
 }
 
+// It's part of a URL, and has just one spelling, so that a performance can't get a second list.
+pub type PerformanceName = Text
+  where is_slug(it), "must be 1 to 64 lower-case letters, digits or hyphens"
+
+fn is_slug(name: Str) -> Bool {
+  1 <= name.size <= 64 and name.bytes.all(byte => byte is 'a'..='z' | '0'..='9' | '-')
+}
+
+// Its cues hold their recordings' files, which keeps those on disk when a describer replaces them.
+pub data IssuedList { issued_at: Moment, plan: Plan }
+
 // Every key begins with a play's id, and that play is the owner of the `Private` row.
 pub type State {
   plays: store.Table<Text, Play, store.InMemory, PlayIndexes> = store.Table(),
   pub pauses: store.Table<Text, Private<Pauses>> = store.Table(),
   pub descriptions: store.Table<(Text, Text), Private<Description>> = store.Table(),
+  pub lists: store.Table<(Text, Text), Private<IssuedList>> = store.Table(),  // by performance
 }
 
 pub State is store.Tables
@@ -107,7 +121,10 @@ pub State is saved_state.Stored {
 
   fn rules(before: State, after: State, edit tx: Tx) {
     // A new table won't compile until it's listed here.
-    State { plays, pauses, descriptions } = after
+    State { plays, pauses, descriptions, lists } = after
+
+    lists_are_fixed = lists.all_old_rows(before.lists, _ => false)
+    tx.guard_rule("an issued list is never changed or removed", lists_are_fixed)
 
     by_owner = plays.all_changes(before.plays, (_, old_play, new_play) => {
       is_owner = (old_play else new_play) is some(play) and play.crew.get(tx.user_id) == :owner
@@ -128,11 +145,18 @@ pub State is saved_state.Stored {
 
     tx.guard_rule("only a describer or the owner changes a description", by_describer)
 
+    by_operator = lists.all_changes(before.lists, ((play, _), _, _) => {
+      before.allows(tx.user_id, play, :issue)
+    })
+
+    tx.guard_rule("only an operator, a stage manager or the owner issues a list", by_operator)
+
     in_own_play = pauses.all_changes(before.pauses, (play, _, row) => belongs_to(row, play))
       and descriptions.all_changes(
         before.descriptions,
         ((play, _), _, row) => belongs_to(row, play),
       )
+      and lists.all_changes(before.lists, ((play, _), _, row) => belongs_to(row, play))
     tx.guard_rule("a row belongs to the play in its key", in_own_play)
 
     tx.guard_rule(
@@ -153,6 +177,15 @@ pub State is saved_state.Stored {
         descriptions.count_under(play) <= max_descriptions_per_play
       }),
       message: "This play has too many descriptions.",
+    )
+
+    tx.guard_rule(
+      "a play has a limited number of lists",
+      lists.all_changes(
+        before.lists,
+        ((play, _), _, _) => lists.count_under(play) <= max_lists_per_play,
+      ),
+      message: "This play has too many performances.",
     )
   }
 }

@@ -7,12 +7,22 @@ fn ghost() -> Description {
   Description { details }
 }
 
+fn issue(edit state: State, name: Str, seconds: Int = 0, owner: Str = "hamlet") {
+  issued = IssuedList {
+    issued_at: Moment.from_seconds(seconds),
+    plan: plan.fit([], Pauses.empty()),
+  }
+
+  state.lists.put(("hamlet", name), Private(owner, issued))
+}
+
 fn with_hamlet() -> State {
   var state = State {}
   state.add_play("hamlet", "Hamlet", "ann")
   state.set_role("hamlet", "sam", :stage_manager)
   state.set_role("hamlet", "dee", :describer)
   state.set_role("hamlet", "opal", :operator)
+  issue(edit state, "preview")
   state
 }
 
@@ -55,6 +65,7 @@ test "only a stage manager or the owner changes the pauses" {
 }
 
 test "a row belongs to the play in its key" {
+  expect not is_allowed("ann", state => issue(edit state, "opening", owner: "lear"))
   expect not is_allowed("ann", state => state.pauses.put("hamlet", Private("lear", Pauses.empty())))
   expect not is_allowed(
     "ann",
@@ -75,4 +86,21 @@ test "a play has at most 1,000 descriptions" {
     state => for i in 0..count { state.save_description("hamlet", "{i}", ghost()) },
   )
   expect allowed == (count == 1_000)
+}
+
+test "an issued list is never changed or removed" {
+  expect not is_allowed("ann", state => issue(edit state, "preview", seconds: 1))
+  expect not is_allowed("ann", state => state.lists.remove(("hamlet", "preview")))
+}
+
+test "only an operator, a stage manager or the owner issues a list" {
+  member = each("ann", "sam", "dee", "opal", "bo", "")
+  expect is_allowed(member, state => issue(edit state, "opening"))
+    == (member is "ann" | "sam" | "opal")
+}
+
+test "a play has at most 2,000 lists" {
+  count = each(2_000, 2_001)
+  expect is_allowed("opal", state => for i in 1..count { issue(edit state, "{i}") })
+    == (count == 2_000)
 }
