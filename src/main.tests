@@ -250,3 +250,15 @@ test "a performance needs a plain name, and has only the cues in its list" with 
     }
   })
 }
+
+test "a play can be deleted until it has an issued list" with scenarios {
+  with_server(() => {
+    (canceled, opened) = (new_production("ann"), new_production("bo"))
+    _ = canceled.add_recorded(Draft { label: "Ghost" }, long: 4_000, short: 2_000)
+    expect canceled.delete("").status() == 204
+    expect canceled.get("/plan").status() == 404
+
+    _ = opened.issue("opening")
+    expect opened.delete("").text_at("error") == "has_lists"
+  })
+}

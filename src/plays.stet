@@ -10,6 +10,7 @@ pub fn add_routes(edit router: http.Router<Text>) {
   router.write("POST /plays", create)
   router.read("GET /plays", list)
   router.read("GET /plays/:play", show)
+  router.write("DELETE /plays/:play", delete)
   router.write("PUT /plays/:play/crew/:member", appoint)
   router.write("DELETE /plays/:play/crew/:member", dismiss)
 }
@@ -53,6 +54,18 @@ fn show(caller: SignedIn<Text>, request: Request, play: Str) -> PlayDetails {
   })
 
   PlayDetails { id: play, title: found.title, crew }
+}
+
+fn delete(caller: SignedIn<Text>, request: Request, play: Str) -> Response {
+  database.write(request, caller, (state, tx) => {
+    _ = access.writer_for(state, tx, play, :manage)
+    if state.lists.count_under(play) > 0 {
+      fail error.conflict("A play can't be deleted once it has an issued list.", code: "has_lists")
+    }
+
+    state.remove_play(play)
+    http.empty(204)
+  })
 }
 
 data Appointment is Json { role: Role }

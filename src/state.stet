@@ -99,6 +99,12 @@ pub fn State.add_play(edit self, id: Str, title: Title, owner: Str) {
   @plays.insert(id, Play { title, crew })
 }
 
+pub fn State.remove_play(edit self, id: Str) {
+  @plays.remove(id)
+  @pauses.remove(id)
+  _ = @descriptions.remove_range(:under(id))
+}
+
 pub fn State.set_role(edit self, id: Str, member: Str, role: Role) {
   _ = @plays.update(id, play => { play.crew[member] = role })
 }
@@ -125,6 +131,12 @@ pub State is saved_state.Stored {
 
     lists_are_fixed = lists.all_old_rows(before.lists, _ => false)
     tx.guard_rule("an issued list is never changed or removed", lists_are_fixed)
+
+    lists_keep_play = plays.all_changes(before.plays, (id, _, play) => {
+      play is not none or lists.count_under(id) == 0
+    })
+
+    tx.guard_rule("a play that has an issued list is never removed", lists_keep_play)
 
     by_owner = plays.all_changes(before.plays, (_, old_play, new_play) => {
       is_owner = (old_play else new_play) is some(play) and play.crew.get(tx.user_id) == :owner

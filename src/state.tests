@@ -23,6 +23,7 @@ fn with_hamlet() -> State {
   state.set_role("hamlet", "dee", :describer)
   state.set_role("hamlet", "opal", :operator)
   issue(edit state, "preview")
+  state.add_play("othello", "Othello", "ann")
   state
 }
 
@@ -36,8 +37,8 @@ fn is_allowed(user_id: Str, make_edit: fn(edit State)) -> Bool {
 }
 
 test "only its owner changes a play, except by leaving it" {
-  expect is_allowed("ann", state => state.plays.remove("hamlet"))
-  expect not is_allowed("bo", state => state.plays.remove("hamlet"))
+  expect is_allowed("ann", state => state.plays.remove("othello"))
+  expect not is_allowed("bo", state => state.plays.remove("othello"))
   expect not is_allowed("bo", state => state.add_play("lear", "Lear", "ann"))
   expect not is_allowed("bo", state => state.set_role("hamlet", "bo", :owner))
   expect is_allowed("dee", state => state.remove_from_crew("hamlet", "dee"))
@@ -103,4 +104,20 @@ test "a play has at most 2,000 lists" {
   count = each(2_000, 2_001)
   expect is_allowed("opal", state => for i in 1..count { issue(edit state, "{i}") })
     == (count == 2_000)
+}
+
+test "a play that has an issued list is never removed" {
+  expect not is_allowed("ann", state => state.remove_play("hamlet"))
+}
+
+test "removing a play removes its rows, and no others" {
+  var state = with_hamlet()
+  for play in ["hamlet", "othello"] {
+    state.save_description(play, "1", ghost())
+    state.pauses.put(play, Private(play, Pauses.empty()))
+  }
+
+  state.remove_play("othello")
+  expect state.pauses.all().keys() == ["hamlet"]
+  expect state.descriptions.all().keys() == [("hamlet", "1")]
 }
