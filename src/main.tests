@@ -1,7 +1,9 @@
 // These tests run the real server on a simulated network, disk and clock.
+import tasks
 import server/access_test { Customer }
 import server/request_search
 import server/scenarios { anonymous, power_loss, start, wait }
+import server/two_worlds
 import ./helpers { Draft, new_production, sign_up }
 
 fn with_server(scenario: fn()) { scenarios.run(main, scenario) }
@@ -260,5 +262,102 @@ test "a play can be deleted until it has an issued list" with scenarios {
 
     _ = opened.issue("opening")
     expect opened.delete("").text_at("error") == "has_lists"
+  })
+}
+
+test "each role does its own job, and is refused the others" with scenarios {
+  with_server(() => {
+    owned = new_production("ann")
+    id = owned.describe(Draft { label: "Ghost" }).text_at("id")
+    role = each("stage_manager", "describer", "operator")
+    play = owned.called_by(owned.hire("bo", role))
+    expect play.get("/plan").status() == 200
+    expect play.delete("").status() == 403
+    expect play.measure([(0, 9)]).status() == if role == "stage_manager" { 204 } else { 403 }
+    expect play.issue("opening").status() == if role == "describer" { 403 } else { 201 }
+
+    describing = [
+      play.describe(Draft { label: "Duel" }).status(),
+      play.revise(id, Draft { label: "The king" }).status(),
+      play.record(id, "long", 5, "audio").status(),
+      play.delete("/descriptions/{id}/long").status(),
+      play.delete("/descriptions/{id}").status(),
+    ]
+    expect describing == if role == "describer" { [201, 200, 204, 204, 204] } else { [403; 5] }
+  })
+}
+
+// This tries every word of the scene in every part of each path, so the scene has to stay small.
+test "nobody outside the crew can tell that a list was issued" with scenarios {
+  set_time_limit(5m)
+  two_worlds.run(with_server, worlds => {
+    (play, bo) = (new_production("ann"), sign_up("bo").client)
+    _ = worlds.secretly(
+      owner: play.client,
+      outsiders: [bo, anonymous()],
+      () => play.issue("opening"),
+    )
+  })
+}
+
+test "two describers can upload a description's recordings at once" with scenarios {
+  with_server(() => {
+    play = new_production("ann")
+    describers = [play, play.called_by(play.hire("bo", "describer"))]
+    id = play.describe(Draft { label: "Ghost" }).text_at("id")
+    versions = ["long", "short"]
+    _ = simulate(
+      only: [],
+      () => tasks.map_index(2, i => describers[i].record(id, versions[i], 5, versions[i])),
+    )
+    for version in versions {
+      expect play.get("/descriptions/{id}/{version}").body == version
+    }
+  })
+}
+
+test "a performance gets one list, though two people issue it as the play changes" with scenarios {
+  with_server(() => {
+    play = new_production("ann")
+    operator = play.called_by(play.hire("bo", "operator"))
+    _ = play.measure([(1_000, 9_000)])
+    id = play.add_recorded(Draft { label: "Ghost" }, long: 4_000, short: 2_000)
+    replies = simulate(only: [], () => tasks.map_index(4, i => match i {
+      0 => play.issue("opening")
+      1 => operator.issue("opening")
+      2 => play.measure([(2_000, 9_000)])
+      else => play.record(id, "long", 3_000, "second take")
+    }))
+
+    expect replies[2..].all(reply => reply.status() == 204)
+    attempts = [replies[0], replies[1], play.issue("opening")]
+    expect attempts.count(reply => reply.status() == 201) == 1
+    saved = play.get("/performances/opening")
+    for attempt in attempts { expect attempt.status() == 409 or attempt.body == saved.body }
+
+    // The audio is the take that the cue was timed for.
+    length = saved.int_at("cues.0.end_ms") - saved.int_at("cues.0.start_ms")
+    audio = play.client.get(saved.text_at("cues.0.url")).body
+    expect audio == if length == 4_000 { "Ghost, long" } else { "second take" }
+  })
+}
+
+test "whatever fails, a list that was acknowledged is kept with its audio" with scenarios {
+  set_time_limit(5m)
+  with_server(() => {
+    play = new_production("ann")
+    _ = play.measure([(1_000, 9_000)])
+    id = play.add_recorded(Draft { label: "Ghost" }, long: 4_000, short: 2_000)
+    issued = simulate(() => {
+      reply = play.issue("opening")
+      _ = play.record(id, "long", 3_000, "second take")
+      wait(1s)
+      reply
+    })
+
+    if issued.end is :status(201) {
+      expect play.get("/performances/opening").body == issued.body
+      expect play.client.get(issued.text_at("cues.0.url")).body == "Ghost, long"
+    }
   })
 }
