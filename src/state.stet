@@ -130,38 +130,49 @@ pub State is saved_state.Stored {
     State { plays, pauses, descriptions, lists } = after
 
     lists_are_fixed = lists.all_old_rows(before.lists, _ => false)
-    tx.guard_rule("an issued list is never changed or removed", lists_are_fixed)
+    kept_lists_are_fixed =
+      tx.keeps_rule("an issued list is never changed or removed", lists_are_fixed)
+    proved require kept_lists_are_fixed
 
     lists_keep_play = plays.all_changes(before.plays, (id, _, play) => {
       play is not none or lists.count_under(id) == 0
     })
 
-    tx.guard_rule("a play that has an issued list is never removed", lists_keep_play)
+    kept_lists_keep_play =
+      tx.keeps_rule("a play that has an issued list is never removed", lists_keep_play)
+    proved require kept_lists_keep_play
 
     by_owner = plays.all_changes(before.plays, (_, old_play, new_play) => {
       is_owner = (old_play else new_play) is some(play) and play.crew.get(tx.user_id) == :owner
       is_owner or (old_play is some(left) and new_play == left.without(tx.user_id))
     })
 
-    tx.guard_rule("only its owner changes a play, except by leaving it", by_owner)
+    kept_by_owner = tx.keeps_rule("only its owner changes a play, except by leaving it", by_owner)
+    proved require kept_by_owner
 
     by_stage_manager = pauses.all_changes(before.pauses, (play, _, _) => {
       before.allows(tx.user_id, play, :measure)
     })
 
-    tx.guard_rule("only a stage manager or the owner changes the pauses", by_stage_manager)
+    kept_by_stage_manager =
+      tx.keeps_rule("only a stage manager or the owner changes the pauses", by_stage_manager)
+    proved require kept_by_stage_manager
 
     by_describer = descriptions.all_changes(before.descriptions, ((play, _), _, _) => {
       before.allows(tx.user_id, play, :describe)
     })
 
-    tx.guard_rule("only a describer or the owner changes a description", by_describer)
+    kept_by_describer =
+      tx.keeps_rule("only a describer or the owner changes a description", by_describer)
+    proved require kept_by_describer
 
     by_operator = lists.all_changes(before.lists, ((play, _), _, _) => {
       before.allows(tx.user_id, play, :issue)
     })
 
-    tx.guard_rule("only an operator, a stage manager or the owner issues a list", by_operator)
+    kept_by_operator =
+      tx.keeps_rule("only an operator, a stage manager or the owner issues a list", by_operator)
+    proved require kept_by_operator
 
     in_own_play = pauses.all_changes(before.pauses, (play, _, row) => belongs_to(row, play))
       and descriptions.all_changes(
@@ -169,35 +180,42 @@ pub State is saved_state.Stored {
         ((play, _), _, row) => belongs_to(row, play),
       )
       and lists.all_changes(before.lists, ((play, _), _, row) => belongs_to(row, play))
-    tx.guard_rule("a row belongs to the play in its key", in_own_play)
+    kept_in_own_play = tx.keeps_rule("a row belongs to the play in its key", in_own_play)
+    proved require kept_in_own_play
 
-    tx.guard_rule(
-      "a member owns a limited number of plays",
-      plays.count_by(it => it.owner, tx.user_id) <= max_plays_per_owner,
-      message: "You have too many plays.",
-    )
-
-    tx.guard_rule(
-      "a crew has a limited size",
-      plays.all_new_values(before.plays, play => play.crew.size, size => size <= max_crew),
-      message: "This play's crew is full.",
-    )
-
-    tx.guard_rule(
-      "a play has a limited number of descriptions",
-      descriptions.all_changes(before.descriptions, ((play, _), _, _) => {
-        descriptions.count_under(play) <= max_descriptions_per_play
-      }),
-      message: "This play has too many descriptions.",
-    )
-
-    tx.guard_rule(
-      "a play has a limited number of lists",
-      lists.all_changes(
-        before.lists,
-        ((play, _), _, _) => lists.count_under(play) <= max_lists_per_play,
-      ),
-      message: "This play has too many performances.",
-    )
+    guard_quotas(before, after, edit tx)
   }
+}
+
+// A request may break these, and then gets 409 with the message.
+fn guard_quotas(before: State, after: State, edit tx: Tx) {
+  State { plays, descriptions, lists, .. } = after
+  tx.guard_rule(
+    "a member owns a limited number of plays",
+    plays.count_by(it => it.owner, tx.user_id) <= max_plays_per_owner,
+    message: "You have too many plays.",
+  )
+
+  tx.guard_rule(
+    "a crew has a limited size",
+    plays.all_new_values(before.plays, play => play.crew.size, size => size <= max_crew),
+    message: "This play's crew is full.",
+  )
+
+  tx.guard_rule(
+    "a play has a limited number of descriptions",
+    descriptions.all_changes(before.descriptions, ((play, _), _, _) => {
+      descriptions.count_under(play) <= max_descriptions_per_play
+    }),
+    message: "This play has too many descriptions.",
+  )
+
+  tx.guard_rule(
+    "a play has a limited number of lists",
+    lists.all_changes(
+      before.lists,
+      ((play, _), _, _) => lists.count_under(play) <= max_lists_per_play,
+    ),
+    message: "This play has too many performances.",
+  )
 }
