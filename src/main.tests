@@ -2,7 +2,7 @@
 import tasks
 import server/access_test { Customer }
 import server/request_search
-import server/scenarios { anonymous, power_loss, start, wait }
+import server/scenarios { anonymous, power_loss, set_disk_fault, start, wait }
 import server/two_worlds
 import ./helpers { Draft, new_production, sign_up }
 
@@ -339,6 +339,20 @@ test "a performance gets one list, though two people issue it as the play change
     length = saved.int_at("cues.0.end_ms") - saved.int_at("cues.0.start_ms")
     audio = play.client.get(saved.text_at("cues.0.url")).body
     expect audio == if length == 4_000 { "Ghost, long" } else { "second take" }
+  })
+}
+
+test "a list isn't issued for pauses that were replaced while it was being fitted" with scenarios {
+  with_server(() => {
+    play = new_production("ann")
+
+    // The list is fitted while the new pauses are still being synced, and its change follows
+    // theirs.
+    set_disk_fault(:slow(2s))
+    replies =
+      tasks.map_index(2, i => if i == 0 { play.measure([(0, 9)]) } else { play.issue("opening") })
+    expect replies[0].status() == 204 and replies[1].text_at("error") == "play_changed"
+    expect play.issue("opening").status() == 201
   })
 }
 

@@ -21,6 +21,16 @@ test "a description gets the spare room, or all of it if it's the more important
   expect advice_after_another(major) == Advice { max_ms: 10, max_ms_keeping_others: 3 }
 }
 
+test "a description can get in by helping an earlier omitted one to win a tie" {
+  clips = [(1, 3), (5, 3), (2, 6), (1, 11)]
+  candidates =
+    clips.map(((importance, length)) => Candidate { importance, earliest: 0, latest: 40, length })
+
+  // The middle two are worth 7. So are the first two and the last, if that's cut to 4 ms.
+  advice = advice_for(Sample { candidates, pauses: [Span { start_ms: 0, end_ms: 10 }] })
+  expect advice[3] == Advice { max_ms: 4, max_ms_keeping_others: 1 }
+}
+
 test "no cut helps a description that only makes sense during dialogue" {
   talked_over = Candidate { importance: 10, earliest: 10, latest: 40, length: 1 }
   expect advice_after_another(talked_over) == Advice { max_ms: none, max_ms_keeping_others: none }
