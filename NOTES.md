@@ -18,3 +18,29 @@
 5. If I cut an omitted description to the length that I was told, it gets in.
 6. A list that was issued for a performance never changes, and nor does the audio that it links to.
 7. Only a play's crew can see it, and each of them can change only what their job calls for.
+
+## Other rules
+- Story order is by position. A tie goes to the earlier `earliest_ms`, and then to the older
+  description.
+- Of two selections with the same value, the one that has the first description on which they differ
+  wins, whichever would leave more room for long recordings.
+- Long recordings are handed out from the most important description down, and in story order among
+  equals, as long as all of the selection still fits.
+- Each clip starts as early as it can. It may start on the millisecond that dialogue or another clip
+  ends, so any margin has to be in the pauses or the recordings.
+- A clip plays within one pause, even if the next pause touches it.
+- Pauses may be sent in any order. If two overlap, the whole upload is refused.
+- One recording is enough, and the long one needn't be the longer. A description with none is
+  omitted, and is still told how long it may be.
+- A download has its upload's type if that was WAV, AIFF, FLAC, MP3, M4A or Ogg. Any other is sent
+  as plain bytes, with no extension.
+- Issuing a performance's list a second time gets 409 `already_issued`. A corrected list needs a new
+  name. A list may have no cues.
+- If the play changes while its list is being fitted, nothing is issued, and the caller gets 409
+  `play_changed`.
+- An owner appoints a member by id, without asking them, and the member may leave. Each has one role
+  in a play. The owner can't leave or be replaced, and accounts can't be deleted.
+- To anyone outside its crew, a play gets 404.
+- A performance lasts at most 24 hours, a recording is at most 100 MiB, and a title or a label has at
+  most 200 characters. A member may own 200 plays. A play may have 200 people, 1,000 descriptions,
+  10,000 pauses, 2,000 lists and 8 GiB of audio, which includes the old takes in its issued lists.
