@@ -209,6 +209,24 @@ test "an omitted description gets in once it's cut as the plan says" with scenar
   })
 }
 
+test "a length that doesn't exist is null, in the plan and in an issued list" with scenarios {
+  with_server(() => {
+    play = new_production("ann")
+    _ = play.measure([(0, 5_000)])
+    talked_over = Draft { label: "Ghost", position: 1, earliest_ms: 6_000, latest_ms: 9_000 }
+    _ = play.add_recorded(talked_over, long: 2_000, short: 1_000)
+    _ = play.add_recorded(Draft { label: "Duel", position: 2 }, long: 6_000, short: 5_000)
+    _ = play.describe(Draft { label: "Poison", position: 3, importance: 9 })
+
+    for reply in [play.get("/plan"), play.issue("opening"), play.get("/performances/opening")] {
+      expect reply.json_at("omitted.0.to_fit") == `{"max_ms":null,"max_ms_keeping_others":null}`
+      expect reply.json_at("omitted.0.duration_ms") == "1000"
+      expect reply.json_at("omitted.1.to_fit") == `{"max_ms":5000,"max_ms_keeping_others":null}`
+      expect reply.json_at("omitted.1.duration_ms") == "null"
+    }
+  })
+}
+
 test "an issued list and its audio outlast every change to the play" with scenarios {
   with_server(() => {
     play = new_production("ann")

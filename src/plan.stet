@@ -1,4 +1,5 @@
 // Fits a play's descriptions into its pauses.
+import json { Json }
 import server/store
 import ./schedule { Slot }
 import ./selection { Candidate }
@@ -17,6 +18,8 @@ pub data Omission {
   duration_ms: Length?,
   to_fit: Advice,
 }
+
+pub Omission is Json { writes_null = true }
 
 // Only `fit` makes one, so its claims hold of every plan that's shown or issued.
 pub type Plan {

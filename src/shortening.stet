@@ -2,12 +2,14 @@
 //
 // The selection has the deadlines for what follows each description. This pass goes the other way,
 // and finds how soon what comes before it can end. The room for the description is between the two.
+import json { Json }
 import ./selection { Candidate, Deadlines, Selection }
 import ./timeline { Length, Pauses, Time }
 
 // The longest that a description may be and be chosen, if nothing else changes. At `max_ms` it may
 // displace others. Each is none if no cut is enough.
 pub data Advice { max_ms: Length?, max_ms_keeping_others: Length? }
+pub Advice is Json { writes_null = true }
 
 // What the story so far can be worth. Item `v` is the earliest time at which it can end, and yet be
 // worth `v` or more. So the times never fall.
