@@ -64,9 +64,16 @@ pub fn Production.revise(self, id: Str, draft: Draft) -> Reply {
 
 // The audio is sent as text. The access test repeats this request as another company, and only in
 // text can it replace the first company's name, which it would otherwise take for a leak.
-pub fn Production.record(self, id: Str, version: Str, duration_ms: Int, audio: Str) -> Reply {
+pub fn Production.record(
+  self,
+  id: Str,
+  version: Str,
+  duration_ms: Int,
+  audio: Str,
+  media_type: Str = "audio/x-wav",
+) -> Reply {
   path = "{@path}/descriptions/{id}/{version}?duration_ms={duration_ms}"
-  @client.with_header("content-type", "audio/x-wav").put(path, audio, :text)
+  @client.with_header("content-type", media_type).put(path, audio, :text)
 }
 
 // Adds a description with recordings of these durations, and returns its id. The audio is text such

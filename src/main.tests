@@ -1,8 +1,12 @@
 // These tests run the real server on a simulated network, disk and clock.
+import codec
+import sha256
 import tasks
 import server/access_test { Customer }
 import server/request_search
-import server/scenarios { anonymous, power_loss, set_disk_fault, start, wait }
+import server/scenarios {
+  Reply, TestClient, anonymous, as_user, power_loss, set_disk_fault, start, wait,
+}
 import server/two_worlds
 import ./helpers { Draft, new_production, sign_up }
 
@@ -36,6 +40,51 @@ test "each route keeps companies apart" with scenarios {
 test "no sequence of requests breaks a rule" (seed: request_search.Seed) with scenarios {
   set_time_limit(5m)
   request_search.run(with_server, seed, set_up_company)
+}
+
+test "logging in takes the password, and logging out ends only that session" with scenarios {
+  with_server(() => {
+    play = new_production("ann")
+    _ = sign_up("bo")
+    for bad in [
+      `{"name":"ann","password":"bo password"}`,
+      `{"name":"nobody","password":"ann password"}`,
+    ] {
+      expect anonymous().post("/login", bad).status() == 401
+    }
+
+    login = anonymous().post("/login", `{"name":"ann","password":"ann password"}`)
+    expect login.text_at("id") == play.get("").text_at("crew.0.id")
+    laptop = as_user("laptop").with_header("authorization", "Bearer {login.text_at("token")}")
+    expect laptop.get(play.path).status() == 200
+
+    expect laptop.post("/logout", "").status() == 204
+    expect laptop.get(play.path).status() == 401
+    power_loss()
+    start([])
+    expect laptop.get(play.path).status() == 401
+    expect play.get("").status() == 200
+  })
+}
+
+test "a member's plays come 100 to a page, each once, and without anyone else's" with scenarios {
+  with_server(() => {
+    (ann, bo) = (sign_up("ann").client, sign_up("bo").client)
+    var created = List<Text>()
+    for i in 0..103 {
+      created.push(ann.post("/plays", `{"title":"Hamlet"}`).text_at("id"))
+      if i % 50 == 0 { _ = bo.post("/plays", `{"title":"Lear"}`) }
+    }
+
+    first = ann.get("/plays")
+    second = ann.get("/plays?from={first.text_at("next").percent_encode()}")
+    expect first.int_at("plays.size") == 100 and second.json_at("next") == "null"
+    expect play_ids(first) + play_ids(second) == created
+  })
+}
+
+fn play_ids(page: Reply) -> List<Text> {
+  List.filled_by(page.int_at("plays.size"), i => page.text_at("plays.{i}.id"))
 }
 
 test "whoever creates a play owns it" with scenarios {
@@ -161,6 +210,73 @@ test "a recording needs a description, a version, a duration and some audio" wit
     expect play.record(id, "long", 0, "audio").status() == 400
     expect play.record(id, "long", 1, "").text_at("error") == "no_audio"
     expect play.get("/descriptions/{id}/long").status() == 404
+  })
+}
+
+test "a download has its upload's type if that's audio, and is otherwise plain bytes"
+    with scenarios {
+  with_server(() => {
+    play = new_production("ann")
+    _ = play.measure([(0, 9)])
+    id = play.describe(Draft { label: "Ghost" }).text_at("id")
+    for i, (sent, media_type, extension) in [
+      ("audio/wav", "audio/wav", ".wav"),
+      ("audio/x-wav", "audio/wav", ".wav"),
+      ("audio/wave", "audio/wav", ".wav"),
+      ("audio/vnd.wave", "audio/wav", ".wav"),
+      ("audio/aiff", "audio/aiff", ".aiff"),
+      ("audio/x-aiff", "audio/aiff", ".aiff"),
+      ("audio/flac", "audio/flac", ".flac"),
+      ("audio/x-flac", "audio/flac", ".flac"),
+      ("audio/mpeg", "audio/mpeg", ".mp3"),
+      ("audio/mp3", "audio/mpeg", ".mp3"),
+      ("audio/mp4", "audio/mp4", ".m4a"),
+      ("audio/x-m4a", "audio/mp4", ".m4a"),
+      ("audio/ogg", "audio/ogg", ".ogg"),
+      ("Audio/OGG ; codecs=opus", "audio/ogg", ".ogg"),
+      ("audio/webm", "application/octet-stream", ""),
+      ("text/html", "application/octet-stream", ""),
+    ] {
+      expect play.record(id, "long", 5, "audio", media_type: sent).status() == 204
+      working = play.get("/descriptions/{id}/long")
+      issued = play.client.get(play.issue("night-{i}").text_at("cues.0.url"))
+      for (download, stem) in [(working, "{id}-long"), (issued, "night-{i}-0001")] {
+        expect download.header("content-type") == media_type
+        expect download.header("content-disposition").contains("filename=\"{stem}{extension}\"")
+      }
+    }
+  })
+}
+
+// Downloads each cue's audio, and checks it against the size and the hash that the list gives.
+fn checked_downloads(client: TestClient, list: Reply) -> List<Text> {
+  List.filled_by(list.int_at("cues.size"), i => {
+    download = client.get(list.text_at("cues.{i}.url"))
+    expect list.int_at("cues.{i}.bytes") == download.bytes().size
+    expect list.text_at("cues.{i}.sha256") == codec.hex(sha256.sha256(download.bytes()))
+    download.body
+  })
+}
+
+test "a cue's size and hash are those of what its url downloads" with scenarios {
+  with_server(() => {
+    play = new_production("ann")
+    _ = play.measure([(0, 6_000)])
+    _ = play.describe(Draft { label: "Unrecorded" })
+    ghost = play.add_recorded(Draft { label: "Ghost", position: 2 }, long: 4_000, short: 2_000)
+    _ = play.add_recorded(Draft { label: "Épée", position: 3 }, long: 4_000, short: 2_000)
+    opening = play.issue("opening")
+    expect checked_downloads(play.client, play.get("/plan")) == ["Ghost, long", "Épée, short"]
+
+    _ = play.record(ghost, "long", 4_000, "a second take")
+    expect checked_downloads(play.client, play.get("/plan")) == ["a second take", "Épée, short"]
+    for list in [opening, play.get("/performances/opening")] {
+      expect checked_downloads(play.client, list) == ["Ghost, long", "Épée, short"]
+    }
+
+    listed = play.get("/descriptions")
+    expect listed.int_at("descriptions.1.long.bytes") == 13
+    expect listed.text_at("descriptions.1.long.sha256") == codec.hex(sha256.sha256("a second take"))
   })
 }
 
