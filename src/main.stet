@@ -3,6 +3,7 @@
 import cores
 import settings
 import system
+import server/attachments
 import server/auth
 import server/config
 import server/http
@@ -35,7 +36,10 @@ fn sign_in(request: http.SignInRequest) -> auth.SignIn<Text> {
   members.identify_caller(request, database.members())
 }
 
-fn main() {
+fn main() { serve(recordings.quota) }
+
+// A test can pass a quota that's small enough to fill.
+fn serve(quota: attachments.Options) {
   system.private_file_modes()  // so that this machine's other users can't read what it saves
   host = settings.host("HOST") else "127.0.0.1"
   port = settings.port("PORT") else 8080
@@ -43,7 +47,7 @@ fn main() {
 
   // Check the settings first, since opening the data may upgrade it, and that can't be undone.
   http_config.validate(host)
-  with saved_state.Store = database.open(saved_state.Options { files: recordings.quota }) {
+  with saved_state.Store = database.open(saved_state.Options { files: quota }) {
     cores.each(config.core_count(port), _ => {
       http.serve(
         host,

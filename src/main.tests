@@ -8,7 +8,7 @@ import server/scenarios {
   Reply, TestClient, anonymous, as_user, power_loss, set_disk_fault, start, wait,
 }
 import server/two_worlds
-import ./helpers { Draft, new_production, sign_up }
+import ./helpers { Draft, Production, new_production, sign_up }
 
 fn with_server(scenario: fn()) { scenarios.run(main, scenario) }
 
@@ -370,6 +370,46 @@ test "an issued list and its audio outlast every change to the play" with scenar
     expect matinee.int_at("cues.0.start_ms") == 20_000
     expect play.client.get(matinee.text_at("cues.0.url")).body == "second take"
     expect play.get("/performances").json_at("performances") == `["matinee","opening"]`
+  })
+}
+
+// The next test fills a tiny quota, and slow/quota.stet fills this one.
+expect recordings.quota.max_bytes_per_owner == 8 * 1024 * 1024 * 1024
+
+fn serve_with_100_bytes() -> u8 {
+  serve(attachments.Options { ..recordings.quota, max_bytes_per_owner: 100 }) catch _ { return 1 }
+  0
+}
+
+test "a play's quota counts the old takes in its issued lists, and no other play's audio"
+    with scenarios {
+  scenarios.run(serve_with_100_bytes, () => {
+    play = new_production("ann")
+    _ = play.measure([(0, 9)])
+    id = play.describe(Draft { label: "Ghost" }).text_at("id")
+
+    // A take that no list has is freed when it's replaced.
+    for letter in ["a", "b", "c"] {
+      expect play.record(id, "long", 5, letter.repeat(60)).status() == 204
+    }
+
+    // One that's in two lists counts once, whoever uploads the next.
+    for name in ["opening", "matinee"] { expect play.issue(name).status() == 201 }
+    describer = play.called_by(play.hire("bo", "describer"))
+    refused = describer.record(id, "long", 5, "d".repeat(41))
+    expect refused.status() == 403 and refused.text_at("error") == "over_quota"
+    expect play.get("/descriptions/{id}/long").body == "c".repeat(60)
+    expect describer.record(id, "long", 5, "d".repeat(40)).status() == 204
+
+    power_loss()
+    start([])
+    expect play.record(id, "short", 5, "e").text_at("error") == "over_quota"
+    expect play.get("/performances/opening/cues/1").body == "c".repeat(60)
+
+    lear = play.client.post("/plays", `{"title":"Lear"}`).text_at("id")
+    other = Production { ..play, path: "/plays/{lear}" }
+    storm = other.describe(Draft { label: "Storm" }).text_at("id")
+    expect other.record(storm, "long", 5, "f".repeat(100)).status() == 204
   })
 }
 
