@@ -1,11 +1,14 @@
 // Fits a play's descriptions into its pauses.
+part proofs/plan
+
 import json { Json }
 import server/store
-import ./schedule { Slot }
+import ./optimum { Problem }
+import ./schedule { Slot, are_playable, plays, value_of }
 import ./selection { Candidate }
 import ./shortening { Advice }
 import ./story { Description, Entry, Importance, Recording }
-import ./timeline { Length, Pauses }
+import ./timeline { Length, Pauses, Time }
 
 // One clip for the operator to play. `id` and `label` are its description's.
 pub data Cue { id: Text, label: Text, slot: Slot, recording: Recording }
@@ -35,6 +38,21 @@ spec fn Cue.is_heard_at(self, ms: Int) -> Bool {
   @slot.start_ms <= ms < @slot.start_ms + @recording.duration_ms
 }
 
+pub spec fn Plan.slots(self) -> [Slot] { @cues.map(cue => cue.slot) }
+
+// The indexes of those of the story's `count` entries that have no cue, in order.
+pub spec fn Plan.unplayed(self, count: Int) -> [Int] {
+  range_list(0, count).filter(i => not plays(@slots(), i))
+}
+
+spec fn Omission.reports(self, entry: Entry) -> Bool {
+  description = entry.description
+  @id == entry.id
+    and @label == description.details.label
+    and @importance == description.details.importance
+    and @duration_ms == description.briefest_ms()
+}
+
 // `entries` are in story order.
 pub fn fit(entries: [Entry], pauses: Pauses) -> Plan {
   claim schedule.are_in_sequence(result.cues.map(cue => cue.slot))
@@ -55,13 +73,62 @@ pub fn fit(entries: [Entry], pauses: Pauses) -> Plan {
     }
   }
 
+  // No other way to play the story is worth more, whichever recordings and starts it has.
+  claim result.value == value_of(result.slots(), entries)
+  claim every other: List<Slot> {
+    if are_playable(other, entries, pauses) { value_of(other, entries) <= result.value }
+  }
+
+  // One that's worth as much doesn't have the first description on which the two differ.
+  claim every other: List<Slot>, i: Size {
+    if are_playable(other, entries, pauses)
+        and value_of(other, entries) == result.value
+        and (every j in 0..i { plays(other, j) == plays(result.slots(), j) })
+        and plays(other, i) {
+      plays(result.slots(), i)
+    }
+  }
+
+  // Each description that has no cue is reported once, and no other is.
+  claim result.omitted.size == result.unplayed(entries.size).size
+  claim every k, i in result.unplayed(entries.size) { result.omitted[k].reports(entries[i]) }
+
   candidates = entries.map(entry => candidate_for(entry.description))
   chosen = selection.choose(candidates, pauses)
-  cues = schedule.arrange(entries, chosen.is_chosen, pauses)
-    .map(slot => cue_for(entries[slot.index], slot))
+  spec problem = Problem { candidates, pauses }
+  prove is_problem_of(problem, entries)
+  slots = schedule.arrange(entries, chosen.is_chosen, pauses)
+  cues = slots.map(slot => cue_for(entries[slot.index], slot))
+  prove cues.map(cue => cue.slot) == slots
+  prove every i in 0..entries.size { plays(slots, i) == problem.gets_in(i, 0, 0) } by {
+    only_recorded_get_in(problem, i, 0, 0)
+  }
+
+  proof best_has_most_value(problem, entries, slots, 0, 0)
+  prove every other: List<Slot> {
+    if are_playable(other, entries, pauses) { value_of(other, entries) <= chosen.value }
+  } by {
+    none_has_more_value(problem, entries, other, 0, 0)
+  }
+
+  prove every other: List<Slot>, i: Size {
+    if are_playable(other, entries, pauses)
+        and value_of(other, entries) == chosen.value
+        and (every j in 0..i { plays(other, j) == plays(slots, j) })
+        and plays(other, i) {
+      plays(slots, i)
+    }
+  } by {
+    best_wins_ties(problem, entries, other, i, 0, 0)
+  }
 
   var omitted = List<Omission>()
   for i, advice in shortening.advise(candidates, chosen, pauses) {
+    spec unplayed = range_list(0, i).filter(j => not plays(slots, j))
+
+    invariant omitted.size == unplayed.size
+    invariant every k, j in unplayed { omitted[k].reports(entries[j]) }
+
     to_fit = advice else continue
     details = entries[i].description.details
     omitted.push(Omission {
@@ -76,8 +143,18 @@ pub fn fit(entries: [Entry], pauses: Pauses) -> Plan {
   Plan { value: chosen.value, cues, omitted }
 }
 
+spec fn stands_for(candidate: Candidate, description: Description) -> Bool {
+  details = description.details
+  candidate.importance == details.importance
+    and candidate.earliest == details.earliest_ms
+    and candidate.latest == details.latest_ms
+    and candidate.length == description.briefest_ms()
+}
+
 // A description is worth the same whichever recording plays, so it competes with its briefest.
 fn candidate_for(description: Description) -> Candidate {
+  claim stands_for(result, description)
+
   details = description.details
   length = if description.briefest() is some(version) {
     description.duration(version)

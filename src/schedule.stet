@@ -26,15 +26,31 @@ pub spec fn are_in_sequence(slots: [Slot]) -> Bool {
   }
 }
 
+// These slots could be played at a performance, without breaking any rule.
+pub spec fn are_playable(slots: [Slot], entries: [Entry], pauses: Pauses) -> Bool {
+  are_in_sequence(slots) and every slot in slots { slot.is_safe(entries, pauses) }
+}
+
+pub spec fn plays(slots: [Slot], index: Int) -> Bool {
+  any slot in slots { slot.index == index }
+}
+
+// The total importance of what plays.
+pub spec fn value_of(slots: [Slot], entries: [Entry]) -> Int {
+  slots.sum(slot => entries.get(slot.index)?.description.details.importance else 0)
+}
+
 // Starts each entry that has a version as soon as it can. Returns none if they don't all fit.
 fn lay_out(entries: [Entry], versions: [Version?], pauses: Pauses) -> List<Slot>? {
   claim if result is some(laid_out) {
-    are_in_sequence(laid_out) and every slot in laid_out { slot.is_safe(entries, pauses) }
+    are_playable(laid_out, entries, pauses)
+      and every i in 0..entries.size { plays(laid_out, i) == (versions.get(i) is some(some(_))) }
   }
 
   var slots = List<Slot>(), free_at: Time = 0
   for index, entry in entries {
     invariant every slot in slots { slot.index < index and slot.end_ms <= free_at }
+    invariant every i in 0..index { plays(slots, i) == (versions.get(i) is some(some(_))) }
 
     version = versions[index] else continue
     length = entry.description.duration(version) else panic("only recorded versions are laid out")
@@ -50,8 +66,11 @@ fn lay_out(entries: [Entry], versions: [Version?], pauses: Pauses) -> List<Slot>
 // The chosen entries have to fit with their briefest recordings. Then each in turn, from the most
 // important down, gets its long recording if they all still fit.
 pub fn arrange(entries: [Entry], is_chosen: [Bool], pauses: Pauses) -> List<Slot> {
-  claim are_in_sequence(result)
-  claim every slot in result { slot.is_safe(entries, pauses) }
+  proved require is_chosen.size == entries.size
+  claim are_playable(result, entries, pauses)
+  claim every i, entry in entries {
+    plays(result, i) == (is_chosen[i] and entry.description.briefest() is not none)
+  }
 
   var versions = List.filled_by(entries.size, i => {
     if is_chosen[i] { entries[i].description.briefest() } else { none }
@@ -63,6 +82,12 @@ pub fn arrange(entries: [Entry], is_chosen: [Bool], pauses: Pauses) -> List<Slot
     .sorted_by(slot => -entries[slot.index].description.details.importance)
 
   for slot in by_importance {
+    invariant versions.size == entries.size and are_playable(slots, entries, pauses)
+    invariant every i, entry in entries {
+      plays(slots, i) == (versions[i] is not none)
+        and (versions[i] is not none) == (is_chosen[i] and entry.description.briefest() is not none)
+    }
+
     versions[slot.index] = :long
     match lay_out(entries, versions, pauses) {
       some(fuller) => slots = fuller

@@ -17,6 +17,9 @@ type Finishes = List<Time>
 
 // Returns an item for each candidate, which is none for those that were chosen.
 pub fn advise(candidates: [Candidate], chosen: Selection, pauses: Pauses) -> List<Advice?> {
+  claim result.size == candidates.size
+  claim every i, advice in result { chosen.is_chosen.get(i) == (advice is none) }
+
   due = deadlines_of_chosen(candidates, chosen.is_chosen, pauses)
 
   // Three sets of ways to play the story so far: the chosen way, every way, and those that would

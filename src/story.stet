@@ -64,6 +64,13 @@ pub fn Description.duration(self, version: Version) -> Length? {
   }
 }
 
+// How long its briefest recording is, if it has any.
+pub spec fn Description.briefest_ms(self) -> Length? {
+  long = @long else return @short?.duration_ms
+  short = @short else return long.duration_ms
+  min(long.duration_ms, short.duration_ms)
+}
+
 // A description may have only one recording, or have had its long one cut below its short one.
 pub fn Description.briefest(self) -> Version? {
   match (@duration(:long), @duration(:short)) {

@@ -43,8 +43,15 @@ pub spec fn Pauses.is_silent(self, start: Int, end: Int) -> Bool {
   any pause in @spans { pause.start_ms <= start and end <= pause.end_ms }
 }
 
-spec fn Pauses.can_start(self, start: Int, length: Int, from: Int, until: Int) -> Bool {
+pub spec fn Pauses.can_start(self, start: Int, length: Int, from: Int, until: Int) -> Bool {
   from <= start and start + length <= until and @is_silent(start, start + length)
+}
+
+// Whether some pause has `length` of its time between `from` and `until`.
+pub spec fn Pauses.has_room(self, length: Int, from: Int, until: Int) -> Bool {
+  any pause in @spans {
+    max(from, pause.start_ms) + length <= min(until, pause.end_ms)
+  }
 }
 
 // Returns the earliest start for a clip that has to play between `from` and `until`.
@@ -52,6 +59,11 @@ pub fn Pauses.first_start(self, length: Length, from: Time, until: Time) -> Time
   claim if result is some(start) { @can_start(start, length, from, until) }
   claim every other: Time {
     if @can_start(other, length, from, until) { result is some(start) and start <= other }
+  }
+
+  claim every limit: Time {
+    @has_room(length, from, min(limit, until))
+      == (result is some(start) and start + length <= limit)
   }
 
   first = @spans.partition_point(pause => pause.end_ms < from + length)
@@ -71,6 +83,10 @@ pub fn Pauses.last_start(self, length: Length, from: Time, until: Time) -> Time?
     if @can_start(other, length, from, until) { result is some(start) and other <= start }
   }
 
+  claim every limit: Time {
+    @has_room(length, max(limit, from), until) == (result is some(start) and limit <= start)
+  }
+
   count = @spans.partition_point(pause => pause.start_ms + length <= until)
   for i in reverse 0..count {
     start = min(until, @spans[i].end_ms) - length
@@ -84,6 +100,10 @@ pub fn Pauses.last_start(self, length: Length, from: Time, until: Time) -> Time?
 // Leaves out the pauses that are too short for a clip. The searches above step over those one by
 // one, so do this first if you'll search many times for the same clip.
 pub fn Pauses.lasting(self, length: Length) -> Pauses {
+  claim every from: Time, until: Time {
+    result.has_room(length, from, until) == @has_room(length, from, until)
+  }
+
   Pauses { spans: @spans.filter(pause => pause.end_ms - pause.start_ms >= length) }
 }
 

@@ -1,0 +1,130 @@
+// Why the best selection of candidates is the best of all the ways to play the story.
+part of plan
+
+spec fn is_problem_of(problem: Problem, entries: [Entry]) -> Bool {
+  problem.candidates.size == entries.size
+    and every i, entry in entries { stands_for(problem.candidates[i], entry.description) }
+}
+
+// The slots are a way to play the entries from `at` on, in the time from `free_at` on.
+spec fn is_way_on(
+  slots: [Slot],
+  problem: Problem,
+  entries: [Entry],
+  at: Int,
+  free_at: Int,
+) -> Bool {
+  is_problem_of(problem, entries)
+    and 0 <= at <= entries.size
+    and are_playable(slots, entries, problem.pauses)
+    and every slot in slots { at <= slot.index and free_at <= slot.start_ms }
+}
+
+proof fn only_recorded_get_in(problem: Problem, index: Int, at: Int, free_at: Time) {
+  require 0 <= at <= index < problem.candidates.size
+  decreases index - at
+  claim if problem.gets_in(index, at, free_at) { problem.candidates[index].length is not none }
+
+  if at < index {
+    only_recorded_get_in(problem, index, at + 1, problem.free_after(at, free_at))
+  } else if problem.end_of(at, free_at) is some(end) {
+    prove problem.candidates[at].fits_between(problem.pauses, free_at, end)
+  }
+}
+
+// A way that plays entry `at` can be split into that slot and the rest. The entry's briefest
+// recording, started as soon as it can be, ends in time for the rest.
+proof fn split_first(problem: Problem, entries: [Entry], slots: [Slot], at: Int, free_at: Time) {
+  require is_way_on(slots, problem, entries, at, free_at), plays(slots, at)
+  claim slots.size > 0 and at < entries.size
+  claim problem.end_of(at, free_at) is some(end)
+    and is_way_on(slots[1..], problem, entries, at + 1, end)
+  claim value_of(slots, entries)
+    == problem.candidates[at].importance + value_of(slots[1..], entries)
+  claim every i in at + 1..entries.size { plays(slots, i) == plays(slots[1..], i) }
+
+  prove slots[0].index == at
+  prove slots[0].is_safe(entries, problem.pauses)
+  prove problem.candidates[at].fits_between(problem.pauses, free_at, slots[0].end_ms)
+}
+
+proof fn none_has_more_value(
+  problem: Problem,
+  entries: [Entry],
+  slots: [Slot],
+  at: Int,
+  free_at: Time,
+) {
+  require is_way_on(slots, problem, entries, at, free_at)
+  decreases entries.size - at
+  claim value_of(slots, entries) <= problem.most_value(at, free_at)
+
+  if at == entries.size {
+    prove slots.size == 0 by {
+      if slots.size > 0 { prove slots[0].is_safe(entries, problem.pauses) }
+    }
+  } else if plays(slots, at) {
+    split_first(problem, entries, slots, at, free_at)
+    if problem.end_of(at, free_at) is some(end) {
+      none_has_more_value(problem, entries, slots[1..], at + 1, end)
+    }
+  } else {
+    none_has_more_value(problem, entries, slots, at + 1, free_at)
+  }
+}
+
+proof fn best_has_most_value(
+  problem: Problem,
+  entries: [Entry],
+  slots: [Slot],
+  at: Int,
+  free_at: Time,
+) {
+  require is_way_on(slots, problem, entries, at, free_at)
+  require every i in at..entries.size { plays(slots, i) == problem.gets_in(i, at, free_at) }
+  decreases entries.size - at
+  claim value_of(slots, entries) == problem.most_value(at, free_at)
+
+  if at == entries.size {
+    prove slots.size == 0 by {
+      if slots.size > 0 { prove slots[0].is_safe(entries, problem.pauses) }
+    }
+  } else {
+    prove plays(slots, at) == problem.gets_in(at, at, free_at)
+    if plays(slots, at) {
+      split_first(problem, entries, slots, at, free_at)
+      best_has_most_value(problem, entries, slots[1..], at + 1, problem.free_after(at, free_at))
+    } else {
+      best_has_most_value(problem, entries, slots, at + 1, free_at)
+    }
+  }
+}
+
+proof fn best_wins_ties(
+  problem: Problem,
+  entries: [Entry],
+  slots: [Slot],
+  index: Int,
+  at: Int,
+  free_at: Time,
+) {
+  require is_way_on(slots, problem, entries, at, free_at), at <= index < entries.size
+  require value_of(slots, entries) == problem.most_value(at, free_at), plays(slots, index)
+  require every i in at..index { plays(slots, i) == problem.gets_in(i, at, free_at) }
+  decreases index - at
+  claim problem.gets_in(index, at, free_at)
+
+  if plays(slots, at) {
+    split_first(problem, entries, slots, at, free_at)
+    if problem.end_of(at, free_at) is some(end) {
+      none_has_more_value(problem, entries, slots[1..], at + 1, end)
+      prove problem.takes(at, free_at)
+      if at < index {
+        best_wins_ties(problem, entries, slots[1..], index, at + 1, end)
+      }
+    }
+  } else {
+    prove not problem.gets_in(at, at, free_at)
+    best_wins_ties(problem, entries, slots, index, at + 1, free_at)
+  }
+}
