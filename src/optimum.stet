@@ -1,7 +1,7 @@
 // What the best selection is, for claims to use. This tries each candidate both in and out, and is
 // never run. The fast searches in selection.stet and shortening.stet are proved to agree with it.
 import ./selection { Candidate }
-import ./timeline { Pauses, Time }
+import ./timeline { Length, Pauses, Time }
 
 // `candidates` are in story order. Each method is about those from index `at` on, when the clips
 // before them leave the time from `free_at` on.
@@ -53,6 +53,38 @@ pub spec fn Problem.gets_in(self, index: Int, at: Int, free_at: Time) -> Bool {
   @gets_in(index, at + 1, @free_after(at, free_at))
 }
 
+// Whether `picks`, which has an item for each candidate, is the best selection.
+pub spec fn Problem.is_best(self, picks: [Bool], at: Int, free_at: Time) -> Bool {
+  every i in at..@candidates.size { picks.get(i) == @gets_in(i, at, free_at) }
+}
+
+// Whether all of the picked candidates fit.
+pub spec fn Problem.can_play(self, picks: [Bool], at: Int, free_at: Time) -> Bool {
+  decreases picks.size - at
+
+  is_picked = picks.get(at) else return true
+  if not is_picked { return @can_play(picks, at + 1, free_at) }
+  @end_of(at, free_at) is some(end) and @can_play(picks, at + 1, end)
+}
+
+// The same problem, once the candidate at `index` has been recorded again.
+pub spec fn Problem.with_length(self, index: Int, length: Length) -> Problem {
+  candidate = @candidates.get(index) else return self
+  Problem { ..self, candidates: @candidates.with_item_at(index, Candidate { ..candidate, length }) }
+}
+
+pub proof fn sooner_ends_sooner(problem: Problem, at: Int, sooner: Time, later: Time) {
+  require sooner <= later
+  claim if problem.end_of(at, later) is some(later_end) {
+    problem.end_of(at, sooner) is some(sooner_end) and sooner_end <= later_end
+  }
+
+  if problem.end_of(at, later) is some(later_end) {
+    prove problem.candidates[at].fits_between(problem.pauses, later, later_end)
+    prove problem.candidates[at].fits_between(problem.pauses, sooner, later_end)
+  }
+}
+
 // Starting later never helps.
 pub proof fn sooner_is_better(problem: Problem, at: Int, sooner: Time, later: Time) {
   require sooner <= later
@@ -61,12 +93,34 @@ pub proof fn sooner_is_better(problem: Problem, at: Int, sooner: Time, later: Ti
 
   if 0 <= at < problem.candidates.size {
     sooner_is_better(problem, at + 1, sooner, later)
+    sooner_ends_sooner(problem, at, sooner, later)
     if problem.end_of(at, later) is some(later_end) {
-      prove problem.candidates[at].fits_between(problem.pauses, later, later_end)
-      prove problem.candidates[at].fits_between(problem.pauses, sooner, later_end)
       if problem.end_of(at, sooner) is some(sooner_end) {
         sooner_is_better(problem, at + 1, sooner_end, later_end)
       }
     }
+  }
+}
+
+pub proof fn best_can_play(problem: Problem, picks: [Bool], at: Int, free_at: Time) {
+  require picks.size == problem.candidates.size, 0 <= at, problem.is_best(picks, at, free_at)
+  decreases picks.size - at
+  claim problem.can_play(picks, at, free_at)
+
+  if at < picks.size {
+    best_goes_on(problem, picks, at, free_at)
+    best_can_play(problem, picks, at + 1, problem.free_after(at, free_at))
+  }
+}
+
+pub proof fn best_goes_on(problem: Problem, picks: [Bool], at: Int, free_at: Time) {
+  require picks.size == problem.candidates.size, 0 <= at < picks.size
+  claim problem.is_best(picks, at, free_at)
+    == (picks[at] == problem.takes(at, free_at)
+      and problem.is_best(picks, at + 1, problem.free_after(at, free_at)))
+
+  prove problem.gets_in(at, at, free_at) == problem.takes(at, free_at)
+  prove every i in at + 1..picks.size {
+    problem.gets_in(i, at, free_at) == problem.gets_in(i, at + 1, problem.free_after(at, free_at))
   }
 }

@@ -6,7 +6,7 @@ import server/store
 import ./optimum { Problem }
 import ./schedule { Slot, are_playable, plays, value_of }
 import ./selection { Candidate }
-import ./shortening { Advice }
+import ./shortening { Advice, is_within }
 import ./story { Description, Entry, Importance, Recording }
 import ./timeline { Length, Pauses, Time }
 
@@ -93,9 +93,14 @@ pub fn fit(entries: [Entry], pauses: Pauses) -> Plan {
   claim result.omitted.size == result.unplayed(entries.size).size
   claim every k, i in result.unplayed(entries.size) { result.omitted[k].reports(entries[i]) }
 
+  // `advice_is_exact` rests on this, and says it in terms of two plans.
+  claim result.solves(problem_of(entries, pauses))
+
   candidates = entries.map(entry => candidate_for(entry.description))
   chosen = selection.choose(candidates, pauses)
-  spec problem = Problem { candidates, pauses }
+  spec problem = problem_of(entries, pauses)
+  prove problem == Problem { candidates, pauses }
+  prove chosen.is_chosen == best_picks(problem)
   prove is_problem_of(problem, entries)
   slots = schedule.arrange(entries, chosen.is_chosen, pauses)
   cues = slots.map(slot => cue_for(entries[slot.index], slot))
@@ -128,6 +133,7 @@ pub fn fit(entries: [Entry], pauses: Pauses) -> Plan {
 
     invariant omitted.size == unplayed.size
     invariant every k, j in unplayed { omitted[k].reports(entries[j]) }
+    invariant every k, j in unplayed { omitted[k].to_fit.is_exact(problem, chosen.is_chosen, j) }
 
     to_fit = advice else continue
     details = entries[i].description.details
@@ -141,6 +147,48 @@ pub fn fit(entries: [Entry], pauses: Pauses) -> Plan {
   }
 
   Plan { value: chosen.value, cues, omitted }
+}
+
+// `cut` is the story once the entry at `index` has new recordings, the briefest of this length.
+spec fn is_rerecorded(entries: [Entry], cut: [Entry], index: Int, length: Length) -> Bool {
+  cut.size == entries.size and every i, entry in entries {
+    description = cut[i].description
+    if i == index {
+      description.details == entry.description.details and description.briefest_ms() == length
+    } else {
+      description == entry.description
+    }
+  }
+}
+
+// An omitted description gets in if it's cut to `max_ms` or less, and not otherwise. It gets in
+// with all of the others, and no more, if it's cut to `max_ms_keeping_others` or less, and not
+// otherwise.
+pub proof fn advice_is_exact(
+  entries: [Entry],
+  cut: [Entry],
+  pauses: Pauses,
+  k: Size,
+  length: Length,
+) {
+  require fit(entries, pauses) returns _, fit(cut, pauses) returns _
+
+  spec before = fit(entries, pauses)
+  spec after = fit(cut, pauses)
+
+  require k < before.omitted.size
+
+  spec index = before.unplayed(entries.size)[k]
+
+  require is_rerecorded(entries, cut, index, length)
+
+  spec advice = before.omitted[k].to_fit
+  claim is_within(length, advice.max_ms) == plays(after.slots(), index)
+  claim is_within(length, advice.max_ms_keeping_others) == every i in 0..entries.size {
+    plays(after.slots(), i) == (i == index or plays(before.slots(), i))
+  }
+
+  rerecording_is_exact(entries, cut, pauses, before, after, k, length)
 }
 
 spec fn stands_for(candidate: Candidate, description: Description) -> Bool {

@@ -48,7 +48,7 @@ pub fn Candidate.last_start(self, pauses: Pauses, until: Time) -> Time? {
 pub type Deadlines = List<Time>
 
 // Whether there's time from `free_at` on for the rest of the story to be worth `value`.
-pub spec fn allows(deadlines: [Time], free_at: Int, value: Int) -> Bool {
+spec fn allows(deadlines: [Time], free_at: Int, value: Int) -> Bool {
   0 <= value < deadlines.size and free_at <= deadlines[value]
 }
 
@@ -60,8 +60,10 @@ pub spec fn never_rise(times: [Time]) -> Bool {
 
 // Whether these are the deadlines for the candidates from `at` on.
 pub spec fn are_deadlines(deadlines: [Time], problem: Problem, at: Int) -> Bool {
-  deadlines.size > 0 and never_rise(deadlines) and every free_at: Time, value: Int {
-    allows(deadlines, free_at, value) == (0 <= value <= problem.most_value(at, free_at))
+  deadlines.size > 0 and never_rise(deadlines) and every free_at: Time {
+    most = problem.most_value(at, free_at)
+    most < deadlines.size
+      and every value, deadline in deadlines { (free_at <= deadline) == (value <= most) }
   }
 }
 

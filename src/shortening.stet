@@ -2,7 +2,10 @@
 //
 // The selection has the deadlines for what follows each description. This pass goes the other way,
 // and finds how soon what comes before it can end. The room for the description is between the two.
+part proofs/displacing, proofs/finishes, proofs/keeping, proofs/recuts, proofs/ways
+
 import json { Json }
+import ./optimum { Problem }
 import ./selection { Candidate, Deadlines, Selection }
 import ./timeline { Length, Pauses, Time }
 
@@ -11,14 +14,34 @@ import ./timeline { Length, Pauses, Time }
 pub data Advice { max_ms: Length?, max_ms_keeping_others: Length? }
 pub Advice is Json { writes_null = true }
 
+pub spec fn is_within(length: Length, limit: Length?) -> Bool {
+  limit is some(longest) and length <= longest
+}
+
+// The candidate at `index` gets in at every length up to `max_ms`, and at no other. It joins those
+// that were chosen at every length up to `max_ms_keeping_others`, and at no other.
+pub spec fn Advice.is_exact(self, problem: Problem, is_chosen: [Bool], index: Int) -> Bool {
+  0 <= index < is_chosen.size and every length: Length {
+    cut = problem.with_length(index, length)
+    is_within(length, @max_ms) == cut.gets_in(index, 0, 0)
+      and is_within(length, @max_ms_keeping_others)
+        == cut.is_best(is_chosen.with_item_at(index, true), 0, 0)
+  }
+}
+
 // What the story so far can be worth. Item `v` is the earliest time at which it can end, and yet be
 // worth `v` or more. So the times never fall.
 type Finishes = List<Time>
 
 // Returns an item for each candidate, which is none for those that were chosen.
 pub fn advise(candidates: [Candidate], chosen: Selection, pauses: Pauses) -> List<Advice?> {
+  spec problem = Problem { candidates, pauses }
+  proved require chosen.solves(problem)
   claim result.size == candidates.size
-  claim every i, advice in result { chosen.is_chosen.get(i) == (advice is none) }
+  claim every i, advice in result { chosen.is_chosen[i] == (advice is none) }
+  claim every i, advice in result {
+    if advice is some(given) { given.is_exact(problem, chosen.is_chosen, i) }
+  }
 
   due = deadlines_of_chosen(candidates, chosen.is_chosen, pauses)
 
@@ -26,7 +49,15 @@ pub fn advise(candidates: [Candidate], chosen: Selection, pauses: Pauses) -> Lis
   // win a tie with the chosen way, because they have the first description on which the two differ.
   var current: Finishes = [0], possible: Finishes = [0], ahead: Finishes = []
   var advice = List<Advice?>()
+  proof ways_begin(Ways { at: 0, current, possible, ahead }, problem, chosen)
   for i, candidate in candidates {
+    invariant Ways { at: i, current, possible, ahead }.are_right(problem, chosen)
+    invariant advice.size == i and every j, item in advice { chosen.is_chosen[j] == (item is none) }
+    invariant every j, item in advice {
+      if item is some(given) { given.is_exact(problem, chosen.is_chosen, j) }
+    }
+
+    spec ways = Ways { at: i, current, possible, ahead }
     if chosen.is_chosen[i] {
       advice.push(none)
       current = followed_by(current, candidate, pauses)
@@ -37,6 +68,8 @@ pub fn advise(candidates: [Candidate], chosen: Selection, pauses: Pauses) -> Lis
       by_tying = room_for(candidate, tie_winners, chosen.after[i], to_tie, pauses)
       by_beating = room_for(candidate, possible, chosen.after[i], to_tie + 1, pauses)
       spare = pauses.longest_silence([candidate.window(current[current.size - 1], due[i])])
+      proof room_decides(ways, problem, chosen, by_tying, by_beating)
+      proof spare_decides(problem, chosen.is_chosen, i, current[0], due[i], spare)
       advice.push(Advice {
         max_ms: Length.of(max(by_tying, by_beating)),
         max_ms_keeping_others: Length.of(spare),
@@ -46,6 +79,7 @@ pub fn advise(candidates: [Candidate], chosen: Selection, pauses: Pauses) -> Lis
     }
 
     possible = best_of(followed_by(possible, candidate, pauses), possible)
+    proof ways_go_on(ways, Ways { at: i + 1, current, possible, ahead }, problem, chosen)
   }
 
   advice
@@ -53,8 +87,16 @@ pub fn advise(candidates: [Candidate], chosen: Selection, pauses: Pauses) -> Lis
 
 // Item `i` is the latest time at which the chosen candidates that follow candidate `i` can begin.
 fn deadlines_of_chosen(candidates: [Candidate], is_chosen: [Bool], pauses: Pauses) -> List<Time> {
+  spec problem = Problem { candidates, pauses }
+  proved require is_chosen.size == candidates.size
+  claim result.size == candidates.size
+  claim every i, deadline in result { is_due(problem, is_chosen, i + 1, deadline) }
+
   var due = List<Time>(), deadline: Time = timeline.last_ms
   for i, candidate in reverse candidates {
+    invariant due.size == candidates.size - i and is_due(problem, is_chosen, i, deadline)
+    invariant every k, later in due { is_due(problem, is_chosen, candidates.size - k, later) }
+
     due.push(deadline)
     if is_chosen[i] {
       deadline = candidate.last_start(pauses, deadline) else panic("the chosen descriptions fit")
@@ -66,10 +108,20 @@ fn deadlines_of_chosen(candidates: [Candidate], is_chosen: [Bool], pauses: Pause
 
 // Returns the finishes for playing `candidate` next.
 fn followed_by(before: Finishes, candidate: Candidate, pauses: Pauses) -> Finishes {
+  proved require never_fall(before)
+  claim never_fall(result) and is_next(result, before, [], candidate, pauses)
+
   if before.is_empty() { return [] }
   usable = pauses.lasting(candidate.length else return [])
   var finishes = List<Time>()
   for value in 0..before.size + candidate.importance {
+    invariant finishes.size == value and never_fall(finishes)
+    invariant every v, finish in finishes {
+      every until: Time {
+        (finish <= until) == can_follow(before, candidate, pauses, v, until)
+      }
+    }
+
     end = candidate.first_end(usable, before[max(value - candidate.importance, 0)]) else break
     finishes.push(end)
   }
@@ -78,7 +130,16 @@ fn followed_by(before: Finishes, candidate: Candidate, pauses: Pauses) -> Finish
 }
 
 fn best_of(take finishes: Finishes, others: Finishes) -> Finishes {
+  proved require never_fall(finishes) and never_fall(others)
+  claim never_fall(result) and result == soonest(old finishes, others)
+
   for value, other in others {
+    invariant finishes.size == max((old finishes).size, value)
+    invariant every v in value..finishes.size { finishes[v] == (old finishes)[v] }
+    invariant every v in 0..value {
+      finishes[v] == min((old finishes).get(v) else others[v], others[v])
+    }
+
     if value < finishes.size {
       finishes[value] = min(finishes[value], other)
     } else {
@@ -97,11 +158,28 @@ fn room_for(
   after: Deadlines,
   needed: Int,
   pauses: Pauses,
-) -> Size {
+) -> Time {
+  proved require never_fall(before) and selection.never_rise(after)
+  claim is_room(result, candidate, before, after, needed, pauses)
+
   var windows = List<(Time, Time)>()
   for value, finish in before {
+    spec first = max(needed - after.size + 1, 0)
+
+    invariant windows.size == if after.size == 0 { 0 } else { max(value - first, 0) }
+    invariant every k, window in windows {
+      window == candidate.window(before[first + k], after[max(needed - first - k, 0)])
+    }
+
     deadline = after.get(max(needed - value, 0)) else continue
     windows.push(candidate.window(finish, deadline))
+  }
+
+  spec first = max(needed - after.size + 1, 0)
+  prove every value, finish in before {
+    if after.get(max(needed - value, 0)) is some(deadline) {
+      windows[value - first] == candidate.window(finish, deadline)
+    }
   }
 
   pauses.longest_silence(windows)

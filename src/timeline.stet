@@ -107,12 +107,43 @@ pub fn Pauses.lasting(self, length: Length) -> Pauses {
   Pauses { spans: @spans.filter(pause => pause.end_ms - pause.start_ms >= length) }
 }
 
+pub spec fn are_in_order(windows: [(Time, Time)]) -> Bool {
+  every j, later in windows {
+    every i in 0..j { windows[i].0 <= later.0 and windows[i].1 <= later.1 }
+  }
+}
+
+spec fn Span.overlap(self, window: (Time, Time)) -> Int {
+  min(window.1, @end_ms) - max(window.0, @start_ms)
+}
+
 // Returns the longest part of a pause that's inside one of these windows, or 0 if there's none.
 // Each window is a start and an end, and neither may be before that of the window in front of it.
-pub fn Pauses.longest_silence(self, windows: [(Time, Time)]) -> Size {
-  var longest = 0, next = 0
-  for (from, until) in windows {
+pub fn Pauses.longest_silence(self, windows: [(Time, Time)]) -> Time {
+  proved require are_in_order(windows)
+  claim every length: Length {
+    (length <= result) == any (from, until) in windows { @has_room(length, from, until) }
+  }
+
+  var longest: Time = 0, next = 0
+  for at, (from, until) in windows {
+    invariant 0 <= next <= @spans.size
+    invariant longest == 0 or any window in windows { @has_room(longest, window.0, window.1) }
+    invariant every w, window in windows {
+      every p, pause in @spans {
+        if w < at or p < next { pause.overlap(window) <= longest }
+      }
+    }
+
     while @spans.get(next) is some(pause) {
+      invariant 0 <= next <= @spans.size
+      invariant longest == 0 or any window in windows { @has_room(longest, window.0, window.1) }
+      invariant every w, window in windows {
+        every p, span in @spans {
+          if w < at or p < next { span.overlap(window) <= longest }
+        }
+      }
+
       longest = max(longest, min(until, pause.end_ms) - max(from, pause.start_ms))
       if pause.end_ms > until { break }
       next += 1  // No later window has more of this pause.

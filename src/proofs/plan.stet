@@ -1,6 +1,23 @@
 // Why the best selection of candidates is the best of all the ways to play the story.
 part of plan
 
+spec fn problem_of(entries: [Entry], pauses: Pauses) -> Problem {
+  Problem { candidates: entries.map(entry => candidate_for(entry.description)), pauses }
+}
+
+spec fn best_picks(problem: Problem) -> [Bool] {
+  range_list(0, problem.candidates.size).map(i => problem.gets_in(i, 0, 0))
+}
+
+spec fn Plan.solves(self, problem: Problem) -> Bool {
+  count = problem.candidates.size
+  (every i in 0..count { plays(@slots(), i) == problem.gets_in(i, 0, 0) })
+    and @omitted.size == @unplayed(count).size
+    and every k, i in @unplayed(count) {
+      @omitted[k].to_fit.is_exact(problem, best_picks(problem), i)
+    }
+}
+
 spec fn is_problem_of(problem: Problem, entries: [Entry]) -> Bool {
   problem.candidates.size == entries.size
     and every i, entry in entries { stands_for(problem.candidates[i], entry.description) }
@@ -127,4 +144,41 @@ proof fn best_wins_ties(
     prove not problem.gets_in(at, at, free_at)
     best_wins_ties(problem, entries, slots, index, at + 1, free_at)
   }
+}
+
+proof fn rerecording_is_exact(
+  entries: [Entry],
+  cut: [Entry],
+  pauses: Pauses,
+  before: Plan,
+  after: Plan,
+  k: Size,
+  length: Length,
+) {
+  require before.solves(problem_of(entries, pauses)),
+    after.solves(problem_of(cut, pauses)),
+    k < before.omitted.size
+
+  spec index = before.unplayed(entries.size)[k]
+
+  require is_rerecorded(entries, cut, index, length)
+
+  spec advice = before.omitted[k].to_fit
+  claim plays(after.slots(), index) == is_within(length, advice.max_ms)
+  claim is_within(length, advice.max_ms_keeping_others) == every i in 0..entries.size {
+    plays(after.slots(), i) == (i == index or plays(before.slots(), i))
+  }
+
+  problem = problem_of(entries, pauses)
+  recut = problem.with_length(index, length)
+  prove advice.is_exact(problem, best_picks(problem), index)
+  prove problem_of(cut, pauses).candidates == recut.candidates
+  prove problem_of(cut, pauses) == recut
+  picks = best_picks(problem).with_item_at(index, true)
+  prove every i in 0..entries.size {
+    picks[i] == (i == index or plays(before.slots(), i))
+      and plays(after.slots(), i) == recut.gets_in(i, 0, 0)
+  }
+
+  prove is_within(length, advice.max_ms_keeping_others) == recut.is_best(picks, 0, 0)
 }
