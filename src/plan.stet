@@ -89,6 +89,9 @@ pub fn fit(entries: [Entry], pauses: Pauses) -> Plan {
     }
   }
 
+  claim schedule.start_early(result.slots(), entries, pauses)
+  claim schedule.share_spare_room(result.slots(), entries, pauses)
+
   // Each description that has no cue is reported once, and no other is.
   claim result.omitted.size == result.unplayed(entries.size).size
   claim every k, i in result.unplayed(entries.size) { result.omitted[k].reports(entries[i]) }
