@@ -124,3 +124,26 @@ pub proof fn best_goes_on(problem: Problem, picks: [Bool], at: Int, free_at: Tim
     problem.gets_in(i, at, free_at) == problem.gets_in(i, at + 1, problem.free_after(at, free_at))
   }
 }
+
+// Clips that fit still do with more time, and without those before `from`.
+pub proof fn the_rest_can_play(
+  problem: Problem,
+  picks: [Bool],
+  from: Int,
+  at: Int,
+  sooner: Time,
+  later: Time,
+) {
+  require 0 <= at, sooner <= later, problem.can_play(picks, at, later)
+  decreases picks.size - at
+  claim problem.can_play(picks, max(from, at), sooner)
+
+  if at >= picks.size { return }
+  sooner_ends_sooner(problem, at, sooner, later)
+  if not picks[at] {
+    the_rest_can_play(problem, picks, from, at + 1, sooner, later)
+  } else if problem.end_of(at, later) is some(later_end)
+      and problem.end_of(at, sooner) is some(end) {
+    the_rest_can_play(problem, picks, from, at + 1, if at < from { sooner } else { end }, later_end)
+  }
+}

@@ -55,6 +55,8 @@ spec fn Omission.reports(self, entry: Entry) -> Bool {
 
 // `entries` are in story order.
 pub fn fit(entries: [Entry], pauses: Pauses) -> Plan {
+  claim never panics
+  claim terminates
   claim schedule.are_in_sequence(result.cues.map(cue => cue.slot))
   claim every cue in result.cues {
     cue.slot.is_safe(entries, pauses)
@@ -105,13 +107,10 @@ pub fn fit(entries: [Entry], pauses: Pauses) -> Plan {
   prove problem == Problem { candidates, pauses }
   prove chosen.is_chosen == best_picks(problem)
   prove is_problem_of(problem, entries)
+  proof best_can_all_play(problem, entries, chosen.is_chosen)
   slots = schedule.arrange(entries, chosen.is_chosen, pauses)
   cues = slots.map(slot => cue_for(entries[slot.index], slot))
   prove cues.map(cue => cue.slot) == slots
-  prove every i in 0..entries.size { plays(slots, i) == problem.gets_in(i, 0, 0) } by {
-    only_recorded_get_in(problem, i, 0, 0)
-  }
-
   proof best_has_most_value(problem, entries, slots, 0, 0)
   prove every other: List<Slot> {
     if are_playable(other, entries, pauses) { value_of(other, entries) <= chosen.value }
@@ -174,7 +173,7 @@ pub proof fn advice_is_exact(
   k: Size,
   length: Length,
 ) {
-  require fit(entries, pauses) returns _, fit(cut, pauses) returns _
+  require fit(entries, pauses) returns _, fit(cut, pauses) returns _  // Memory doesn't run out.
 
   spec before = fit(entries, pauses)
   spec after = fit(cut, pauses)

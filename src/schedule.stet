@@ -37,6 +37,13 @@ pub spec fn plays(slots: [Slot], index: Int) -> Bool {
   any slot in slots { slot.index == index }
 }
 
+pub spec fn can_all_play(is_chosen: [Bool], entries: [Entry], pauses: Pauses) -> Bool {
+  any slots: List<Slot> {
+    are_playable(slots, entries, pauses)
+      and every i, is_in in is_chosen { plays(slots, i) == is_in }
+  }
+}
+
 // The total importance of what plays.
 pub spec fn value_of(slots: [Slot], entries: [Entry]) -> Int {
   slots.sum(slot => entries.get(slot.index)?.description.details.importance else 0)
@@ -123,12 +130,9 @@ fn lay_out(entries: [Entry], versions: [Version?], pauses: Pauses) -> List<Slot>
 // The chosen entries have to fit with their briefest recordings. Then each in turn, from the most
 // important down, gets its long recording if they all still fit.
 pub fn arrange(entries: [Entry], is_chosen: [Bool], pauses: Pauses) -> List<Slot> {
-  proved require is_chosen.size == entries.size
+  proved require is_chosen.size == entries.size and can_all_play(is_chosen, entries, pauses)
   claim are_playable(result, entries, pauses)
-  claim every i, entry in entries {
-    plays(result, i) == (is_chosen[i] and entry.description.briefest() is not none)
-  }
-
+  claim every i in 0..entries.size { plays(result, i) == is_chosen[i] }
   claim start_early(result, entries, pauses)
   claim share_spare_room(result, entries, pauses)
 
@@ -137,6 +141,7 @@ pub fn arrange(entries: [Entry], is_chosen: [Bool], pauses: Pauses) -> List<Slot
   })
 
   spec briefest = versions
+  proof briefest_have_room(is_chosen, briefest, entries, pauses)
   var slots = lay_out(entries, versions, pauses) else panic("the chosen descriptions fit")
   by_importance = slots
     .filter(slot => slot.version is :short and entries[slot.index].description.long is not none)

@@ -43,6 +43,7 @@ pub fn advise(candidates: [Candidate], chosen: Selection, pauses: Pauses) -> Lis
     if advice is some(given) { given.is_exact(problem, chosen.is_chosen, i) }
   }
 
+  proof optimum.best_can_play(problem, chosen.is_chosen, 0, 0)
   due = deadlines_of_chosen(candidates, chosen.is_chosen, pauses)
 
   // Three sets of ways to play the story so far: the chosen way, every way, and those that would
@@ -88,7 +89,7 @@ pub fn advise(candidates: [Candidate], chosen: Selection, pauses: Pauses) -> Lis
 // Item `i` is the latest time at which the chosen candidates that follow candidate `i` can begin.
 fn deadlines_of_chosen(candidates: [Candidate], is_chosen: [Bool], pauses: Pauses) -> List<Time> {
   spec problem = Problem { candidates, pauses }
-  proved require is_chosen.size == candidates.size
+  proved require is_chosen.size == candidates.size and problem.can_play(is_chosen, 0, 0)
   claim result.size == candidates.size
   claim every i, deadline in result { is_due(problem, is_chosen, i + 1, deadline) }
 
@@ -99,6 +100,8 @@ fn deadlines_of_chosen(candidates: [Candidate], is_chosen: [Bool], pauses: Pause
 
     due.push(deadline)
     if is_chosen[i] {
+      proof optimum.the_rest_can_play(problem, is_chosen, i, 0, 0, 0)
+      prove candidate.fits_between(pauses, 0, deadline)
       deadline = candidate.last_start(pauses, deadline) else panic("the chosen descriptions fit")
     }
   }

@@ -37,16 +37,68 @@ spec fn is_way_on(
     and every slot in slots { at <= slot.index and free_at <= slot.start_ms }
 }
 
-proof fn only_recorded_get_in(problem: Problem, index: Int, at: Int, free_at: Time) {
-  require 0 <= at <= index < problem.candidates.size
-  decreases index - at
-  claim if problem.gets_in(index, at, free_at) { problem.candidates[index].length is not none }
+// The picked entries from `at` on, with their briefest recordings, each as soon as it can start.
+spec fn briefest_slots(
+  problem: Problem,
+  entries: [Entry],
+  picks: [Bool],
+  at: Size,
+  free_at: Time,
+) -> [Slot] {
+  require entries.size <= 1 << 48  // as any real list is
+  decreases entries.size - at
 
-  if at < index {
-    only_recorded_get_in(problem, index, at + 1, problem.free_after(at, free_at))
-  } else if problem.end_of(at, free_at) is some(end) {
-    prove problem.candidates[at].fits_between(problem.pauses, free_at, end)
+  entry = entries.get(at) else return []
+  if picks.get(at) == true
+      and problem.end_of(at, free_at) is some(end_ms)
+      and entry.description.briefest() is some(version)
+      and entry.description.briefest_ms() is some(length)
+      and length <= end_ms {
+    [Slot { index: at, version, start_ms: end_ms - length, end_ms }]
+      + briefest_slots(problem, entries, picks, at + 1, end_ms)
+  } else {
+    briefest_slots(problem, entries, picks, at + 1, free_at)
   }
+}
+
+proof fn briefest_slots_are_a_way(
+  problem: Problem,
+  entries: [Entry],
+  picks: [Bool],
+  at: Size,
+  free_at: Time,
+) {
+  require is_problem_of(problem, entries),
+    picks.size == entries.size,
+    at <= entries.size,
+    problem.can_play(picks, at, free_at)
+  decreases entries.size - at
+
+  spec slots = briefest_slots(problem, entries, picks, at, free_at)
+  claim is_way_on(slots, problem, entries, at, free_at) and slots.size <= entries.size - at
+  claim every i in at..entries.size { plays(slots, i) == picks[i] }
+
+  if at == entries.size { return }
+  if not picks[at] {
+    briefest_slots_are_a_way(problem, entries, picks, at + 1, free_at)
+  } else if problem.end_of(at, free_at) is some(end) {
+    briefest_slots_are_a_way(problem, entries, picks, at + 1, end)
+    prove problem.candidates[at].fits_between(problem.pauses, free_at, end)
+    prove not problem.candidates[at].fits_between(problem.pauses, free_at, end - 1)
+    rest = briefest_slots(problem, entries, picks, at + 1, end)
+    prove slots.size > 0 and slots[0].index == at and slots[0].end_ms == end and slots[1..] == rest
+    prove slots[0].is_safe(entries, problem.pauses) and free_at <= slots[0].start_ms
+    prove every i in at + 1..entries.size { plays(slots, i) == plays(rest, i) }
+  }
+}
+
+proof fn best_can_all_play(problem: Problem, entries: [Entry], picks: [Bool]) {
+  require is_problem_of(problem, entries), picks.size == entries.size, problem.is_best(picks, 0, 0)
+  require entries.size <= 1 << 48
+  claim schedule.can_all_play(picks, entries, problem.pauses)
+
+  optimum.best_can_play(problem, picks, 0, 0)
+  briefest_slots_are_a_way(problem, entries, picks, 0, 0)
 }
 
 // A way that plays entry `at` can be split into that slot and the rest. The entry's briefest

@@ -29,6 +29,30 @@ spec fn has_room_for(
   }
 }
 
+proof fn briefest_have_room(
+  is_chosen: [Bool],
+  briefest: [Version?],
+  entries: [Entry],
+  pauses: Pauses,
+) {
+  require is_chosen.size == entries.size,
+    briefest.size == entries.size,
+    can_all_play(is_chosen, entries, pauses)
+  require every i, entry in entries {
+    briefest[i] == if is_chosen[i] { entry.description.briefest() } else { none }
+  }
+
+  claim any slots: List<Slot> { has_room_for(slots, briefest, entries, pauses) }
+  claim every i, version in briefest { (version is not none) == is_chosen[i] }
+
+  prove every slots: List<Slot> {
+    if are_playable(slots, entries, pauses)
+        and every i, is_in in is_chosen { plays(slots, i) == is_in } {
+      has_room_for(slots, briefest, entries, pauses)
+    }
+  }
+}
+
 spec fn may_lengthen(entries: [Entry], briefest: [Version?], index: Int) -> Bool {
   briefest.get(index) is some(some(:short))
     and entries.get(index) is some(entry)
