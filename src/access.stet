@@ -4,7 +4,8 @@ import error
 import server/http
 import server/private_rows { Private, Reader }
 import server/saved_state { Tx }
-import ./state { Action, IssuedList, State }
+import ./plan { Fitting }
+import ./state { Action, IssuedList, State, contents }
 import ./story { Description, Entry }
 import ./timeline { Pauses }
 
@@ -37,6 +38,8 @@ pub fn writer_for(state: State, tx: Tx, play: Str, action: Action) -> Viewer {
 
 // A play has no pauses until they've been measured.
 pub fn Viewer.pauses(self, state: State) -> Pauses {
+  claim state.has_pauses(@reader.owner, result)
+
   stored = state.pauses.get(@reader.owner) else return Pauses.empty()
   @open(stored)
 }
@@ -47,8 +50,52 @@ pub fn Viewer.description(self, state: State, id: Str) -> Description {
 
 // Returns all of the play's descriptions, in story order.
 pub fn Viewer.story(self, state: State) -> List<Entry> {
+  claim state.has_story(@reader.owner, result)
+
   rows = state.descriptions.all().under(@reader.owner).to_list()
-  story.in_story_order(rows.map((((_, id), stored)) => Entry { id, description: @open(stored) }))
+  spec play = @reader.owner
+  prove every (key, stored) in rows { key.0 == play and state.descriptions.row(key) == stored }
+  prove every j, later in rows {
+    every i in 0..j { rows[i].0 != later.0 }
+  }
+
+  prove every id: Text {
+    state.descriptions.row((play, id)) is none or any row in rows { row.0.1 == id }
+  }
+
+  var entries = List<Entry>()
+  for done, ((_, id), stored) in rows {
+    invariant entries.size == done and every i, entry in entries {
+      entry.id == rows[i].0.1 and contents(some(rows[i].1), play) == entry.description
+    }
+
+    entries.push(Entry { id, description: @open(stored) })
+  }
+
+  prove story.has_no_id_twice(entries)
+  prove every entry in entries {
+    contents(state.descriptions.row((play, entry.id)), play) == entry.description
+  }
+
+  prove every id: Text {
+    state.descriptions.row((play, id)) is none or any entry in entries { entry.id == id }
+  }
+
+  story.in_story_order(entries)
+}
+
+// Fits the play as it stands.
+pub fn Viewer.fitting(self, state: State) -> Fitting {
+  claim state.has_plan(@reader.owner, result.plan)
+
+  Fitting(@story(state), @pauses(state))
+}
+
+// Whether the play still has the descriptions and the pauses that it was fitted to.
+pub fn Viewer.is_current(self, state: State, fitting: Fitting) -> Bool {
+  claim if result { state.has_plan(@reader.owner, fitting.plan) }
+
+  @story(state) == fitting.entries and @pauses(state) == fitting.pauses
 }
 
 pub fn Viewer.issued_list(self, state: State, performance: Str) -> IssuedList {

@@ -57,8 +57,7 @@ fn view_of(fitted: Plan, url_of: fn(Int, Cue) -> Text) -> PlanView {
 // The working plan isn't stored, so it can't be out of date.
 fn preview(caller: SignedIn<Text>, request: Request, play: Str) -> PlanView {
   database.read(request, state => {
-    viewer = access.viewer_for(state, caller, play)
-    fitted = plan.fit(viewer.story(state), viewer.pauses(state))
+    fitted = access.viewer_for(state, caller, play).fitting(state).plan
     view_of(fitted, (_, cue) => "/plays/{play}/descriptions/{cue.id}/{cue.slot.version}")
   })
 }
@@ -75,11 +74,7 @@ data NewPerformance is Json { name: PerformanceName }
 
 fn issue(caller: SignedIn<Text>, request: Request, play: Str, new: NewPerformance) -> Response {
   // Fit outside the change, since every other writer waits for that.
-  (fitted_entries, fitted_pauses, fitted) = database.read(request, state => {
-    viewer = access.viewer_for(state, caller, play)
-    (entries, pauses) = (viewer.story(state), viewer.pauses(state))
-    (entries, pauses, plan.fit(entries, pauses))
-  })
+  fitting = database.read(request, state => access.viewer_for(state, caller, play).fitting(state))
 
   database.write(request, caller, (state, tx) => {
     viewer = access.writer_for(state, tx, play, :issue)
@@ -87,14 +82,14 @@ fn issue(caller: SignedIn<Text>, request: Request, play: Str, new: NewPerformanc
       fail error.conflict("That performance already has its list.", code: "already_issued")
     }
 
-    if viewer.story(state) != fitted_entries or viewer.pauses(state) != fitted_pauses {
+    if not viewer.is_current(state, fitting) {
       fail error.conflict(
         "The play changed while it was being fitted. Try again.",
         code: "play_changed",
       )
     }
 
-    issued = IssuedList { issued_at: tx.now, plan: fitted }
+    issued = IssuedList { issued_at: tx.now, plan: fitting.plan }
     state.lists.insert((play, new.name), Private(play, issued))
     Created(issued_view(play, new.name, issued)).respond()
   })

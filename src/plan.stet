@@ -45,7 +45,13 @@ pub spec fn Plan.unplayed(self, count: Int) -> [Int] {
   range_list(0, count).filter(i => not plays(@slots(), i))
 }
 
-spec fn Omission.reports(self, entry: Entry) -> Bool {
+spec fn Cue.is_for(self, entry: Entry) -> Bool {
+  @id == entry.id
+    and @label == entry.description.details.label
+    and entry.description.recording(@slot.version) == @recording
+}
+
+spec fn Omission.is_for(self, entry: Entry) -> Bool {
   description = entry.description
   @id == entry.id
     and @label == description.details.label
@@ -53,16 +59,53 @@ spec fn Omission.reports(self, entry: Entry) -> Bool {
     and @duration_ms == description.briefest_ms()
 }
 
+// Each description that has no cue is reported once, and no other is.
+spec fn Plan.reports_the_rest(self, entries: [Entry]) -> Bool {
+  unplayed = @unplayed(entries.size)
+  @omitted.size == unplayed.size and every k, i in unplayed { @omitted[k].is_for(entries[i]) }
+}
+
+// No other way to play the story is worth more, whichever recordings and starts it has.
+spec fn are_most_valuable(slots: [Slot], entries: [Entry], pauses: Pauses) -> Bool {
+  every other: List<Slot> {
+    if are_playable(other, entries, pauses) { value_of(other, entries) <= value_of(slots, entries) }
+  }
+}
+
+// A way that's worth as much doesn't have the first description on which the two differ.
+spec fn win_ties(slots: [Slot], entries: [Entry], pauses: Pauses) -> Bool {
+  every other: List<Slot>, i: Size {
+    if are_playable(other, entries, pauses)
+        and value_of(other, entries) == value_of(slots, entries)
+        and (every j in 0..i { plays(other, j) == plays(slots, j) })
+        and plays(other, i) {
+      plays(slots, i)
+    }
+  }
+}
+
+// All that a plan has to be. `advice_is_exact` says what the last line means for a describer.
+pub spec fn Plan.is_fit_of(self, entries: [Entry], pauses: Pauses) -> Bool {
+  opaque
+  slots = @slots()
+  are_playable(slots, entries, pauses)
+    and (every cue in @cues {
+      entries.get(cue.slot.index) is some(entry) and cue.is_for(entry)
+    })
+    and @reports_the_rest(entries)
+    and @value == value_of(slots, entries)
+    and are_most_valuable(slots, entries, pauses)
+    and win_ties(slots, entries, pauses)
+    and schedule.start_early(slots, entries, pauses)
+    and schedule.share_spare_room(slots, entries, pauses)
+    and @solves(problem_of(entries, pauses))
+}
+
 // `entries` are in story order.
 pub fn fit(entries: [Entry], pauses: Pauses) -> Plan {
   claim never panics
   claim terminates
-  claim schedule.are_in_sequence(result.cues.map(cue => cue.slot))
-  claim every cue in result.cues {
-    cue.slot.is_safe(entries, pauses)
-      and entries[cue.slot.index].id == cue.id
-      and entries[cue.slot.index].description.recording(cue.slot.version) == cue.recording
-  }
+  claim result.is_fit_of(entries, pauses)
 
   // What a listener would notice: two voices at once, or news of what hasn't happened yet.
   claim every i, cue in result.cues {
@@ -75,32 +118,6 @@ pub fn fit(entries: [Entry], pauses: Pauses) -> Plan {
     }
   }
 
-  // No other way to play the story is worth more, whichever recordings and starts it has.
-  claim result.value == value_of(result.slots(), entries)
-  claim every other: List<Slot> {
-    if are_playable(other, entries, pauses) { value_of(other, entries) <= result.value }
-  }
-
-  // One that's worth as much doesn't have the first description on which the two differ.
-  claim every other: List<Slot>, i: Size {
-    if are_playable(other, entries, pauses)
-        and value_of(other, entries) == result.value
-        and (every j in 0..i { plays(other, j) == plays(result.slots(), j) })
-        and plays(other, i) {
-      plays(result.slots(), i)
-    }
-  }
-
-  claim schedule.start_early(result.slots(), entries, pauses)
-  claim schedule.share_spare_room(result.slots(), entries, pauses)
-
-  // Each description that has no cue is reported once, and no other is.
-  claim result.omitted.size == result.unplayed(entries.size).size
-  claim every k, i in result.unplayed(entries.size) { result.omitted[k].reports(entries[i]) }
-
-  // `advice_is_exact` rests on this, and says it in terms of two plans.
-  claim result.solves(problem_of(entries, pauses))
-
   candidates = entries.map(entry => candidate_for(entry.description))
   chosen = selection.choose(candidates, pauses)
   spec problem = problem_of(entries, pauses)
@@ -111,30 +128,14 @@ pub fn fit(entries: [Entry], pauses: Pauses) -> Plan {
   slots = schedule.arrange(entries, chosen.is_chosen, pauses)
   cues = slots.map(slot => cue_for(entries[slot.index], slot))
   prove cues.map(cue => cue.slot) == slots
-  proof best_has_most_value(problem, entries, slots, 0, 0)
-  prove every other: List<Slot> {
-    if are_playable(other, entries, pauses) { value_of(other, entries) <= chosen.value }
-  } by {
-    none_has_more_value(problem, entries, other, 0, 0)
-  }
-
-  prove every other: List<Slot>, i: Size {
-    if are_playable(other, entries, pauses)
-        and value_of(other, entries) == chosen.value
-        and (every j in 0..i { plays(other, j) == plays(slots, j) })
-        and plays(other, i) {
-      plays(slots, i)
-    }
-  } by {
-    best_wins_ties(problem, entries, other, i, 0, 0)
-  }
+  proof best_is_most_valuable(problem, entries, slots)
 
   var omitted = List<Omission>()
   for i, advice in shortening.advise(candidates, chosen, pauses) {
     spec unplayed = range_list(0, i).filter(j => not plays(slots, j))
 
     invariant omitted.size == unplayed.size
-    invariant every k, j in unplayed { omitted[k].reports(entries[j]) }
+    invariant every k, j in unplayed { omitted[k].is_for(entries[j]) }
     invariant every k, j in unplayed { omitted[k].to_fit.is_exact(problem, chosen.is_chosen, j) }
 
     to_fit = advice else continue
@@ -148,7 +149,24 @@ pub fn fit(entries: [Entry], pauses: Pauses) -> Plan {
     })
   }
 
-  Plan { value: chosen.value, cues, omitted }
+  plan = Plan { value: chosen.value, cues, omitted }
+  prove plan.slots() == slots and plan.reports_the_rest(entries) and plan.solves(problem)
+  plan
+}
+
+// A plan, with what it was fitted to.
+pub type Fitting {
+  pub readonly entries: List<Entry>,
+  pub readonly pauses: Pauses,
+  pub readonly plan: Plan,
+}
+  claim @plan.is_fit_of(@entries, @pauses)
+
+pub fn Fitting.new(take entries: List<Entry>, take pauses: Pauses) -> Fitting {
+  claim result.entries == old entries and result.pauses == old pauses
+
+  plan = fit(entries, pauses)
+  Fitting { entries, pauses, plan }
 }
 
 // `cut` is the story once the entry at `index` has new recordings, the briefest of this length.
@@ -170,27 +188,36 @@ pub proof fn advice_is_exact(
   entries: [Entry],
   cut: [Entry],
   pauses: Pauses,
+  before: Plan,
+  after: Plan,
   k: Size,
   length: Length,
 ) {
-  require fit(entries, pauses) returns _, fit(cut, pauses) returns _  // Memory doesn't run out.
-
-  spec before = fit(entries, pauses)
-  spec after = fit(cut, pauses)
-
-  require k < before.omitted.size
+  require before.is_fit_of(entries, pauses), after.is_fit_of(cut, pauses), k < before.omitted.size
 
   spec index = before.unplayed(entries.size)[k]
+  spec advice = before.omitted[k].to_fit
 
   require is_rerecorded(entries, cut, index, length)
 
-  spec advice = before.omitted[k].to_fit
   claim is_within(length, advice.max_ms) == plays(after.slots(), index)
   claim is_within(length, advice.max_ms_keeping_others) == every i in 0..entries.size {
     plays(after.slots(), i) == (i == index or plays(before.slots(), i))
   }
 
-  rerecording_is_exact(entries, cut, pauses, before, after, k, length)
+  prove before.solves(problem_of(entries, pauses)) and after.solves(problem_of(cut, pauses))
+  problem = problem_of(entries, pauses)
+  recut = problem.with_length(index, length)
+  prove advice.is_exact(problem, best_picks(problem), index)
+  prove problem_of(cut, pauses).candidates == recut.candidates
+  prove problem_of(cut, pauses) == recut
+  picks = best_picks(problem).with_item_at(index, true)
+  prove every i in 0..entries.size {
+    picks[i] == (i == index or plays(before.slots(), i))
+      and plays(after.slots(), i) == recut.gets_in(i, 0, 0)
+  }
+
+  prove is_within(length, advice.max_ms_keeping_others) == recut.is_best(picks, 0, 0)
 }
 
 spec fn stands_for(candidate: Candidate, description: Description) -> Bool {

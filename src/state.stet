@@ -4,7 +4,7 @@ import server/private_rows { Private }
 import server/saved_state { Tx }
 import server/store
 import ./plan { Plan }
-import ./story { Description }
+import ./story { Description, Entry }
 import ./timeline { Pauses }
 
 const max_plays_per_owner = 200
@@ -117,6 +117,38 @@ pub fn State.save_description(edit self, play: Str, id: Str, description: Descri
   @descriptions.put((play, id), Private(play, description))
 }
 
+// Only claims use this, so it opens nothing for the running server.
+pub spec fn contents<T: Copy>(row: Private<T>?, play: Str) -> T? {
+  stored = try row
+  stored.read(private_rows.read_as(play))
+}
+
+// These are all of the play's descriptions, each once and in story order, and nothing else.
+pub spec fn State.has_story(self, play: Str, entries: [Entry]) -> Bool {
+  opaque
+  story.is_in_story_order(entries)
+    and story.has_no_id_twice(entries)
+    and (every entry in entries {
+      contents(@descriptions.row((play, entry.id)), play) == entry.description
+    })
+    and every id: Text {
+      @descriptions.row((play, id)) is none or any entry in entries { entry.id == id }
+    }
+}
+
+pub spec fn State.has_pauses(self, play: Str, pauses: Pauses) -> Bool {
+  if @pauses.row(play) is none { return pauses.spans.is_empty() }
+  contents(@pauses.row(play), play) == pauses
+}
+
+// This is the fit of the play as it stands.
+pub spec fn State.has_plan(self, play: Str, fitted: Plan) -> Bool {
+  opaque
+  any entries: List<Entry>, pauses: Pauses {
+    @has_story(play, entries) and @has_pauses(play, pauses) and fitted.is_fit_of(entries, pauses)
+  }
+}
+
 fn belongs_to<T>(row: Private<T>?, play: Str) -> Bool {
   if row is some(stored) { stored.owner == play } else { true }
 }
@@ -182,6 +214,18 @@ pub State is saved_state.Stored {
       and lists.all_changes(before.lists, ((play, _), _, row) => belongs_to(row, play))
     kept_in_own_play = tx.keeps_rule("a row belongs to the play in its key", in_own_play)
     proved require kept_in_own_play
+
+    // A new list is the fit of its play as that stood, and has the time of its change. Fitting is
+    // too slow to repeat here, so this rule is proved and isn't checked.
+    if not tx.skips_proof {
+      proved require every key: (Text, Text) {
+        if lists.row(key) is some(row) and before.lists.row(key) is none {
+          contents(some(row), key.0) is some(issued)
+            and before.has_plan(key.0, issued.plan)
+            and issued.issued_at == tx.now
+        }
+      }
+    }
 
     guard_quotas(before, after, edit tx)
   }

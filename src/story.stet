@@ -91,11 +91,28 @@ pub fn Description.set_recording(edit self, version: Version, take recording: Re
 pub data Entry { id: Text, description: Description }
 
 // Ids rise as descriptions are added, so the one that was added first wins a complete tie.
-pub fn in_story_order(take entries: List<Entry>) -> List<Entry> {
-  claim is_permutation(result, old entries)
-  claim every i in 1..result.size {
-    result[i - 1].description.details.position <= result[i].description.details.position
+spec fn Entry.may_precede(self, other: Entry) -> Bool {
+  (mine, theirs) = (@description.details, other.description.details)
+  if mine.position != theirs.position { return mine.position < theirs.position }
+  if mine.earliest_ms != theirs.earliest_ms { return mine.earliest_ms < theirs.earliest_ms }
+  @id <= other.id
+}
+
+pub spec fn is_in_story_order(entries: [Entry]) -> Bool {
+  every j, later in entries {
+    every i in 0..j { entries[i].may_precede(later) }
   }
+}
+
+pub spec fn has_no_id_twice(entries: [Entry]) -> Bool {
+  every j, later in entries {
+    every i in 0..j { entries[i].id != later.id }
+  }
+}
+
+pub fn in_story_order(take entries: List<Entry>) -> List<Entry> {
+  claim is_permutation(result, old entries) and is_in_story_order(result)
+  claim if has_no_id_twice(old entries) { has_no_id_twice(result) }
 
   entries.sort_by(entry => {
     details = entry.description.details

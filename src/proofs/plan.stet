@@ -198,39 +198,30 @@ proof fn best_wins_ties(
   }
 }
 
-proof fn rerecording_is_exact(
-  entries: [Entry],
-  cut: [Entry],
-  pauses: Pauses,
-  before: Plan,
-  after: Plan,
-  k: Size,
-  length: Length,
-) {
-  require before.solves(problem_of(entries, pauses)),
-    after.solves(problem_of(cut, pauses)),
-    k < before.omitted.size
+proof fn best_is_most_valuable(problem: Problem, entries: [Entry], slots: [Slot]) {
+  spec pauses = problem.pauses
 
-  spec index = before.unplayed(entries.size)[k]
+  require is_way_on(slots, problem, entries, 0, 0)
+  require every i in 0..entries.size { plays(slots, i) == problem.gets_in(i, 0, 0) }
 
-  require is_rerecorded(entries, cut, index, length)
+  claim value_of(slots, entries) == problem.most_value(0, 0)
+  claim are_most_valuable(slots, entries, pauses) and win_ties(slots, entries, pauses)
 
-  spec advice = before.omitted[k].to_fit
-  claim plays(after.slots(), index) == is_within(length, advice.max_ms)
-  claim is_within(length, advice.max_ms_keeping_others) == every i in 0..entries.size {
-    plays(after.slots(), i) == (i == index or plays(before.slots(), i))
+  best_has_most_value(problem, entries, slots, 0, 0)
+  prove every other: List<Slot> {
+    if are_playable(other, entries, pauses) { value_of(other, entries) <= problem.most_value(0, 0) }
+  } by {
+    none_has_more_value(problem, entries, other, 0, 0)
   }
 
-  problem = problem_of(entries, pauses)
-  recut = problem.with_length(index, length)
-  prove advice.is_exact(problem, best_picks(problem), index)
-  prove problem_of(cut, pauses).candidates == recut.candidates
-  prove problem_of(cut, pauses) == recut
-  picks = best_picks(problem).with_item_at(index, true)
-  prove every i in 0..entries.size {
-    picks[i] == (i == index or plays(before.slots(), i))
-      and plays(after.slots(), i) == recut.gets_in(i, 0, 0)
+  prove every other: List<Slot>, i: Size {
+    if are_playable(other, entries, pauses)
+        and value_of(other, entries) == problem.most_value(0, 0)
+        and (every j in 0..i { plays(other, j) == plays(slots, j) })
+        and plays(other, i) {
+      plays(slots, i)
+    }
+  } by {
+    best_wins_ties(problem, entries, other, i, 0, 0)
   }
-
-  prove is_within(length, advice.max_ms_keeping_others) == recut.is_best(picks, 0, 0)
 }
