@@ -14,9 +14,8 @@ pub check Viewer { reader: Reader }
 
 // To anyone outside its crew, a play doesn't exist.
 pub fn viewer_for(state: State, caller: http.SignedIn<Text>, play: Str) -> Viewer {
-  claim if succeeds {
-    result.reader.owner == play and state.role(caller.id, play) is not none
-  }
+  claim succeeds == (state.role(caller.id, play) is not none)
+  claim if succeeds { result.reader.owner == play }
 
   _ = error.found(state.role(caller.id, play))
   Viewer { reader: private_rows.read_as(play) }
@@ -24,9 +23,8 @@ pub fn viewer_for(state: State, caller: http.SignedIn<Text>, play: Str) -> Viewe
 
 // Fails unless the member who's making this change may take `action` in the play.
 pub fn writer_for(state: State, tx: Tx, play: Str, action: Action) -> Viewer {
-  claim if succeeds {
-    result.reader.owner == play and state.allows(tx.user_id, play, action)
-  }
+  claim succeeds == state.allows(tx.user_id, play, action)
+  claim if succeeds { result.reader.owner == play }
 
   _ = error.found(state.role(tx.user_id, play))
   if not state.allows(tx.user_id, play, action) {
@@ -34,6 +32,38 @@ pub fn writer_for(state: State, tx: Tx, play: Str, action: Action) -> Viewer {
   }
 
   Viewer { reader: private_rows.read_as(play) }
+}
+
+// An outsider gets the same refusal in any two states, so it says nothing about the play, not even
+// that there is one.
+pub fn refuses_outsiders_alike(
+  one: State,
+  other: State,
+  caller: http.SignedIn<Text>,
+  tx: Tx,
+  play: Str,
+  action: Action,
+) -> ProofOnly<Bool> fails nothing {
+  claim result
+
+  for member in [caller.id[..], tx.user_id[..]] {
+    if one.role(member, play) is not none or other.role(member, play) is not none {
+      return proof_only(true)
+    }
+  }
+
+  reads =
+    (refusal(() => viewer_for(one, caller, play)), refusal(() => viewer_for(other, caller, play)))
+  writes = (
+    refusal(() => writer_for(one, tx, play, action)),
+    refusal(() => writer_for(other, tx, play, action)),
+  )
+  proof_only(identical(reads.0, reads.1) and identical(writes.0, writes.1))
+}
+
+fn refusal(admit: fn() -> Viewer fails error.Error) -> error.Error? {
+  _ = admit() catch refused { return refused }
+  none
 }
 
 // A play has no pauses until they've been measured.

@@ -325,6 +325,46 @@ test "an omitted description gets in once it's cut as the plan says" with scenar
   })
 }
 
+test "the plan and an issued list say which description each cue and omission is" with scenarios {
+  with_server(() => {
+    play = new_production("ann")
+    _ = play.measure([(1_000, 7_000)])
+    duel = play.add_recorded(
+      Draft { label: "Duel", position: 3, importance: 9 },
+      long: 4_000,
+      short: 2_000,
+    )
+    ghost = play.add_recorded(
+      Draft { label: "Ghost", position: 1, importance: 4 },
+      long: 3_000,
+      short: 1_500,
+    )
+    storm = play.add_recorded(
+      Draft { label: "Storm", position: 2, importance: 3 },
+      long: 5_000,
+      short: 2_600,
+    )
+    issued = play.issue("opening")
+    expect issued.text_at("name") == "opening" and issued.is_time_near("issued_at", 0s)
+
+    for reply in [play.get("/plan"), issued] {
+      cues = List.filled_by(reply.int_at("cues.size"), i => {
+        ["number", "id", "label", "version", "start_ms", "end_ms"]
+          .map(field => reply.text_at("cues.{i}.{field}"))
+          .join(" ")
+      })
+
+      expect cues == ["1 {ghost} Ghost short 1000 2500", "2 {duel} Duel long 2500 6500"]
+      expect reply.int_at("value") == 13 and reply.int_at("omitted.size") == 1
+      omitted = ["id", "label", "importance", "duration_ms"].map(
+        field => reply.text_at("omitted.0.{field}")
+      )
+      expect omitted.join(" ") == "{storm} Storm 3 2600"
+      expect reply.json_at("omitted.0.to_fit") == `{"max_ms":2500,"max_ms_keeping_others":2500}`
+    }
+  })
+}
+
 test "a length that doesn't exist is null, in the plan and in an issued list" with scenarios {
   with_server(() => {
     play = new_production("ann")
@@ -472,6 +512,17 @@ test "nobody outside the crew can tell that a list was issued" with scenarios {
       outsiders: [bo, anonymous()],
       () => play.issue("opening"),
     )
+  })
+}
+
+test "nobody outside the crew can tell that a play has pauses or descriptions" with scenarios {
+  set_time_limit(5m)
+  two_worlds.run(with_server, worlds => {
+    (play, bo) = (new_production("ann"), sign_up("bo").client)
+    _ = worlds.secretly(owner: play.client, outsiders: [bo], () => {
+      _ = play.measure([(0, 9)])
+      play.describe(Draft { label: "Ghost" })
+    })
   })
 }
 

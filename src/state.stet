@@ -83,6 +83,8 @@ pub fn State.allows(self, member: Str, play: Str, action: Action) -> Bool {
 
 // Returns the play only if the member is on its crew.
 pub fn State.play_of(self, member: Str, id: Str) -> Play? {
+  claim (result is none) == (@role(member, id) is none)
+
   play = try @plays.get(id)
   if play.crew.has(member) { play } else { none }
 }

@@ -29,6 +29,11 @@ pub data Overlap { at_ms: Time }
 // Takes the spans in any order.
 pub fn Pauses.new(measured: [Span]) -> Pauses {
   claim if succeeds { is_permutation(result.spans, measured) }
+  claim succeeds == every j, span in measured {
+    every i in 0..j {
+      measured[i].end_ms <= span.start_ms or span.end_ms <= measured[i].start_ms
+    }
+  }
 
   spans = measured.sorted_by(span => span.start_ms)
   for i in 1..spans.size {
