@@ -78,11 +78,6 @@ pub proof fn sooner_ends_sooner(problem: Problem, at: Int, sooner: Time, later: 
   claim if problem.end_of(at, later) is some(later_end) {
     problem.end_of(at, sooner) is some(sooner_end) and sooner_end <= later_end
   }
-
-  if problem.end_of(at, later) is some(later_end) {
-    prove problem.candidates[at].fits_between(problem.pauses, later, later_end)
-    prove problem.candidates[at].fits_between(problem.pauses, sooner, later_end)
-  }
 }
 
 // Starting later never helps.
@@ -93,7 +88,6 @@ pub proof fn sooner_is_better(problem: Problem, at: Int, sooner: Time, later: Ti
 
   if 0 <= at < problem.candidates.size {
     sooner_is_better(problem, at + 1, sooner, later)
-    sooner_ends_sooner(problem, at, sooner, later)
     if problem.end_of(at, later) is some(later_end) {
       if problem.end_of(at, sooner) is some(sooner_end) {
         sooner_is_better(problem, at + 1, sooner_end, later_end)
@@ -108,7 +102,6 @@ pub proof fn best_can_play(problem: Problem, picks: [Bool], at: Int, free_at: Ti
   claim problem.can_play(picks, at, free_at)
 
   if at < picks.size {
-    best_goes_on(problem, picks, at, free_at)
     best_can_play(problem, picks, at + 1, problem.free_after(at, free_at))
   }
 }
@@ -118,11 +111,6 @@ pub proof fn best_goes_on(problem: Problem, picks: [Bool], at: Int, free_at: Tim
   claim problem.is_best(picks, at, free_at)
     == (picks[at] == problem.takes(at, free_at)
       and problem.is_best(picks, at + 1, problem.free_after(at, free_at)))
-
-  prove problem.gets_in(at, at, free_at) == problem.takes(at, free_at)
-  prove every i in at + 1..picks.size {
-    problem.gets_in(i, at, free_at) == problem.gets_in(i, at + 1, problem.free_after(at, free_at))
-  }
 }
 
 // Clips that fit still do with more time, and without those before `from`.
@@ -139,7 +127,6 @@ pub proof fn the_rest_can_play(
   claim problem.can_play(picks, max(from, at), sooner)
 
   if at >= picks.size { return }
-  sooner_ends_sooner(problem, at, sooner, later)
   if not picks[at] {
     the_rest_can_play(problem, picks, from, at + 1, sooner, later)
   } else if problem.end_of(at, later) is some(later_end)

@@ -205,12 +205,9 @@ pub proof fn advice_is_exact(
     plays(after.slots(), i) == (i == index or plays(before.slots(), i))
   }
 
-  prove before.solves(problem_of(entries, pauses)) and after.solves(problem_of(cut, pauses))
   problem = problem_of(entries, pauses)
   recut = problem.with_length(index, length)
-  prove advice.is_exact(problem, best_picks(problem), index)
   prove problem_of(cut, pauses).candidates == recut.candidates
-  prove problem_of(cut, pauses) == recut
   picks = best_picks(problem).with_item_at(index, true)
   prove every i in 0..entries.size {
     picks[i] == (i == index or plays(before.slots(), i))

@@ -108,7 +108,6 @@ fn lay_out(entries: [Entry], versions: [Version?], pauses: Pauses) -> List<Slot>
       slot.index < index and slot.end_ms <= free_at and versions[slot.index] == slot.version
     }
 
-    invariant every i in 0..index { plays(slots, i) == (versions[i] is not none) }
     invariant free_at == (slots.last()?.end_ms else 0) and start_early(slots, entries, pauses)
     invariant every other: List<Slot> {
       if has_room_for(other, versions, entries, pauses) {
@@ -159,11 +158,8 @@ pub fn arrange(entries: [Entry], is_chosen: [Bool], pauses: Pauses) -> List<Slot
     every j in 0..k { outranks(entries, by_importance[j].index, later.index) }
   }
 
-  prove is_queue(by_importance, briefest, entries)
   for done, slot in by_importance {
-    invariant are_playable(slots, entries, pauses)
-      and start_early(slots, entries, pauses)
-      and play_versions(slots, versions)
+    // Each that has had its turn is long, or could only be at the cost of one that outranks it.
     invariant have_had_turns(by_importance, done, briefest, versions, entries, pauses)
 
     spec before = versions

@@ -136,13 +136,11 @@ pub fn choose(candidates: [Candidate], pauses: Pauses) -> Selection {
     invariant every k, later in after { are_deadlines(later, problem, candidates.size - k) }
 
     earlier = with_earlier(candidate, deadlines, pauses)
-    prove are_deadlines(earlier, problem, at)
     after.push(replace(edit deadlines, earlier))
   }
 
   after.reverse()
   value = deadlines.size - 1
-  prove allows(deadlines, 0, value) and not allows(deadlines, 0, value + 1)
   prove value == problem.most_value(0, 0)
   prove every i, later in after { are_deadlines(later, problem, i + 1) }
 
@@ -155,9 +153,7 @@ pub fn choose(candidates: [Candidate], pauses: Pauses) -> Selection {
       not is_chosen[j] and problem.gets_in(j, 0, 0) == problem.gets_in(j, i, free_at)
     }
 
-    prove problem.end_of(i, free_at) == candidate.first_end(pauses, free_at)
     end = candidate.first_end(pauses, free_at) else continue
-    prove allows(after[i], end, missing - candidate.importance) == problem.takes(i, free_at)
     if after[i].get(missing - candidate.importance) is some(deadline) and end <= deadline {
       is_chosen[i] = true
       free_at = end

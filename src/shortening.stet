@@ -101,7 +101,6 @@ fn deadlines_of_chosen(candidates: [Candidate], is_chosen: [Bool], pauses: Pause
     due.push(deadline)
     if is_chosen[i] {
       proof optimum.the_rest_can_play(problem, is_chosen, i, 0, 0, 0)
-      prove candidate.fits_between(pauses, 0, deadline)
       deadline = candidate.last_start(pauses, deadline) else panic("the chosen descriptions fit")
     }
   }
@@ -137,12 +136,6 @@ fn best_of(take finishes: Finishes, others: Finishes) -> Finishes {
   claim never_fall(result) and result == soonest(old finishes, others)
 
   for value, other in others {
-    invariant finishes.size == max((old finishes).size, value)
-    invariant every v in value..finishes.size { finishes[v] == (old finishes)[v] }
-    invariant every v in 0..value {
-      finishes[v] == min((old finishes).get(v) else others[v], others[v])
-    }
-
     if value < finishes.size {
       finishes[value] = min(finishes[value], other)
     } else {
@@ -176,13 +169,6 @@ fn room_for(
 
     deadline = after.get(max(needed - value, 0)) else continue
     windows.push(candidate.window(finish, deadline))
-  }
-
-  spec first = max(needed - after.size + 1, 0)
-  prove every value, finish in before {
-    if after.get(max(needed - value, 0)) is some(deadline) {
-      windows[value - first] == candidate.window(finish, deadline)
-    }
   }
 
   pauses.longest_silence(windows)

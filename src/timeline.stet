@@ -132,8 +132,9 @@ pub fn Pauses.longest_silence(self, windows: [(Time, Time)]) -> Time {
 
   var longest: Time = 0, next = 0
   for at, (from, until) in windows {
-    invariant 0 <= next <= @spans.size
     invariant longest == 0 or any window in windows { @has_room(longest, window.0, window.1) }
+
+    // No window that's done, and no pause that's been passed, has a longer silence to give.
     invariant every w, window in windows {
       every p, pause in @spans {
         if w < at or p < next { pause.overlap(window) <= longest }
@@ -142,12 +143,6 @@ pub fn Pauses.longest_silence(self, windows: [(Time, Time)]) -> Time {
 
     while @spans.get(next) is some(pause) {
       invariant 0 <= next <= @spans.size
-      invariant longest == 0 or any window in windows { @has_room(longest, window.0, window.1) }
-      invariant every w, window in windows {
-        every p, span in @spans {
-          if w < at or p < next { span.overlap(window) <= longest }
-        }
-      }
 
       longest = max(longest, min(until, pause.end_ms) - max(from, pause.start_ms))
       if pause.end_ms > until { break }

@@ -48,7 +48,6 @@ proof fn reaches_less(
     optimum.sooner_is_better(cut, at, sooner, later)
   } else {
     reaches_less(cut, index, at + 1, sooner, later, less, more)
-    optimum.sooner_ends_sooner(cut, at, sooner, later)
     if cut.end_of(at, later) is some(later_end) and cut.end_of(at, sooner) is some(sooner_end) {
       importance = cut.candidates[at].importance
       reaches_less(cut, index, at + 1, sooner_end, later_end, less - importance, more - importance)
@@ -86,29 +85,17 @@ proof fn gets_in_by_beating_or_tying(
   claim cut.gets_in(index, at, free_at)
     == (reaches(cut, index, at, free_at, value + 1) or wins_a_tie(problem, cut, index, at, free_at))
 
+  // The cut loses no value, and whatever it gains comes from a selection that has the candidate.
   prove is_recut(cut, problem, index)
   cut_loses_nothing(problem, cut, index, at, free_at)
   cut_loses_nothing(cut, problem, index, at, free_at)
   reaches_and_best(cut, index, at, free_at, value + 1)
-  if cut.most_value(at, free_at) > value { return }
-  prove not reaches(cut, index, at, free_at, value + 1)
-  if at == index {
-    rest_is_worth_the_same(problem, cut, index, at + 1, free_at)
-    prove cut.takes(at, free_at) == reaches_playing(cut, index, at, free_at, value)
-    prove not wins_a_tie(problem, cut, index, at + 1, free_at)
-    return
-  }
+  if cut.most_value(at, free_at) > value or at == index { return }
 
   next = problem.free_after(at, free_at)
   gets_in_by_beating_or_tying(problem, cut, index, at + 1, next)
   cut_loses_nothing(problem, cut, index, at + 1, next)
-  prove cut.gets_in(index, at + 1, next) == wins_a_tie(problem, cut, index, at + 1, next)
-  if problem.takes(at, free_at) {
-    prove cut.takes(at, free_at)
-  } else if problem.end_of(at, free_at) is some(end) {
-    cut_loses_nothing(cut, problem, index, at + 1, end)
+  if not problem.takes(at, free_at) and problem.end_of(at, free_at) is some(end) {
     reaches_and_best(cut, index, at + 1, end, value - problem.candidates[at].importance)
-    prove cut.takes(at, free_at) == reaches_playing(cut, index, at, free_at, value)
-    prove if cut.takes(at, free_at) { cut.gets_in(index, at + 1, end) }
   }
 }

@@ -139,10 +139,6 @@ proof fn soonest_reaches(
     == (any_reaches_playing(some_ways, cut, index, at, needed)
       or any_reaches_playing(others, cut, index, at, needed))
 
-  prove every value, finish in both {
-    some_ways.get(value) == finish or others.get(value) == finish
-  }
-
   sooner_ways_reach(both, some_ways, cut, index, at, needed)
   sooner_ways_reach(both, others, cut, index, at, needed)
 }
@@ -163,7 +159,6 @@ proof fn next_reaches(
       or any_reaches(skipping, cut, index, at + 1, needed))
 
   importance = cut.candidates[at].importance
-  prove every value, finish in skipping { ends_by(next, value, finish) }
   sooner_ways_reach(next, skipping, cut, index, at + 1, needed)
   prove every value, finish in next {
     if reaches(cut, index, at + 1, finish, needed - value) {
@@ -171,17 +166,11 @@ proof fn next_reaches(
         or any_reaches(skipping, cut, index, at + 1, needed)
     }
   } by {
-    prove ends_by(next, value, finish)
-    if ends_by(skipping, value, finish) {
-      reaches_less(cut, index, at + 1, skipping[value], finish, needed - value, needed - value)
-    } else {
+    if ends_by(skipping, value, finish) {} else {
       earlier = max(value - importance, 0)
-      prove can_follow(playing, cut.candidates[at], cut.pauses, value, finish)
       if cut.end_of(at, playing[earlier]) is some(end) {
         reaches_less(cut, index, at + 1, end, finish, needed - earlier - importance, needed - value)
       }
-
-      prove reaches_playing(cut, index, at, playing[earlier], needed - earlier)
     }
   }
 
@@ -193,7 +182,6 @@ proof fn next_reaches(
     if cut.end_of(at, finish) is some(end) {
       later = value + importance
       prove can_follow(playing, cut.candidates[at], cut.pauses, later, end)
-      prove ends_by(next, later, end)
       reaches_less(cut, index, at + 1, next[later], end, needed - later, needed - later)
     }
   }
@@ -231,8 +219,6 @@ proof fn room_reaches(
 
     if cut.end_of(index, finish) is some(end) {
       rest_is_worth_the_same(problem, cut, index, index + 1, end)
-      prove (after.get(missing) is some(deadline) and end <= deadline)
-        == (missing <= problem.most_value(index + 1, end))
     }
   }
 }

@@ -25,14 +25,6 @@ proof fn joining_goes_on(problem: Problem, is_chosen: [Bool], at: Int, free_at: 
   require is_chosen[at] == problem.takes(at, free_at),
     decides_who_joins(problem, is_chosen, at, free_at)
   claim decides_who_joins(problem, is_chosen, at + 1, problem.free_after(at, free_at))
-
-  prove every index in at + 1..is_chosen.size {
-    every length: Length {
-      problem.with_length(index, length).end_of(at, free_at) == problem.end_of(at, free_at)
-    }
-  } by {
-    with_length_is_recut(problem, index, length)
-  }
 }
 
 proof fn rest_plays_the_same(
@@ -79,7 +71,6 @@ proof fn cut_gains_no_more(
 
   if at < problem.candidates.size {
     cut_gains_no_more(problem, cut, index, at + 1, sooner, later)
-    optimum.sooner_ends_sooner(problem, at, sooner, later)
     if cut.end_of(at, later) is some(later_end) {
       if at == index {
         cut_gains_no_more(problem, cut, index, at + 1, sooner, later_end)
@@ -113,7 +104,6 @@ proof fn joins_if_it_fits(
 
   if at < is_chosen.size {
     optimum.best_goes_on(problem, is_chosen, at, sooner)
-    optimum.best_goes_on(cut, picks, at, later)
     optimum.sooner_ends_sooner(problem, at, sooner, later)
     if picks[at] {
       if cut.end_of(at, later) is some(later_end) {
@@ -128,7 +118,6 @@ proof fn joins_if_it_fits(
           later_end,
         )
         cut_gains_no_more(problem, cut, index, at + 1, sooner, later)
-        prove cut.takes(at, later)
       }
     } else {
       joins_if_it_fits(problem, cut, is_chosen, picks, index, at + 1, sooner, later)
@@ -136,8 +125,6 @@ proof fn joins_if_it_fits(
           and problem.end_of(at, sooner) is some(sooner_end) {
         cut_gains_no_more(problem, cut, index, at + 1, sooner_end, later_end)
       }
-
-      prove not cut.takes(at, later)
     }
   }
 }
@@ -165,14 +152,10 @@ proof fn spare_decides(
     (length <= spare) == problem.with_length(index, length).is_best(picks, 0, 0)
   } by {
     cut = problem.with_length(index, length)
-    with_length_is_recut(problem, index, length)
-    prove (length <= spare) == cut.candidates[index].fits_between(cut.pauses, free_at, due)
     if cut.end_of(index, free_at) is some(end) {
       rest_plays_the_same(problem, cut, is_chosen, index, index + 1, end)
     }
 
-    prove (length <= spare) == cut.can_play(picks, index, free_at)
-    prove (length <= spare) == cut.can_play(picks, 0, 0)
     if length <= spare {
       joins_if_it_fits(problem, cut, is_chosen, picks, index, 0, 0, 0)
     }

@@ -83,12 +83,6 @@ proof fn briefest_slots_are_a_way(
     briefest_slots_are_a_way(problem, entries, picks, at + 1, free_at)
   } else if problem.end_of(at, free_at) is some(end) {
     briefest_slots_are_a_way(problem, entries, picks, at + 1, end)
-    prove problem.candidates[at].fits_between(problem.pauses, free_at, end)
-    prove not problem.candidates[at].fits_between(problem.pauses, free_at, end - 1)
-    rest = briefest_slots(problem, entries, picks, at + 1, end)
-    prove slots.size > 0 and slots[0].index == at and slots[0].end_ms == end and slots[1..] == rest
-    prove slots[0].is_safe(entries, problem.pauses) and free_at <= slots[0].start_ms
-    prove every i in at + 1..entries.size { plays(slots, i) == plays(rest, i) }
   }
 }
 
@@ -99,22 +93,6 @@ proof fn best_can_all_play(problem: Problem, entries: [Entry], picks: [Bool]) {
 
   optimum.best_can_play(problem, picks, 0, 0)
   briefest_slots_are_a_way(problem, entries, picks, 0, 0)
-}
-
-// A way that plays entry `at` can be split into that slot and the rest. The entry's briefest
-// recording, started as soon as it can be, ends in time for the rest.
-proof fn split_first(problem: Problem, entries: [Entry], slots: [Slot], at: Int, free_at: Time) {
-  require is_way_on(slots, problem, entries, at, free_at), plays(slots, at)
-  claim slots.size > 0 and at < entries.size
-  claim problem.end_of(at, free_at) is some(end)
-    and is_way_on(slots[1..], problem, entries, at + 1, end)
-  claim value_of(slots, entries)
-    == problem.candidates[at].importance + value_of(slots[1..], entries)
-  claim every i in at + 1..entries.size { plays(slots, i) == plays(slots[1..], i) }
-
-  prove slots[0].index == at
-  prove slots[0].is_safe(entries, problem.pauses)
-  prove problem.candidates[at].fits_between(problem.pauses, free_at, slots[0].end_ms)
 }
 
 proof fn none_has_more_value(
@@ -128,12 +106,7 @@ proof fn none_has_more_value(
   decreases entries.size - at
   claim value_of(slots, entries) <= problem.most_value(at, free_at)
 
-  if at == entries.size {
-    prove slots.size == 0 by {
-      if slots.size > 0 { prove slots[0].is_safe(entries, problem.pauses) }
-    }
-  } else if plays(slots, at) {
-    split_first(problem, entries, slots, at, free_at)
+  if at == entries.size {} else if plays(slots, at) {
     if problem.end_of(at, free_at) is some(end) {
       none_has_more_value(problem, entries, slots[1..], at + 1, end)
     }
@@ -154,14 +127,8 @@ proof fn best_has_most_value(
   decreases entries.size - at
   claim value_of(slots, entries) == problem.most_value(at, free_at)
 
-  if at == entries.size {
-    prove slots.size == 0 by {
-      if slots.size > 0 { prove slots[0].is_safe(entries, problem.pauses) }
-    }
-  } else {
-    prove plays(slots, at) == problem.gets_in(at, at, free_at)
+  if at == entries.size {} else {
     if plays(slots, at) {
-      split_first(problem, entries, slots, at, free_at)
       best_has_most_value(problem, entries, slots[1..], at + 1, problem.free_after(at, free_at))
     } else {
       best_has_most_value(problem, entries, slots, at + 1, free_at)
@@ -184,16 +151,13 @@ proof fn best_wins_ties(
   claim problem.gets_in(index, at, free_at)
 
   if plays(slots, at) {
-    split_first(problem, entries, slots, at, free_at)
     if problem.end_of(at, free_at) is some(end) {
       none_has_more_value(problem, entries, slots[1..], at + 1, end)
-      prove problem.takes(at, free_at)
       if at < index {
         best_wins_ties(problem, entries, slots[1..], index, at + 1, end)
       }
     }
   } else {
-    prove not problem.gets_in(at, at, free_at)
     best_wins_ties(problem, entries, slots, index, at + 1, free_at)
   }
 }

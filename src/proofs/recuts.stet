@@ -20,15 +20,6 @@ proof fn with_length_is_recut(problem: Problem, index: Int, length: Length) {
 
   spec cut = problem.with_length(index, length)
   claim is_recut(problem, cut, index)
-
-  prove every at in 0..problem.candidates.size {
-    every free_at: Time {
-      at == index or cut.end_of(at, free_at) == problem.end_of(at, free_at)
-    }
-  } by {
-    unfold cut.end_of(at, free_at)
-    unfold problem.end_of(at, free_at)
-  }
 }
 
 proof fn rest_is_worth_the_same(
@@ -59,7 +50,5 @@ proof fn cut_loses_nothing(problem: Problem, cut: Problem, index: Int, at: Int, 
 
   if at < index {
     cut_loses_nothing(problem, cut, index, at + 1, problem.free_after(at, free_at))
-  } else {
-    rest_is_worth_the_same(problem, cut, index, at + 1, free_at)
   }
 }

@@ -44,13 +44,6 @@ proof fn briefest_have_room(
 
   claim any slots: List<Slot> { has_room_for(slots, briefest, entries, pauses) }
   claim every i, version in briefest { (version is not none) == is_chosen[i] }
-
-  prove every slots: List<Slot> {
-    if are_playable(slots, entries, pauses)
-        and every i, is_in in is_chosen { plays(slots, i) == is_in } {
-      has_room_for(slots, briefest, entries, pauses)
-    }
-  }
 }
 
 spec fn may_lengthen(entries: [Entry], briefest: [Version?], index: Int) -> Bool {
@@ -127,26 +120,6 @@ proof fn refused_is_crowded_out(
   require every other: List<Slot> { not has_room_for(other, longer, entries, pauses) }
 
   claim is_crowded_out(index, versions, entries, pauses)
-
-  prove every other: List<Slot> {
-    if are_playable(other, entries, pauses)
-        and (every i, version in versions { plays(other, i) == (version is not none) })
-        and plays_long(other, index)
-        and (every i, version in versions {
-          if outranks(entries, i, index) and version is some(:long) { plays_long(other, i) }
-        }) {
-      has_room_for(other, longer, entries, pauses)
-    }
-  } by {
-    prove every i, entry in entries {
-      if longer[i] is some(version) and entry.description.duration(version) is some(length) {
-        any slot in other { slot.index == i and slot.start_ms + length <= slot.end_ms }
-      }
-    } by {
-      prove plays(other, i)
-      cases longer[i] is some(:long) and plays_long(other, i)
-    }
-  }
 }
 
 proof fn turn_is_taken(
@@ -170,17 +143,7 @@ proof fn turn_is_taken(
 
   claim have_had_turns(queue, done + 1, briefest, after, entries, pauses)
 
-  prove before[index] is some(:short)
-  if after == longer {
-    prove every k, slot in queue {
-      if is_crowded_out(slot.index, before, entries, pauses) {
-        is_crowded_out(slot.index, after, entries, pauses)
-      }
-    }
-  } else {
-    prove after == before
-    refused_is_crowded_out(index, before, entries, pauses)
-  }
+  if after != longer { refused_is_crowded_out(index, before, entries, pauses) }
 }
 
 proof fn turns_share_room(
@@ -195,12 +158,9 @@ proof fn turns_share_room(
   require have_had_turns(queue, queue.size, briefest, versions, entries, pauses)
   claim share_spare_room(slots, entries, pauses)
 
-  prove every i, version in versions { plays_long(slots, i) == (version is some(:long)) }
   prove every i, entry in entries {
     if versions[i] is some(:short) and entry.description.long is not none {
       is_crowded_out(i, versions, entries, pauses)
     }
-  } by {
-    prove may_lengthen(entries, briefest, i) and plays(queue, i)
   }
 }

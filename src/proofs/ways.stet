@@ -72,9 +72,7 @@ proof fn ways_begin(ways: Ways, problem: Problem, chosen: Selection) {
           == (ways.can_beat(problem, cut, index) or ways.can_win_a_tie(problem, cut, index))
     }
   } by {
-    with_length_is_recut(problem, index, length)
     gets_in_by_beating_or_tying(problem, problem.with_length(index, length), index, 0, 0)
-    prove ways.possible[0] == 0
   }
 }
 
@@ -90,20 +88,6 @@ proof fn chosen_way_goes_on(
     is_next(current, before, [], problem.candidates[at], problem.pauses)
   claim is_chosen_way(problem, is_chosen, at + 1, current)
     and current[0] == problem.free_after(at, before[0])
-
-  optimum.best_goes_on(problem, is_chosen, at, before[0])
-  candidate = problem.candidates[at]
-  end = problem.free_after(at, before[0])
-  size = before.size + candidate.importance
-  prove problem.end_of(at, before[0]) == end
-  prove can_follow(before, candidate, problem.pauses, size - 1, end)
-  prove ends_by(current, size - 1, end)
-  prove current.size == size
-  prove every value, finish in current { finish == end } by {
-    prove ends_by(current, value, finish)
-    prove can_follow(before, candidate, problem.pauses, value, end)
-    prove ends_by(current, value, end)
-  }
 }
 
 proof fn chosen_way_reaches(
@@ -121,7 +105,6 @@ proof fn chosen_way_reaches(
   claim any_reaches_playing(current, cut, index, at, total)
     == reaches_playing(cut, index, at, current[0], missing)
 
-  prove current[current.size - 1] == current[0]
   prove every value, finish in current {
     if reaches_playing(cut, index, at, finish, total - value) {
       reaches_playing(cut, index, at, finish, missing)
@@ -153,7 +136,6 @@ proof fn next_decides_the_same(
   optimum.best_goes_on(problem, is_chosen, at, ways.free_at())
   next_reaches(next.possible, ways.possible, ways.possible, cut, index, at, total + 1)
   reaches_playing_or_not(ways.possible, cut, index, at, total + 1)
-  reaches_playing_or_not(ways.ahead, cut, index, at, total)
   if is_chosen[at] {
     next_reaches(next.ahead, ways.ahead, ways.ahead, cut, index, at, total)
   } else {
@@ -169,13 +151,11 @@ proof fn ways_go_on(ways: Ways, next: Ways, problem: Problem, chosen: Selection)
   claim next.are_right(problem, chosen)
 
   is_chosen = chosen.is_chosen
-  optimum.best_goes_on(problem, is_chosen, ways.at, ways.free_at())
   joining_goes_on(problem, is_chosen, ways.at, ways.free_at())
   if is_chosen[ways.at] {
     chosen_way_goes_on(problem, is_chosen, ways.at, ways.current, next.current)
   }
 
-  prove next.free_at() == problem.free_after(ways.at, ways.free_at())
   prove every index in next.at..is_chosen.size {
     every length: Length {
       cut = problem.with_length(index, length)
@@ -185,8 +165,6 @@ proof fn ways_go_on(ways: Ways, next: Ways, problem: Problem, chosen: Selection)
   } by {
     next_decides_the_same(ways, next, problem, is_chosen, index, length)
   }
-
-  prove next.decide_who_gets_in(problem, is_chosen)
 }
 
 proof fn room_decides(
@@ -213,16 +191,12 @@ proof fn room_decides(
     (length <= max(by_tying, by_beating)) == problem.with_length(index, length).gets_in(index, 0, 0)
   } by {
     (cut, total) = (problem.with_length(index, length), chosen.value)
-    optimum.best_goes_on(problem, chosen.is_chosen, index, ways.free_at())
     room_reaches(problem, index, length, by_beating, ways.possible, after, total + 1)
-    reaches_playing_or_not(ways.possible, cut, index, index, total + 1)
     prove (length <= by_beating) == ways.can_beat(problem, cut, index)
 
     room_reaches(problem, index, length, by_tying, tie_winners, after, total)
     soonest_reaches(ways.current, ways.ahead, cut, index, index, total)
     chosen_way_reaches(problem, chosen.is_chosen, ways.current, cut, index, index)
     reaches_playing_or_not(ways.ahead, cut, index, index, total)
-    prove not wins_a_tie(problem, cut, index, index + 1, ways.free_at())
-    prove (length <= by_tying) == ways.can_win_a_tie(problem, cut, index)
   }
 }
