@@ -166,7 +166,7 @@ proof fn next_reaches(
         or any_reaches(skipping, cut, index, at + 1, needed)
     }
   } by {
-    if ends_by(skipping, value, finish) {} else {
+    if not ends_by(skipping, value, finish) {
       earlier = max(value - importance, 0)
       if cut.end_of(at, playing[earlier]) is some(end) {
         reaches_less(cut, index, at + 1, end, finish, needed - earlier - importance, needed - value)

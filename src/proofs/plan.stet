@@ -106,7 +106,8 @@ proof fn none_has_more_value(
   decreases entries.size - at
   claim value_of(slots, entries) <= problem.most_value(at, free_at)
 
-  if at == entries.size {} else if plays(slots, at) {
+  if at == entries.size { return }
+  if plays(slots, at) {
     if problem.end_of(at, free_at) is some(end) {
       none_has_more_value(problem, entries, slots[1..], at + 1, end)
     }
@@ -127,7 +128,7 @@ proof fn best_has_most_value(
   decreases entries.size - at
   claim value_of(slots, entries) == problem.most_value(at, free_at)
 
-  if at == entries.size {} else {
+  if at < entries.size {
     if plays(slots, at) {
       best_has_most_value(problem, entries, slots[1..], at + 1, problem.free_after(at, free_at))
     } else {
