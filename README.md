@@ -61,36 +61,56 @@ as it was when it was issued. Both have:
 
 - `value`: the total importance of what plays.
 - `cues`, in order, each with its `version`, `start_ms`, `end_ms`, `url`, `bytes` and `sha256`.
-- `omitted`, each with its briefest recording's `duration_ms`, and two lengths under `to_fit`. At
-  `max_ms` or less it gets in, though it may displace other descriptions. At
+- `omitted`, each with its briefest recording's `duration_ms` (null if it has none), and two lengths
+  under `to_fit`. At `max_ms` or less it gets in, though it may displace other descriptions. At
   `max_ms_keeping_others` or less it displaces none, though they may move or lose their long
-  recordings. A null means that no cut is enough. Both suppose that nothing else changes, so look at
-  the plan again after each cut.
+  recordings. A null there means that no cut is enough. Both suppose that nothing else changes, so
+  look at the plan again after each cut.
 
 An error looks like `{"error":"already_issued","message":"…"}`.
 
 ## What's proved, and what's tested
 
-**Proved of every plan,** for the pauses and the ordered descriptions that it's fitted to, and going
-by the durations that the describers gave:
+**Proved of every plan,** for a play of any size, going by the durations that the describers gave
+(`Plan.is_fit_of` and `advice_is_exact` in src/plan.stet):
 
 - Each clip is inside a pause, and between its description's earliest and latest moments.
-- No two clips overlap, no description plays twice, and they play in the order that they were given.
-  Sorting the descriptions is proved to put them in order of position, and to lose or repeat none.
+- No two clips overlap, no description plays twice, and they play in story order.
+- Each description is either a cue or listed once as omitted, and never both.
+- `value` is the total importance of the cues. No other schedule that keeps the first two rules is
+  worth more, whichever recordings and starts it has, and ties go as NOTES.md says.
+- An omitted description gets in if it's cut to `max_ms` or less, and not otherwise. It gets in with
+  all of the others if it's cut to `max_ms_keeping_others` or less, and not otherwise.
+- A cue has its short recording only if there's no long one, if that wouldn't fit, or if it would
+  take the long recording from a description that's more important, or as important and earlier.
+- No clip could start sooner, given the one before it.
+- Fitting always ends, and never panics. That says nothing of its time or memory.
 
-**Proved of every route,** and also checked at each change. These trust the library's store and sign-in.
+**Proved of what's fitted.** A fit is given the play's stored pauses, and each of its stored
+descriptions once, in order of position, earliest moment and id. Uploaded pauses are sorted with none
+lost, and are refused as overlapping only if two do overlap.
 
+**Proved of every route.** These trust the library's store and sign-in.
+
+- A list that's issued is such a plan, of the play as it stood in the change that saved the list.
 - An issued list is never changed or removed in the store.
 - Pauses, descriptions, lists and crews are changed only by someone whom the table of roles allows.
   That the table matches the one above is only tested.
+- A play's pauses, descriptions and lists are only opened for a member of its crew.
 
-It's also proved that a play's pauses, descriptions and lists are only opened for a member of its crew.
+The second and third are also checked at each change. The two functions that guard a play are proved
+to admit everyone whom the crew and the table allow, and to refuse an outsider in the same way
+whatever the play holds. That nothing else in a reply gives a play away is only tested.
+
+**Checked at each change, and tested:** the limits on plays, crews, descriptions and lists, and the
+quota of audio. The gate fills a tiny quota, and slow/quota.sh fills the real 8 GiB.
 
 **Only tested:**
 
-- That the selection is the most valuable one, that no further long recording would fit, and that
-  the advised lengths are exact to the millisecond. These are compared with a search of every subset
-  of small random plays. The proofs above would allow an empty plan.
-- Fetching the right rows for a fit, and writing its JSON.
+- That a route stores what it was sent, that ids rise with age, and that `/plan` sends the fit.
+- A plan's JSON, including that a cue's `bytes` and `sha256` match what its `url` downloads.
 - That an issued list's audio outlasts new recordings, deletions, races, crashes and a full disk.
+- Logging in and out, the pages of `/plays`, and a download's type and name.
 - The largest play (1,000 descriptions and 10,000 pauses), which is fitted in about a second.
+
+Nothing checks that a recording is as long as its describer said.
