@@ -1,0 +1,74 @@
+// How the scripts start the built server, and what they send it.
+import exec
+import json { Json }
+import settings
+import web
+
+data Login is Json { name: Text, password: Text }
+data Joined is Json { token: Text }
+data NewPlay is Json { title: Text }
+data Rehearsal is Json { pauses: List<Pause> }
+data Performance is Json { name: Text }
+
+pub data Pause { start_ms: Int, end_ms: Int }
+pub data Added is Json { id: Text }
+pub data Cue { start_ms: Int, end_ms: Int, url: Text }
+pub data Plan is Json { cues: List<Cue>, omitted: List<Added> }
+
+data Draft is Json { label: Text, position: Int, importance: Int, earliest_ms: Int, latest_ms: Int }
+
+pub const max_descriptions = 1_000
+pub const max_pauses = 10_000
+
+pub fn start_server(variables: [exec.EnvVar] = []) -> exec.Child {
+  program = settings.program("PROGRAM") else panic("PROGRAM isn't set")
+  options = exec.Start {
+    output: :pipe,
+    error: :inherit,
+    settings: variables,
+    overrides: exec.any_environment(),
+  }
+
+  :started(server) = exec.start(program, options) else panic("the server didn't start")
+  if Exec.stream(server, :output)?.next() is none { panic("the server never said it was ready") }
+  server
+}
+
+pub fn sign_up(name: Str) -> web.Client {
+  url = settings.url("URL") else panic("URL isn't set")
+  var api = web.Client { site: web.site(url), timeout: 60s }
+  login = Login { name, password: "a long password" }
+  token = api.post_json<Joined>("/join", json.encode(login)).token
+  api.auth = web.bearer_from_secret(copy token, url)
+  api
+}
+
+pub fn put(api: web.Client, path: Url, media_type: Str, body: [u8]) {
+  _ = api.request(path, web.Request { method: "PUT", body: :bytes(media_type, body) })
+}
+
+pub fn add_play(api: web.Client) -> Text {
+  api.post_json<Added>("/plays", json.encode(NewPlay { title: "Hamlet" })).id
+}
+
+// It has the longest label, is as important as can be, and may play at any time, which is the most
+// to store and to fit.
+pub fn add_description(api: web.Client, play: Str, position: Int) -> Text {
+  draft = Draft {
+    label: "🎭".repeat(200),
+    position,
+    importance: 10,
+    earliest_ms: 0,
+    latest_ms: 86_400_000,
+  }
+
+  api.post_json<Added>("/plays/{play}/descriptions", json.encode(draft)).id
+}
+
+pub fn measure(api: web.Client, play: Str, pauses: [Pause]) {
+  put(api, "/plays/{play}/pauses", "application/json", json.encode(Rehearsal { pauses }))
+}
+
+pub fn issue(api: web.Client, play: Str, name: Str) -> Plan {
+  api.post_json<Plan>("/plays/{play}/performances", json.encode(Performance { name }))
+}
