@@ -1,26 +1,72 @@
-// Has one company store more than the server's memory could hold, and checks that another can still
-// get its list.
+// For each kind of row that a play has, stores more than the server's memory could hold, and checks
+// that another company can still get its list.
 import exec
 import tasks
 import web
-import ./client { Pause, max_descriptions }
+import ./client { Pause, max_descriptions, max_pauses }
 
 const memory = "128M"  // The library needs 112 MB to keep room for hashing passwords.
 
-// Each of these lists has all of the labels, which is nearly 1 MB.
-fn store_lists(api: web.Client) {
-  play = client.add_play(api)
-  _ = tasks.map_index(max_descriptions, 64, position => client.add_description(api, play, position))
-  for night in 0..150 { _ = client.issue(api, play, "night-{night}") }
+table RowKind  | data_folder: Literal {
+  pauses       | "pauses"
+  descriptions | "descriptions"
+  lists        | "lists"
 }
 
-fn main() {
-  server = client.start_server([exec.EnvVar { name: "STET_MEMORY", value: memory }])
-  store_lists(client.sign_up("ann"))
+fn store_too_many(kind: RowKind) {
+  match kind {
+    :pauses => {
+      pauses = List.filled_by(max_pauses, i => Pause { start_ms: i * 8_000, end_ms: i * 8_000 + 9 })
+      _ = tasks.map_index(4, member => {
+        api = client.sign_up("ann{member}")
+        for _ in 0..200 { client.measure(api, client.add_play(api), pauses) }
+      })
+    }
+    :descriptions => {
+      api = client.sign_up("ann")
+      for _ in 0..120 { _ = add_full_play(api) }
+    }
+    :lists => {
+      api = client.sign_up("ann")
+      play = add_full_play(api)
+      for night in 0..150 { _ = client.issue(api, play, "night-{night}") }
+    }
+  }
+}
 
-  bo = client.sign_up("bo")
-  play = client.add_play(bo)
-  client.measure(bo, play, [Pause { start_ms: 0, end_ms: 9 }])
-  _ = client.issue(bo, play, "opening")
-  if exec.stop(server, :term, 10s) is not :exited(0) { panic("the server didn't stop cleanly") }
+// Its descriptions take nearly 1 MB, and so does each of its lists.
+fn add_full_play(api: web.Client) -> Text {
+  play = client.add_play(api)
+  _ = tasks.map_index(max_descriptions, 64, position => client.add_description(api, play, position))
+  play
+}
+
+fn open_another_play() {
+  api = client.sign_up("bo")
+  play = client.add_play(api)
+  client.measure(api, play, [Pause { start_ms: 0, end_ms: 9 }])
+  _ = client.add_description(api, play, 1)
+  _ = client.issue(api, play, "opening")
+}
+
+fn main() -> u8 {
+  var exit_code: u8 = 0
+  for kind in RowKind.all {
+    server = client.start_server([
+      exec.EnvVar { name: "STET_MEMORY", value: memory },
+      exec.EnvVar { name: "DATA", value: "{kind.data_folder}" },
+    ])
+
+    {
+      store_too_many(kind)
+      open_another_play()
+    } catch refused {
+      Log.line("after storing many {kind.name}: {refused}")
+      exit_code = 1
+    }
+
+    if exec.stop(server, :term, 10s) is not :exited(0) { panic("the server didn't stop cleanly") }
+  }
+
+  exit_code
 }
