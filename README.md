@@ -13,6 +13,9 @@ would have to be, and issues the operator a fixed download list for each perform
 It listens on `HOST` and `PORT` (127.0.0.1:8080), and keeps its data in `DATA` (data/). Set `HOSTS`
 to the names that it's reached by. Anyone who can reach it can sign up.
 
+Pauses, descriptions, lists and audio stay on disk, where it also keeps up to 350 MB in reserve.
+Memory holds the accounts, the crews and about 400 bytes for each recording.
+
 This fits one description into one pause. It needs two recordings, long.wav and short.wav.
 
 ```sh
@@ -112,5 +115,6 @@ quota of audio. The gate fills a tiny quota, and slow/quota.sh fills the real 8 
 - That an issued list's audio outlasts new recordings, deletions, races, crashes and a full disk.
 - Logging in and out, the pages of `/plays`, and a download's type and name.
 - The largest play (1,000 descriptions and 10,000 pauses), which is fitted in about a second.
+- That pauses, descriptions and lists can each outgrow the server's memory without stopping it.
 
 Nothing checks that a recording is as long as its describer said.

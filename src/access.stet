@@ -134,7 +134,7 @@ pub fn Viewer.issued_list(self, state: State, performance: Str) -> IssuedList {
 
 // Returns the names of the performances that have a list, in alphabetical order.
 pub fn Viewer.performances(self, state: State) -> List<Text> {
-  state.lists.all().under(@reader.owner).keys().map(((_, name)) => name)
+  state.lists.all_with_key(it => it.play, @reader.owner).keys().map(((_, name)) => name)
 }
 
 fn Viewer.open<T: Copy>(self, stored: Private<T>) -> T {

@@ -60,12 +60,22 @@ fn is_slug(name: Str) -> Bool {
 // Its cues hold their recordings' files, which keeps those on disk when a describer replaces them.
 pub data IssuedList { issued_at: Moment, plan: Plan }
 
-// Every key begins with a play's id, and that play is the owner of the `Private` row.
+// A walk of the table reads each list in full, so a play's performances are found by this index.
+pub data ListIndexes { play: store.Index<Text> }
+
+pub ListIndexes is store.Indexes<(Text, Text), Private<IssuedList>> {
+  fn add_keys(edit self, key: (Text, Text), _list: Private<IssuedList>) { @play.add(key.0) }
+}
+
+// Every key begins with a play's id, and that play is the owner of the `Private` row. A list's key
+// ends with its performance. Those rows are on disk, since one play's can take gigabytes, and
+// nobody can save anything once memory is full.
 pub type State {
   plays: store.Table<Text, Play, store.InMemory, PlayIndexes> = store.Table(),
-  pub pauses: store.Table<Text, Private<Pauses>> = store.Table(),
-  pub descriptions: store.Table<(Text, Text), Private<Description>> = store.Table(),
-  pub lists: store.Table<(Text, Text), Private<IssuedList>> = store.Table(),  // by performance
+  pub pauses: store.Table<Text, Private<Pauses>, store.OnDisk> = store.Table(),
+  pub descriptions: store.Table<(Text, Text), Private<Description>, store.OnDisk> = store.Table(),
+  pub lists: store.Table<(Text, Text), Private<IssuedList>, store.OnDisk, ListIndexes> =
+    store.Table(),
 }
 
 pub State is store.Tables
