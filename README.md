@@ -98,12 +98,12 @@ lost, and are refused as overlapping only if two do overlap.
 - A list that's issued is such a plan, of the play as it stood in the change that saved the list.
 - An issued list is never changed or removed in the store.
 - Pauses, descriptions, lists and crews are changed only by someone whom the table of roles allows.
-  That the table matches the one above is only tested.
 - A play's pauses, descriptions and lists are only opened for a member of its crew.
 
 The second and third are also checked at each change. The two functions that guard a play are proved
 to admit everyone whom the crew and the table allow, and to refuse an outsider in the same way
-whatever the play holds. That nothing else in a reply gives a play away is only tested.
+whatever the play holds. These are only tested: looking up a member's role, that the table of roles
+matches the one above, and that nothing else in a reply gives a play away.
 
 **Checked at each change, and tested:** the limits on plays, crews, descriptions and lists, and the
 quota of audio. The gate fills a tiny quota, and slow/quota.sh fills the real 8 GiB.
@@ -111,6 +111,7 @@ quota of audio. The gate fills a tiny quota, and slow/quota.sh fills the real 8 
 **Only tested:**
 
 - That a route stores what it was sent, that ids rise with age, and that `/plan` sends the fit.
+- That a performance's routes send the list that was stored for it, and the right cue's audio.
 - A plan's JSON, including that a cue's `bytes` and `sha256` match what its `url` downloads.
 - That an issued list's audio outlasts new recordings, deletions, races, crashes and a full disk.
 - Logging in and out, the pages of `/plays`, and a download's type and name.
