@@ -77,7 +77,8 @@ An error looks like `{"error":"already_issued","message":"…"}`.
 **Proved of every plan,** for a play of any size, going by the durations that the describers gave
 (`Plan.is_fit_of` and `advice_is_exact` in src/plan.stet):
 
-- Each clip is inside a pause, and between its description's earliest and latest moments.
+- Each clip is inside a pause, or a run of pauses that touch, and between its description's earliest
+  and latest moments.
 - No two clips overlap, no description plays twice, and they play in story order.
 - Each description is either a cue or listed once as omitted, and never both.
 - `value` is the total importance of the cues. No other schedule that keeps the first two rules is

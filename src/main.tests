@@ -309,6 +309,36 @@ test "the plan is refitted whenever the pauses change" with scenarios {
   })
 }
 
+test "a clip plays across pauses that touch, which are still listed apart" with scenarios {
+  with_server(() => {
+    play = new_production("ann")
+    id = play.describe(Draft { label: "Ghost", latest_ms: 10_000 }).text_at("id")
+    _ = play.record(id, "short", 1_500, "audio")
+
+    _ = play.measure([(1_000, 2_000), (0, 1_000)])
+    for reply in [play.get("/plan"), play.issue("opening")] {
+      expect (reply.int_at("cues.0.start_ms"), reply.int_at("cues.0.end_ms")) == (0, 1_500)
+    }
+
+    expect play.get("/pauses").json_at("pauses")
+      == `[{"start_ms":0,"end_ms":1000},{"start_ms":1000,"end_ms":2000}]`
+
+    _ = play.measure([(0, 1_000), (1_001, 2_000)])
+    expect play.get("/plan").int_at("omitted.0.to_fit.max_ms") == 1_000
+  })
+}
+
+test "the advice counts a whole run of pauses that touch" with scenarios {
+  with_server(() => {
+    play = new_production("ann")
+    id = play.describe(Draft { label: "Ghost", latest_ms: 10_000 }).text_at("id")
+    _ = play.record(id, "short", 3_000, "audio")
+    _ = play.measure([(0, 1_000), (1_000, 2_000), (2_000, 2_500)])
+    expect play.get("/plan").json_at("omitted.0.to_fit")
+      == `{"max_ms":2500,"max_ms_keeping_others":2500}`
+  })
+}
+
 test "an omitted description gets in once it's cut as the plan says" with scenarios {
   with_server(() => {
     play = new_production("ann")

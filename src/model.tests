@@ -59,6 +59,14 @@ pub fn sample(edit rng: random.Rng) -> Sample {
   Sample { candidates, pauses }
 }
 
+fn nobody_speaks(pauses: [Span], start: Int, end: Int) -> Bool {
+  for ms in start..end {
+    if not pauses.any(pause => pause.start_ms <= ms < pause.end_ms) { return false }
+  }
+
+  true
+}
+
 // Whether these can all play, one after another, from `from` on.
 pub fn can_all_play(clips: [Candidate], pauses: [Span], from: Int = 0) -> Bool {
   clip = clips.first() else return true
@@ -66,7 +74,7 @@ pub fn can_all_play(clips: [Candidate], pauses: [Span], from: Int = 0) -> Bool {
   for start in from..play_ms {
     end = start + length
     makes_sense = clip.earliest <= start and end <= clip.latest
-    if makes_sense and pauses.any(pause => pause.start_ms <= start and end <= pause.end_ms) {
+    if makes_sense and nobody_speaks(pauses, start, end) {
       if can_all_play(clips[1..], pauses, end) { return true }
     }
   }

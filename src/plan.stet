@@ -85,8 +85,9 @@ spec fn win_ties(slots: [Slot], entries: [Entry], pauses: Pauses) -> Bool {
 }
 
 // All that a plan has to be. `advice_is_exact` says what the last line means for a describer.
-pub spec fn Plan.is_fit_of(self, entries: [Entry], pauses: Pauses) -> Bool {
+pub spec fn Plan.is_fit_of(self, entries: [Entry], measured: Pauses) -> Bool {
   opaque
+  pauses = measured.joined()
   slots = @slots()
   are_playable(slots, entries, pauses)
     and (every cue in @cues {
@@ -102,22 +103,23 @@ pub spec fn Plan.is_fit_of(self, entries: [Entry], pauses: Pauses) -> Bool {
 }
 
 // `entries` are in story order.
-pub fn fit(entries: [Entry], pauses: Pauses) -> Plan {
+pub fn fit(entries: [Entry], measured: Pauses) -> Plan {
   claim never panics
   claim terminates
-  claim result.is_fit_of(entries, pauses)
+  claim result.is_fit_of(entries, measured)
 
   // What a listener would notice: two voices at once, or news of what hasn't happened yet.
   claim every i, cue in result.cues {
     every ms: Int {
       if cue.is_heard_at(ms) {
-        pauses.spans.any(pause => pause.start_ms <= ms < pause.end_ms)
+        measured.has(ms)
           and (every j in 0..i { not result.cues[j].is_heard_at(ms) })
           and entries[cue.slot.index].description.details.earliest_ms <= ms
       }
     }
   }
 
+  pauses = measured.joined()
   candidates = entries.map(entry => candidate_for(entry.description))
   chosen = selection.choose(candidates, pauses)
   spec problem = problem_of(entries, pauses)
@@ -205,9 +207,9 @@ pub proof fn advice_is_exact(
     plays(after.slots(), i) == (i == index or plays(before.slots(), i))
   }
 
-  problem = problem_of(entries, pauses)
+  problem = problem_of(entries, pauses.joined())
   recut = problem.with_length(index, length)
-  prove problem_of(cut, pauses).candidates == recut.candidates
+  prove problem_of(cut, pauses.joined()).candidates == recut.candidates
   picks = best_picks(problem).with_item_at(index, true)
   prove every i in 0..entries.size {
     picks[i] == (i == index or plays(before.slots(), i))

@@ -22,6 +22,6 @@ test "the selection is the best of all subsets" (seed: u64) {
   var rng = random.new(seed)
   for _ in 0..20 {
     sample = model.sample(edit rng)
-    expect choose(sample.candidates, Pauses(sample.pauses)).is_chosen == sample.best()
+    expect choose(sample.candidates, Pauses(sample.pauses).joined()).is_chosen == sample.best()
   }
 }

@@ -3,7 +3,7 @@ import ./model { Sample }
 import ./timeline { Span }
 
 fn advice_for(sample: Sample) -> List<Advice?> {
-  pauses = Pauses(sample.pauses)
+  pauses = Pauses(sample.pauses).joined()
   advise(sample.candidates, selection.choose(sample.candidates, pauses), pauses)
 }
 

@@ -43,6 +43,61 @@ pub fn Pauses.new(measured: [Span]) -> Pauses {
   Pauses { spans }
 }
 
+// Whether nobody speaks in the millisecond that begins at `ms`.
+pub spec fn Pauses.has(self, ms: Int) -> Bool {
+  any pause in @spans { pause.start_ms <= ms < pause.end_ms }
+}
+
+// Makes one pause of each run of pauses that touch. The searches below keep a clip within one
+// pause, so they have to be given these.
+pub fn Pauses.joined(self) -> Pauses {
+  claim every start: Int, end: Int {
+    if start < end {
+      result.is_silent(start, end) == every ms in start..end { @has(ms) }
+    }
+  }
+
+  var spans = List<Span>()
+  for done, pause in @spans {
+    invariant every j, later in spans {
+      every i in 0..j { spans[i].end_ms < later.start_ms }
+    }
+
+    invariant if done == 0 {
+      spans.is_empty()
+    } else {
+      spans.last()?.end_ms == @spans[done - 1].end_ms
+    }
+
+    invariant every run in spans {
+      every ms in run.start_ms..run.end_ms { @has(ms) }
+    }
+
+    invariant every i in 0..done {
+      any run in spans {
+        run.start_ms <= @spans[i].start_ms and @spans[i].end_ms <= run.end_ms
+      }
+    }
+
+    if spans.last() is some(run) and run.end_ms == pause.start_ms {
+      spans[spans.size - 1] = Span { start_ms: run.start_ms, end_ms: pause.end_ms }
+    } else {
+      spans.push(pause)
+    }
+  }
+
+  joined = Pauses { spans }
+  prove every run in joined.spans { not @has(run.end_ms) }
+  prove every start: Int, end: Int {
+    if start < end and every ms in start..end { @has(ms) } { joined.is_silent(start, end) }
+  } by {
+    prove @has(start)
+    prove joined.has(start)
+  }
+
+  joined
+}
+
 // Whether all of the time from `start` to `end` is inside one pause.
 pub spec fn Pauses.is_silent(self, start: Int, end: Int) -> Bool {
   any pause in @spans { pause.start_ms <= start and end <= pause.end_ms }

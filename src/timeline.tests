@@ -12,6 +12,12 @@ test "pauses can't overlap" {
   expect Pauses([span(0, 9), span(0, 9)]) fails Overlap { at_ms: 0 }
 }
 
+test "each run of pauses that touch is joined, but 1 ms of dialogue ends a run" {
+  pauses = Pauses([span(0, 5), span(5, 9), span(9, 10), span(11, 20), span(30, 31), span(31, 40)])
+  expect pauses.joined().spans == [span(0, 10), span(11, 20), span(30, 40)]
+  expect Pauses.empty().joined() == Pauses.empty()
+}
+
 test "a clip takes the first or the last place that can hold all of it" {
   pauses = Pauses([span(0, 3), span(10, 15), span(20, 30), span(40, 42)])
   expect pauses.first_start(5, 0, 50) == 10 and pauses.last_start(5, 0, 50) == 25
