@@ -11,7 +11,11 @@ would have to be, and issues the operator a fixed download list for each perform
     tmp/main
 
 It listens on `HOST` and `PORT` (127.0.0.1:8080), and keeps its data in `DATA` (data/). Set `HOSTS`
-to the names that it's reached by. Anyone who can reach it can sign up.
+to the names that it's reached by.
+
+**Set `JOIN_CODE` on any server that strangers can reach,** or they can sign up and fill it.
+`POST /join` then needs that exact text in a `Join-Code` header. Wrong guesses aren't limited, so
+choose a long, random code. A header can't carry spaces at either end.
 
 Pauses, descriptions, lists and audio stay on disk, where it also keeps up to 350 MB in reserve.
 Memory holds the accounts, the crews and about 400 bytes for each recording.

@@ -3,6 +3,7 @@
 import cores
 import settings
 import system
+import server/account
 import server/attachments
 import server/auth
 import server/config
@@ -22,6 +23,9 @@ import ./state { database }
 
 // With the claims on these two functions, this says that a play's rows are only read for its crew.
 claim never uses private_rows.read_as except [access.viewer_for, access.writer_for]
+
+// With the claim on `join`, this says that nobody signs up before the join code is checked.
+claim never uses account.sign_up_with_rules except [accounts.join]
 
 fn add_routes(edit router: http.Router<Text>) {
   accounts.add_routes(edit router)
@@ -44,11 +48,13 @@ fn serve(quota: attachments.Options) {
   system.private_file_modes()  // so that this machine's other users can't read what it saves
   host = settings.host("HOST") else "127.0.0.1"
   port = settings.port("PORT") else 8080
+  join_code = accounts.JoinCode.from_settings()
   http_config = http.Config { max_body: 65_536, logged_params: ["play", "id"] }
 
   // Check the settings first, since opening the data may upgrade it, and that can't be undone.
   http_config.validate(host)
-  with saved_state.Store = saved_state_disk.open(database, saved_state.Options { files: quota }) {
+  with settings.Given = settings.give(join_code),
+      saved_state.Store = saved_state_disk.open(database, saved_state.Options { files: quota }) {
     cores.each(config.core_count(port), _ => {
       http.serve(
         host,

@@ -5,7 +5,8 @@ import tasks
 import server/access_test { Customer }
 import server/request_search
 import server/scenarios {
-  Reply, TestClient, anonymous, as_user, power_loss, set_disk_fault, start, wait,
+  Reply, TestClient, anonymous, as_user, checkpoint, count_writes_containing, power_loss,
+  set_disk_fault, start, wait,
 }
 import server/two_worlds
 import ./helpers { Draft, Production, new_production, sign_up }
@@ -64,6 +65,47 @@ test "logging in takes the password, and logging out ends only that session" wit
     start([])
     expect laptop.get(play.path).status() == 401
     expect play.get("").status() == 200
+  })
+}
+
+fn join(name: Str, code: Str? = none) -> Reply {
+  client = if code is some(text) { anonymous().with_header("Join-Code", text) } else { anonymous() }
+  client.post("/join", "name={name}&password={name}+password", :form)
+}
+
+fn log_in(name: Str) -> Reply {
+  anonymous().post("/login", "name={name}&password={name}+password", :form)
+}
+
+test "once there's a join code, joining needs exactly that, and logging in doesn't" with scenarios {
+  with_server(() => {
+    expect join("ann").status() == 200
+    since = checkpoint()
+    start(["JOIN_CODE=curtain-up"])
+    expect log_in("ann").status() == 200
+
+    wrong_codes: List<Text?> = [none, "", "Curtain-Up", "curtain-u", "curtain-up2"]
+    for code in wrong_codes {
+      for name in ["bob", "ann"] {
+        refused = join(name, code)
+        expect refused.status() == 403 and refused.text_at("error") == "bad_join_code"
+        expect not refused.contains("curtain")
+      }
+    }
+
+    expect log_in("bob").status() == 401
+    expect join("ann", "curtain-up").status() == 409
+    welcomed = join("bob", "curtain-up")
+    expect welcomed.status() == 200 and not welcomed.contains("curtain")
+    expect log_in("bob").status() == 200
+    expect since.places_reached("curtain").is_empty() and count_writes_containing("curtain") == 0
+  })
+}
+
+test "anyone may join if the join code is unset or empty" with scenarios {
+  with_server(() => {
+    if each(false, true) { start(["JOIN_CODE="]) }
+    expect join("ann").status() == 200 and join("bob", "anything").status() == 200
   })
 }
 
