@@ -23,6 +23,15 @@ pub fn Production.called_by(self, person: Person) -> Production {
   Production { path: @path, client: person.client }
 }
 
+pub fn Production.with_header(self, name: Str, value: Str) -> Production {
+  Production { path: @path, client: @client.with_header(name, value) }
+}
+
+// The same play, over a connection that takes this long to send a body.
+pub fn Production.over_slow_link(self, time: Duration) -> Production {
+  Production { path: @path, client: @client.with_slow_body(time).with_timeout(time + 1m) }
+}
+
 pub fn Production.get(self, path: Str) -> Reply { @client.get("{@path}{path}") }
 
 pub fn Production.delete(self, path: Str) -> Reply { @client.delete("{@path}{path}") }

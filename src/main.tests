@@ -255,6 +255,56 @@ test "a recording needs a description, a version, a duration and some audio" wit
   })
 }
 
+test "an upload has to be the whole file, as it is" with scenarios {
+  with_server(() => {
+    play = new_production("ann")
+    id = play.describe(Draft { label: "Ghost" }).text_at("id")
+    expect play.with_header("content-encoding", "gzip").record(id, "long", 5, "a").status() == 415
+    expect play.with_header("content-range", "bytes 0-0/2").record(id, "long", 5, "a").status()
+      == 400
+    expect play.record(id, "long", 5, "a", "multipart/form-data; boundary=x").status() == 415
+    expect play.get("/descriptions/{id}/long").status() == 404
+    expect play.with_header("content-encoding", "identity").record(id, "long", 5, "a").status()
+      == 204
+  })
+}
+
+test "an upload that's repeated with its key isn't done again" with scenarios {
+  with_server(() => {
+    play = new_production("ann")
+    id = play.describe(Draft { label: "Ghost" }).text_at("id")
+    keyed = play.with_header("idempotency-key", "take-1")
+    expect keyed.record(id, "long", 5, "").status() == 400  // A refusal leaves the key unused.
+    expect keyed.record(id, "long", 5, "first").status() == 204
+    expect play.record(id, "long", 5, "second").status() == 204
+    power_loss()
+    start([])
+
+    expect keyed.record(id, "long", 5, "first").status() == 204
+    expect keyed.record(id, "long", 5, "third").text_at("error") == "key_reused"
+    expect keyed.record(id, "long", 6, "first").text_at("error") == "key_reused"
+    expect play.get("/descriptions/{id}/long").body == "second"
+
+    _ = play.delete("/descriptions/{id}")
+    expect keyed.record(id, "long", 5, "first").status() == 204
+  })
+}
+
+test "of two uploads with one key at once, only one is saved" with scenarios {
+  with_server(() => {
+    play = new_production("ann")
+    id = play.describe(Draft { label: "Ghost" }).text_at("id")
+    keyed = play.with_header("idempotency-key", "take-1").over_slow_link(1s)
+    takes = ["first", "second"]
+    statuses = simulate(
+      only: [],
+      () => tasks.map_index(2, i => keyed.record(id, "long", 5, takes[i]).status()),
+    )
+    expect statuses.sorted() == [204, 409]
+    expect statuses.find(204) is some(i) and play.get("/descriptions/{id}/long").body == takes[i]
+  })
+}
+
 test "a download has its upload's type if that's audio, and is otherwise plain bytes"
     with scenarios {
   with_server(() => {
