@@ -43,6 +43,8 @@
 - An issued list is never deleted, and so neither is a play that has one.
 - A write that's repeated with the same `Idempotency-Key` header isn't done twice. It gets the first
   reply, or 409 `already_done` if that was too large to keep or the caller has since left any crew.
+  An upload waits for an earlier one with its key to end. Its key is saved just after its audio, so
+  if the server fails between the two, the upload isn't acknowledged and a repeat saves it again.
 - An owner appoints a member by id, without asking them, and the member may leave. Each has one role
   in a play. Accounts can't be deleted.
 - An owner can't leave or be replaced, and there's no password reset.

@@ -12,6 +12,7 @@ import server/members
 import server/private_rows
 import server/saved_state
 import server/saved_state_disk
+import server/slots
 import ./access
 import ./accounts
 import ./descriptions
@@ -54,6 +55,7 @@ fn serve(quota: attachments.Options) {
   // Check the settings first, since opening the data may upgrade it, and that can't be undone.
   http_config.validate(host)
   with settings.Given = settings.give(join_code),
+      slots.Slots = slots.SlotTable.new(),
       saved_state.Store = saved_state_disk.open(database, saved_state.Options { files: quota }) {
     cores.each(config.core_count(port), _ => {
       http.serve(

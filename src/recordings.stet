@@ -2,12 +2,12 @@
 import error
 import server/attachments
 import server/http { Request, Response, SignedIn }
-import server/rules
 import server/verbs { Verbs }
 import ./access
 import ./state { database }
 import ./story { AudioFormat, Recording, Version }
 import ./timeline { Length }
+import ./uploads
 
 const max_recording_bytes = 100 << 20
 
@@ -35,30 +35,36 @@ fn upload(
   timing: Timing,
 ) {
   format = AudioFormat.of_content_type(request.header("content-type") else "")
-  attachments.receive(
+  reply = uploads.receive(
     request,
-    rules.caller(caller),
-    database.upload_folder(),
-    max_recording_bytes,
+    caller,
     edit out,
-    database,
     (state, tx) => {
       _ = access.writer_for(state, tx, play, :describe).description(state, id)
-      play
     },
-    (state, tx, file) => {
-      error.check(file.blob.size > 0, "Send the audio as the request's body.", code: "no_audio")
-      var description = access.writer_for(state, tx, play, :describe).description(state, id)
-      description.set_recording(version, Recording {
-        duration_ms: timing.duration_ms,
-        format,
-        file,
-      })
+    body => attachments.create(
+      caller,
+      play,
+      database.upload_folder(),
+      max_recording_bytes,
+      () => body.next_chunk(request),
+      database,
+      (state, tx, file) => {
+        error.check(file.blob.size > 0, "Send the audio as the request's body.", code: "no_audio")
+        var description = access.writer_for(state, tx, play, :describe).description(state, id)
+        description.set_recording(version, Recording {
+          duration_ms: timing.duration_ms,
+          format,
+          file,
+        })
 
-      state.save_description(play, id, description)
-      http.empty(204)
-    },
+        state.save_description(play, id, description)
+        file.sha256
+      },
+    ),
   )
+
+  out.send(reply)
 }
 
 fn download(

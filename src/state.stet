@@ -1,5 +1,6 @@
 // The stored data, and the rules that every change to it follows.
 import json { Json }
+import server/http
 import server/private_rows { Private }
 import server/saved_state { Tx }
 import server/store
@@ -81,6 +82,14 @@ pub type State {
 pub State is store.Tables
 
 pub const database = saved_state.Database<State>.new()
+
+// A request may go on to another `database.write` only if the last one's function returned this.
+pub fn roll_back(edit tx: Tx) -> http.Response {
+  tx.rollback()
+  http.empty(412)
+}
+
+pub fn was_rolled_back(reply: http.Response) -> Bool { reply.status == 412 }
 
 pub fn State.role(self, member: Str, play: Str) -> Role? {
   found = try @plays.get(play)
