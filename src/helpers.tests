@@ -85,6 +85,18 @@ pub fn Production.record(
   @client.with_header("content-type", media_type).put(path, audio, :text)
 }
 
+// Uploads any bytes as a description's long recording.
+pub fn Production.upload(
+  self,
+  id: Str,
+  duration_ms: Int,
+  audio: [u8],
+  media_type: Str = "audio/wav",
+) -> Reply {
+  path = "{@path}/descriptions/{id}/long?duration_ms={duration_ms}"
+  @client.with_header("content-type", media_type).call_with_bytes("PUT", path, audio)
+}
+
 // Adds a description with recordings of these durations, and returns its id. The audio is text such
 // as "Ghost, long".
 pub fn Production.add_recorded(self, draft: Draft, long: Int, short: Int) -> Text {

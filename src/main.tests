@@ -10,6 +10,7 @@ import server/scenarios {
 }
 import server/two_worlds
 import ./helpers { Draft, Production, new_production, sign_up }
+import ./wav_files { Wav, filler }
 
 fn with_server(scenario: fn()) { scenarios.run(main, scenario) }
 
@@ -252,6 +253,63 @@ test "a recording needs a description, a version, a duration and some audio" wit
     expect play.record(id, "long", 0, "audio").status() == 400
     expect play.record(id, "long", 1, "").text_at("error") == "no_audio"
     expect play.get("/descriptions/{id}/long").status() == 404
+  })
+}
+
+fn is_refused_as(reply: Reply, length_ms: Int) -> Bool {
+  reply.status() == 400
+    and reply.text_at("error") == "longer_than_stated"
+    and reply.text_at("message").contains(" {length_ms} ms")
+}
+
+test "a WAV that's longer than stated is refused, whatever its type, and the earlier take stays"
+    with scenarios {
+  with_server(() => {
+    play = new_production("ann")
+    _ = play.measure([(0, 7_000)])
+    id = play.describe(Draft { label: "Ghost", latest_ms: 10_000 }).text_at("id")
+    _ = play.record(id, "long", 500, "earlier take")
+    audio = Wav { frames: 48_000 }.bytes()
+    for media_type in ["audio/wav", "application/octet-stream"] {
+      for stated in [900, 5_999] {
+        expect is_refused_as(play.upload(id, stated, audio, media_type), 6_000)
+      }
+    }
+
+    expect play.get("/descriptions/{id}/long").body == "earlier take"
+    expect play.get("/descriptions").int_at("descriptions.0.long.duration_ms") == 500
+
+    for stated in [6_000, 6_500] { expect play.upload(id, stated, audio).status() == 204 }
+    plan = play.get("/plan")
+    expect (plan.int_at("cues.0.start_ms"), plan.int_at("cues.0.end_ms")) == (0, 6_500)
+    expect play.get("/descriptions/{id}/long").bytes() == audio
+  })
+}
+
+test "only the audio that a WAV has is counted, and any other upload is taken on trust"
+    with scenarios {
+  with_server(() => {
+    play = new_production("ann")
+    id = play.describe(Draft { label: "Ghost" }).text_at("id")
+    broadcast = Wav {
+      frames: 66_190,
+      rate: 44_100,
+      channels: 2,
+      bits: 24,
+      is_extensible: true,
+      before: [filler("bext", 10_001)],
+      after: [filler("LIST", 1_000)],
+    }.bytes()
+
+    expect is_refused_as(play.upload(id, 1_499, broadcast), 1_500)
+    expect play.upload(id, 1_500, broadcast).status() == 204
+
+    whole = Wav { frames: 48_000 }.bytes()
+    cut_off = whole[..44 + 8_000 * 2]
+    expect is_refused_as(play.upload(id, 999, cut_off), 1_000)
+    expect play.upload(id, 1_000, cut_off).status() == 204
+
+    expect play.upload(id, 1, "hello").status() == 204
   })
 }
 
