@@ -1,5 +1,6 @@
 // These tests run the real server on a simulated network, disk and clock.
 import codec
+import random
 import sha256
 import tasks
 import server/access_test { Customer }
@@ -10,7 +11,7 @@ import server/scenarios {
 }
 import server/two_worlds
 import ./helpers { Draft, Production, new_production, sign_up }
-import ./wav_files { Wav, filler }
+import ./wav_files { Sample, Wav, filler }
 
 fn with_server(scenario: fn()) { scenarios.run(main, scenario) }
 
@@ -310,6 +311,24 @@ test "only the audio that a WAV has is counted, and any other upload is taken on
     expect play.upload(id, 1_000, cut_off).status() == 204
 
     expect play.upload(id, 1, "hello").status() == 204
+  })
+}
+
+test "any uncompressed WAV is accepted at its length, and refused at 1 ms less" (seed: u64)
+    with scenarios {
+  with_server(() => {
+    play = new_production("ann")
+    id = play.describe(Draft { label: "Ghost" }).text_at("id")
+    var rng = random.new(seed)
+    for _ in 0..5 {
+      Sample { bytes, length_ms } = wav_files.sample(edit rng)
+      media_type = ["audio/wav", "audio/mpeg", "text/plain"][rng.below(3)]
+      if length_ms > 1 {
+        expect is_refused_as(play.upload(id, length_ms - 1, bytes, media_type), length_ms)
+      }
+
+      expect play.upload(id, max(length_ms, 1), bytes, media_type).status() == 204
+    }
   })
 }
 

@@ -1,4 +1,13 @@
 // Writes WAV files for tests.
+import random
+
+// RIFX is big-endian, and the last two keep their sizes in a "ds64" chunk.
+pub table Container | magic: Str {
+  riff              | "RIFF"
+  rifx              | "RIFX"
+  rf64              | "RF64"
+  bw64              | "BW64"
+}
 
 pub data Wav {
   frames: Size,
@@ -7,6 +16,8 @@ pub data Wav {
   bits: Size = 16,
   encoding: Size = 1,  // 1 is integers, and 3 is floating point.
   is_extensible: Bool = false,
+  container: Container = :riff,
+  has_format_last: Bool = false,
   before: List<Chunk> = [],
   after: List<Chunk> = [],
 }
@@ -18,18 +29,27 @@ pub fn filler(name: Str, size: Size) -> Chunk { Chunk { name, body: List.filled(
 pub fn Wav.frame_bytes(self) -> Size { @channels * @bits.ceil_div(8) }
 
 pub fn Wav.bytes(self) -> List<u8> {
-  var chunks: List<Chunk> = [Chunk { name: "fmt ", body: @format() }]
+  audio = filler("data", @frames * @frame_bytes())
+  format = Chunk { name: "fmt ", body: @format() }
+  has_long_sizes = @container is :rf64 | :bw64
+  var chunks = List<Chunk>()
+  if has_long_sizes {
+    sizes = concat([@number(0, 8), @number(audio.body.size, 8), @number(@frames, 8), @number(0, 4)])
+    chunks.push(Chunk { name: "ds64", body: sizes })
+  }
+
   chunks += @before
-  chunks.push(filler("data", @frames * @frame_bytes()))
+  chunks.extend(if @has_format_last { [audio, format] } else { [format, audio] })
   chunks += @after
 
   var body = copy "WAVE".bytes
   for chunk in chunks {
-    body += concat([chunk.name, @number(chunk.body.size, 4), chunk.body])
+    size = if has_long_sizes and chunk.name == "data" { 0xFFFF_FFFF } else { chunk.body.size }
+    body += concat([chunk.name, @number(size, 4), chunk.body])
     if chunk.body.size % 2 == 1 { body.push(0) }
   }
 
-  concat(["RIFF", @number(body.size, 4), body])
+  concat([@container.magic, @number(if has_long_sizes { 0xFFFF_FFFF } else { body.size }, 4), body])
 }
 
 fn Wav.format(self) -> List<u8> {
@@ -49,5 +69,45 @@ fn Wav.format(self) -> List<u8> {
 }
 
 fn Wav.number(self, value: Size, width: Size) -> List<u8> {
-  List.filled_by(width, i => u8.wrap(value >> (8 * i)))
+  lowest_first = List.filled_by(width, i => u8.wrap(value >> (8 * i)))
+  if @container is :rifx { lowest_first.reversed() } else { lowest_first }
+}
+
+pub data Sample { bytes: List<u8>, length_ms: Int }
+
+// An uncompressed WAV of any kind, which may have been cut off at any byte of its audio.
+pub fn sample(edit rng: random.Rng) -> Sample {
+  is_float = rng.below(3) == 0
+  wav = Wav {
+    frames: rng.below(1_000),
+    rate: [1, 999, 8_000, 11_025, 44_100, 96_000][rng.below(6)],
+    channels: 1 + rng.below(6),
+    bits: if is_float { [32, 64][rng.below(2)] } else { [8, 12, 16, 20, 24, 32][rng.below(6)] },
+    encoding: if is_float { 3 } else { 1 },
+    is_extensible: rng.below(2) == 0,
+    container: Container.all[rng.below(4)],
+    has_format_last: rng.below(5) == 0,
+    before: metadata(edit rng),
+    after: metadata(edit rng),
+  }
+
+  if wav.has_format_last or rng.below(3) > 0 {
+    return Sample { bytes: wav.bytes(), length_ms: wav.frames * 1_000 / wav.rate }
+  }
+
+  header_bytes = Wav { ..wav, frames: 0, after: [] }.bytes().size
+  audio_bytes = rng.below(wav.frames * wav.frame_bytes() + 1)
+  Sample {
+    bytes: copy wav.bytes()[..header_bytes + audio_bytes],
+    length_ms: audio_bytes / wav.frame_bytes() * 1_000 / wav.rate,
+  }
+}
+
+// Some of it has a whole WAV inside, to mislead a reader that searches for the chunks' names.
+fn metadata(edit rng: random.Rng) -> List<Chunk> {
+  List.filled_by(rng.below(3), _ => match rng.below(3) {
+    0 => filler("JUNK", rng.below(3))
+    1 => filler("bext", rng.below(70_000))
+    else => Chunk { name: "LIST", body: Wav { frames: 3, rate: 1 }.bytes() }
+  })
 }
