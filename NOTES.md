@@ -1,9 +1,9 @@
 # Notes
 
 ## Open questions
-- **Should a duration be measured from the audio?** Here the describer's word is taken, and the
-  audio is never decoded. A recording that's longer than its describer said can run into dialogue:
-  a 6 s WAV that's sent as 900 ms is given a 1 s pause.
+- **Should a WAV that has more audio than its header says be measured to the end of the file?** Here
+  what follows the stated audio counts as metadata. A recorder that crashed may leave that size at
+  0, so its file is accepted with any duration, and some players would play all of it.
 - **Should an edit hold up a list?** Here, if the play changes while its list is being fitted,
   nothing is issued, and the caller gets 409 `play_changed`. A batch of uploads to a large play can
   cause that on most tries. The alternative is to issue the play as it stood when it was asked for.
@@ -17,6 +17,7 @@
 6. A list that was issued for a performance never changes, and nor does the audio that it links to.
 7. Only a play's crew can see it, and each of them can change only what their job calls for.
 8. With a join code set, nobody gets an account without it.
+9. No uncompressed WAV is accepted that runs a millisecond or more past its stated duration.
 
 ## Other rules
 - A clip must have ended by its description's latest moment.
@@ -36,6 +37,9 @@
   count the whole run. They're still stored and listed as they were sent.
 - One recording is enough, and the long one needn't be the longer. A description with none is
   omitted, and is still told how long it may be.
+- RF64, BW64 and big-endian RIFX files are WAVs too. Only a WAV's first format and first `data` chunk
+  count. If its block size disagrees with its channels and bits, those decide, except that 17 to 24
+  bits may be stored in 4 bytes. A header with 0 for any of those, or for its rate, can't be read.
 - A download has its upload's type if that was WAV, AIFF, FLAC, MP3, M4A or Ogg. Any other is sent
   as plain bytes, with no extension.
 - Issuing a performance's list a second time gets 409 `already_issued`. A corrected list needs a new

@@ -20,7 +20,8 @@ choose a long, random code. A header can't carry spaces at either end.
 Pauses, descriptions, lists and audio stay on disk, where it also keeps up to 350 MB in reserve.
 Memory holds the accounts, the crews and about 400 bytes for each recording.
 
-This fits one description into one pause. It needs two recordings, long.wav and short.wav.
+This fits one description into one pause. It needs two recordings, long.wav of up to 6 s and
+short.wav of up to 2.5 s.
 
 ```sh
 S=http://127.0.0.1:8080
@@ -62,6 +63,13 @@ The rest is under `/plays/:play`. All of the crew may read everything, and the o
 | `/performances` | GET, POST | operator or stage manager | a `name` of lower-case letters, digits and hyphens |
 | `/performances/:name` | GET | nobody | |
 | `/performances/:name/cues/:number` | GET | nobody | |
+
+An upload that's an uncompressed WAV (integer or floating-point samples) is measured, whatever its
+content type. Its length is the frames that it really has over its sample rate, rounded down to a
+millisecond. A `duration_ms` below that gets 400 `longer_than_stated`, and any earlier take stays.
+One at or above it is used as given. **Everything else is taken at the describer's word,** and can
+play over dialogue if that's wrong: other formats, a compressed WAV, a WAV whose header can't be
+read, and recordings that were stored before uploads were measured.
 
 The plan is always fitted to the current pauses and recordings, and a performance's list is the plan
 as it was when it was issued. Both have:
@@ -119,8 +127,7 @@ quota of audio. The gate fills a tiny quota, and slow/quota.sh fills the real 8 
 - That a performance's routes send the list that was stored for it, and the right cue's audio.
 - A plan's JSON, including that a cue's `bytes` and `sha256` match what its `url` downloads.
 - That an issued list's audio outlasts new recordings, deletions, races, crashes and a full disk.
+- Measuring a WAV, and refusing one that's longer than stated.
 - Logging in and out, the pages of `/plays`, and a download's type and name.
 - The largest play (1,000 descriptions and 10,000 pauses), which is fitted in about a second.
 - That pauses, descriptions and lists can each outgrow the server's memory without stopping it.
-
-Nothing checks that a recording is as long as its describer said.

@@ -8,6 +8,7 @@ import ./state { database }
 import ./story { AudioFormat, Recording, Version }
 import ./timeline { Length }
 import ./uploads
+import ./wav
 
 const max_recording_bytes = 100 << 20
 
@@ -35,6 +36,7 @@ fn upload(
   timing: Timing,
 ) {
   format = AudioFormat.of_content_type(request.header("content-type") else "")
+  var meter = wav.Meter()
   reply = uploads.receive(
     request,
     caller,
@@ -47,7 +49,7 @@ fn upload(
       play,
       database.upload_folder(),
       max_recording_bytes,
-      () => body.next_chunk(request),
+      () => measured(body.next_chunk(request), edit meter, timing.duration_ms),
       database,
       (state, tx, file) => {
         error.check(file.blob.size > 0, "Send the audio as the request's body.", code: "no_audio")
@@ -65,6 +67,20 @@ fn upload(
   )
 
   out.send(reply)
+}
+
+// Passes on the body's next chunk. At its end, fails if it's a WAV that would overrun its cue.
+fn measured(take chunk: List<u8>?, edit meter: wav.Meter, stated_ms: Length) -> List<u8>? {
+  if chunk is some(bytes) {
+    meter.add(bytes)
+  } else if meter.length_ms() is some(length_ms) and length_ms > stated_ms {
+    fail error.bad_request(
+      "This recording lasts {length_ms} ms, which is longer than its duration_ms.",
+      code: "longer_than_stated",
+    )
+  }
+
+  chunk
 }
 
 fn download(
