@@ -767,17 +767,18 @@ test "a performance gets one list, though two people issue it as the play change
   })
 }
 
-test "a list isn't issued for pauses that were replaced while it was being fitted" with scenarios {
+test "a list is issued though the pauses were replaced while it was being fitted" with scenarios {
   with_server(() => {
     play = new_production("ann")
+    _ = play.measure([(1_000, 9_000)])
+    _ = play.add_recorded(Draft { label: "Ghost" }, long: 4_000, short: 2_000)
 
     // The list is fitted while the new pauses are still being synced, and its change follows
     // theirs.
     set_disk_fault(:slow(2s))
-    replies =
-      tasks.map_index(2, i => if i == 0 { play.measure([(0, 9)]) } else { play.issue("opening") })
-    expect replies[0].status() == 204 and replies[1].text_at("error") == "play_changed"
-    expect play.issue("opening").status() == 201
+    replies = tasks.map_index(2, i => if i == 0 { play.measure([(2_000, 9_000)]) } else { play.issue("opening") })
+    expect replies[0].status() == 204 and replies[1].status() == 201
+    expect replies[1].int_at("cues.0.start_ms") == 2_000
   })
 }
 

@@ -12,7 +12,7 @@ data Performance is Json { name: Text }
 
 pub data Pause { start_ms: Int, end_ms: Int }
 pub data Added is Json { id: Text }
-pub data Cue { start_ms: Int, end_ms: Int, url: Text }
+pub data Cue { start_ms: Int, end_ms: Int, url: Text, bytes: Int, sha256: Text }
 pub data Plan is Json { cues: List<Cue>, omitted: List<Added> }
 
 data Draft is Json { label: Text, position: Int, importance: Int, earliest_ms: Int, latest_ms: Int }

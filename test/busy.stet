@@ -1,0 +1,84 @@
+// Asks for lists while the play is being edited without a break. A fit takes no time in a scene, so
+// only the built server can show that edits don't overtake it again and again.
+import codec
+import error
+import exec
+import sha256
+import tasks
+import web
+import ./client { Pause, Plan, max_descriptions, max_pauses, put }
+
+data Play { api: web.Client, id: Text, descriptions: List<Text> }
+
+fn Play.record(self, description: Str, version: Str, ms: Int, audio: Str) {
+  path: Url = "/plays/{@id}/descriptions/{description}/{version}?duration_ms={ms}"
+  put(@api, path, "audio/wav", audio)
+}
+
+// Each pause holds one clip, long or short.
+fn pauses(count: Int) -> List<Pause> {
+  List.filled_by(count, i => Pause { start_ms: i * 8_000, end_ms: i * 8_000 + 1_999 })
+}
+
+fn add_play(api: web.Client, description_count: Int, pause_count: Int) -> Play {
+  id = client.add_play(api)
+  descriptions = tasks.map_index(description_count, 64, i => client.add_description(api, id, i))
+  play = Play { api, id, descriptions }
+  _ = tasks.map_index(description_count, 64, i => {
+    play.record(descriptions[i], "short", 1_000 + i * 37 % 900, "short {i}")
+    play.record(descriptions[i], "long", 1_999, "long {i}")
+  })
+
+  client.measure(api, id, pauses(pause_count))
+  play
+}
+
+fn Play.replace_take(self, turn: Int) {
+  @record(@descriptions[turn % @descriptions.size], "long", 1_999, "take {turn}")
+}
+
+// The edit that's under way when the lists are done is allowed to finish.
+fn Play.issue_during_edits(
+  self,
+  count: Int,
+  name: Str,
+  make_edit: concurrent fn(Int) fails error.Error,
+) {
+  (lists, _) = tasks.race(
+    () => List.filled_by(count, night => {
+      client.issue(@api, @id, "{name}-{night}") catch e { panic("a list was refused: {e}") }
+    }),
+    () => {
+      var turn = 0
+      while not tasks.is_canceled() {
+        tasks.uncanceled(60s, () => make_edit(turn)) catch e { panic("an edit was refused: {e}") }
+        turn += 1
+      }
+    },
+  )
+
+  for night, list in lists { @check_audio("{name}-{night}", list) }
+}
+
+fn Play.check_audio(self, name: Str, list: Plan) {
+  if list.cues.size < @descriptions.size { panic("a list has lost a cue") }
+  _ = tasks.map_index(list.cues.size, 8, i => {
+    cue = list.cues[i]
+    audio = @api.request("/plays/{@id}/performances/{name}/cues/{i + 1}", web.Request {}).body
+    if audio.size != cue.bytes or codec.hex(sha256.sha256(audio)) != cue.sha256 {
+      panic("a cue has the wrong audio")
+    }
+  })
+}
+
+fn main() {
+  server = client.start_server()
+  api = client.sign_up("ann")
+
+  usual = add_play(api, 260, 370)
+  usual.issue_during_edits(20, "takes", turn => usual.replace_take(turn))
+  largest = add_play(api, max_descriptions, max_pauses)
+  largest.issue_during_edits(3, "takes", turn => largest.replace_take(turn))
+
+  if exec.stop(server, :term, 10s) is not :exited(0) { panic("the server didn't stop cleanly") }
+}
