@@ -776,9 +776,92 @@ test "a list is issued though the pauses were replaced while it was being fitted
     // The list is fitted while the new pauses are still being synced, and its change follows
     // theirs.
     set_disk_fault(:slow(2s))
-    replies = tasks.map_index(2, i => if i == 0 { play.measure([(2_000, 9_000)]) } else { play.issue("opening") })
+    replies = tasks.map_index(2, i => if i == 0 {
+      play.measure([(2_000, 9_000)])
+    } else {
+      play.issue("opening")
+    })
+
     expect replies[0].status() == 204 and replies[1].status() == 201
     expect replies[1].int_at("cues.0.start_ms") == 2_000
+  })
+}
+
+type Edit = retake | delete_take | revise | delete_description | describe | measure
+
+// Returns the ids of the four descriptions that `make_edit` changes.
+fn set_up_for_edits(play: Production) -> List<Text> {
+  _ = play.measure([(0, 30_000)])
+  List.filled_by(
+    4,
+    i => play.add_recorded(Draft { label: "{i}", position: i }, long: 4_000, short: 2_000),
+  )
+}
+
+// Each one changes the plan, and they can be made in any order.
+fn make_edit(play: Production, ids: [Text], kind: Edit) {
+  reply = match kind {
+    :retake => play.record(ids[0], "long", 3_000, "second take")
+    :delete_take => play.delete("/descriptions/{ids[1]}/long")
+    :revise => play.revise(ids[2], Draft { label: "Revised", position: 2 })
+    :delete_description => play.delete("/descriptions/{ids[3]}")
+    :describe => play.describe(Draft { label: "Unrecorded" })
+    :measure => play.measure([(500, 30_000)])
+  }
+
+  expect reply.status() is 200..=204
+}
+
+// What a plan says, apart from its ids and urls.
+fn outline(plan: Reply) -> List<Text> {
+  cues = List.filled_by(plan.int_at("cues.size"), i => {
+    ["label", "start_ms", "end_ms", "sha256"]
+      .map(field => plan.text_at("cues.{i}.{field}"))
+      .join(" ")
+  })
+
+  cues + List.filled_by(plan.int_at("omitted.size"), i => plan.text_at("omitted.{i}.label"))
+}
+
+test "whatever is edited meanwhile, a list is issued of the play as it stood, and no edit is lost" (
+  seed: u64,
+) with scenarios {
+  set_time_limit(5m)
+  with_server(() => {
+    var rng = random.new(seed), edits = copy Edit.all[..]
+    rng.shuffle(edit edits)
+
+    // An undisturbed play shows what the plan is after each edit.
+    (model, play) = (new_production("bo"), new_production("ann"))
+    (model_ids, ids) = (set_up_for_edits(model), set_up_for_edits(play))
+    var stages: List<List<Text>> = [outline(model.get("/plan"))]
+    for kind in edits {
+      make_edit(model, model_ids, kind)
+      stages.push(outline(model.get("/plan")))
+    }
+
+    set_disk_fault(:slow(100ms))
+    delay = Duration.from_ms(rng.below(800))
+    (edit_times, (asked_at, list, replied_at)) = tasks.all(
+      () => edits.map(kind => {
+        began = Clock.monotonic()
+        make_edit(play, ids, kind)
+        (began, Clock.monotonic())
+      }),
+      () => {
+        wait(delay)
+        (Clock.monotonic(), play.issue("opening"), Clock.monotonic())
+      },
+    )
+
+    expect list.status() == 201
+    done_before = edit_times.count(((_, ended)) => ended < asked_at)
+    begun_before_reply = edit_times.count(((began, _)) => began <= replied_at)
+    expect stages[done_before..begun_before_reply + 1].has(outline(list))
+    expect outline(play.get("/plan")) == stages.last()
+
+    wait(1m)  // Unused files are gone by now.
+    _ = checked_downloads(play.client, list)
   })
 }
 

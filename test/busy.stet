@@ -37,6 +37,11 @@ fn Play.replace_take(self, turn: Int) {
   @record(@descriptions[turn % @descriptions.size], "long", 1_999, "take {turn}")
 }
 
+fn Play.revise(self, turn: Int) {
+  path: Url = "/plays/{@id}/descriptions/{@descriptions[0]}"
+  put(@api, path, "application/json", client.description_json(-turn))
+}
+
 // The edit that's under way when the lists are done is allowed to finish.
 fn Play.issue_during_edits(
   self,
@@ -77,6 +82,13 @@ fn main() {
 
   usual = add_play(api, 260, 370)
   usual.issue_during_edits(20, "takes", turn => usual.replace_take(turn))
+  usual.issue_during_edits(3, "revisions", turn => usual.revise(turn))
+  usual.issue_during_edits(3, "additions", turn => {
+    _ = client.add_description(api, usual.id, turn)
+  })
+
+  usual.issue_during_edits(3, "pauses", turn => client.measure(api, usual.id, pauses(370 + turn)))
+
   largest = add_play(api, max_descriptions, max_pauses)
   largest.issue_during_edits(3, "takes", turn => largest.replace_take(turn))
 

@@ -53,16 +53,18 @@ pub fn add_play(api: web.Client) -> Text {
 
 // It has the longest label, is as important as can be, and may play at any time, which is the most
 // to store and to fit.
-pub fn add_description(api: web.Client, play: Str, position: Int) -> Text {
-  draft = Draft {
+pub fn description_json(position: Int) -> Text {
+  json.encode(Draft {
     label: "🎭".repeat(200),
     position,
     importance: 10,
     earliest_ms: 0,
     latest_ms: 86_400_000,
-  }
+  })
+}
 
-  api.post_json<Added>("/plays/{play}/descriptions", json.encode(draft)).id
+pub fn add_description(api: web.Client, play: Str, position: Int) -> Text {
+  api.post_json<Added>("/plays/{play}/descriptions", description_json(position)).id
 }
 
 pub fn measure(api: web.Client, play: Str, pauses: [Pause]) {
