@@ -4,9 +4,6 @@
 - **Should a WAV that has more audio than its header says be measured to the end of the file?** Here
   what follows the stated audio counts as metadata. A recorder that crashed may leave that size at
   0, so its file is accepted with any duration, and some players would play all of it.
-- **Should an edit hold up a list?** Here, if the play changes while its list is being fitted,
-  nothing is issued, and the caller gets 409 `play_changed`. A batch of uploads to a large play can
-  cause that on most tries. The alternative is to issue the play as it stood when it was asked for.
 
 ## What must always hold
 1. No clip plays over dialogue, or over another clip.
@@ -14,7 +11,8 @@
 3. Each description plays at most once, and in story order.
 4. No other selection that fits today's pauses is worth more than the one we're given.
 5. If I cut an omitted description to the length that I was told, it gets in.
-6. A list that was issued for a performance never changes, and nor does the audio that it links to.
+6. An issued list is the best fit of the play as it really stood at one moment, and neither it nor
+   its audio ever changes.
 7. Only a play's crew can see it, and each of them can change only what their job calls for.
 8. With a join code set, nobody gets an account without it.
 9. No uncompressed WAV is accepted that runs a millisecond or more past its stated duration.
@@ -44,6 +42,8 @@
   as plain bytes, with no extension.
 - Issuing a performance's list a second time gets 409 `already_issued`. A corrected list needs a new
   name. A list may have no cues.
+- An edit is never a reason to refuse a list, whose moment is between its request and its reply. An
+  edit may wait for its own play's list, but isn't lost.
 - An issued list is never deleted, and so neither is a play that has one.
 - A write that's repeated with the same `Idempotency-Key` header isn't done twice. It gets the first
   reply, or 409 `already_done` if that was too large to keep or the caller has since left any crew.

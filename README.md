@@ -82,6 +82,17 @@ as it was when it was issued. Both have:
   recordings. A null there means that no cut is enough. Both suppose that nothing else changes, so
   look at the plan again after each cut.
 
+A list is the plan as it stood at one moment between the request and the reply, whatever is being
+edited. While it's being issued:
+
+- That play's edits wait, usually for one or two fits, since an edit that was already being saved
+  makes it fit again. That's about 0.1 s with 260 descriptions, and 2 s in the largest play. An
+  upload waits only once all of it has arrived, so a slow one holds nothing up.
+- That play's other lists take turns, and edits get in between them. A list that hasn't had its
+  turn within the 30 s that any request has gets 503, and isn't issued.
+- Other plays' writes don't wait for the fit. They do wait while the list is saved, as for any
+  write, which takes about 30 ms in the largest play.
+
 An error looks like `{"error":"already_issued","message":"…"}`.
 
 ## What's proved, and what's tested
@@ -126,6 +137,7 @@ quota of audio. The gate fills a tiny quota, and slow/quota.sh fills the real 8 
 - That a route stores what it was sent, that ids rise with age, and that `/plan` sends the fit.
 - That a performance's routes send the list that was stored for it, and the right cue's audio.
 - A plan's JSON, including that a cue's `bytes` and `sha256` match what its `url` downloads.
+- That no edit gets a list refused or is lost to one, and that other plays don't wait for a fit.
 - That an issued list's audio outlasts new recordings, deletions, races, crashes and a full disk.
 - Measuring a WAV, and refusing one that's longer than stated.
 - Logging in and out, the pages of `/plays`, and a download's type and name.

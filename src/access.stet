@@ -34,6 +34,15 @@ pub fn writer_for(state: State, tx: Tx, play: Str, action: Action) -> Viewer {
   Viewer { reader: private_rows.read_as(play) }
 }
 
+// These two only decide who takes turns at a play, and open nothing.
+pub fn is_on_crew(state: State, caller: http.SignedIn<Text>, play: Str) -> Bool {
+  state.role(caller.id, play) is not none
+}
+
+pub fn may_issue(state: State, caller: http.SignedIn<Text>, play: Str) -> Bool {
+  state.allows(caller.id, play, :issue)
+}
+
 // An outsider gets the same refusal in any two states, so it says nothing about the play, not even
 // that there is one.
 pub fn refuses_outsiders_alike(

@@ -6,6 +6,7 @@ import server/verbs { Verbs }
 import ./access
 import ./state { database }
 import ./story { Description, Details, Recording }
+import ./turns
 
 pub fn add_routes(edit router: http.Router<Text>) {
   router.read("GET /plays/:play/descriptions", list)
@@ -49,6 +50,7 @@ fn list(caller: SignedIn<Text>, request: Request, play: Str) -> DescriptionList 
 }
 
 fn create(caller: SignedIn<Text>, request: Request, play: Str, details: Details) -> Response {
+  turns.wait_for_list(caller, play)
   database.write(request, caller, (state, tx) => {
     _ = access.writer_for(state, tx, play, :describe)
     id = tx.new_id()
@@ -65,6 +67,7 @@ fn revise(
   id: Str,
   details: Details,
 ) -> Response {
+  turns.wait_for_list(caller, play)
   database.write(request, caller, (state, tx) => {
     var description = access.writer_for(state, tx, play, :describe).description(state, id)
     description.details = details
@@ -74,6 +77,7 @@ fn revise(
 }
 
 fn delete(caller: SignedIn<Text>, request: Request, play: Str, id: Str) -> Response {
+  turns.wait_for_list(caller, play)
   database.write(request, caller, (state, tx) => {
     _ = access.writer_for(state, tx, play, :describe).description(state, id)
     state.descriptions.remove((play, id))

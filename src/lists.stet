@@ -8,8 +8,9 @@ import server/verbs { Verbs }
 import ./access
 import ./plan { Cue, Omission, Plan }
 import ./recordings
-import ./state { database, IssuedList, PerformanceName }
+import ./state { database, IssuedList, PerformanceName, roll_back, was_rolled_back }
 import ./story { Version }
+import ./turns
 
 pub fn add_routes(edit router: http.Router<Text>) {
   router.read("GET /plays/:play/plan", preview)
@@ -73,25 +74,31 @@ fn issued_view(play: Str, name: Str, issued: IssuedList) -> IssuedView {
 data NewPerformance is Json { name: PerformanceName }
 
 fn issue(caller: SignedIn<Text>, request: Request, play: Str, new: NewPerformance) -> Response {
+  turns.hold_edits(caller, play, () => {
+    // Only the edits that were already being saved can spoil a fit, so this soon ends.
+    loop {
+      reply = fit_and_save(caller, request, play, new.name)
+      if not was_rolled_back(reply) { return reply }
+    }
+  })
+}
+
+// Rolls back if the play changed while it was being fitted.
+fn fit_and_save(caller: SignedIn<Text>, request: Request, play: Str, name: Str) -> Response {
   // Fit outside the change, since every other writer waits for that.
   fitting = database.read(request, state => access.viewer_for(state, caller, play).fitting(state))
 
   database.write(request, caller, (state, tx) => {
     viewer = access.writer_for(state, tx, play, :issue)
-    if state.lists.has((play, new.name)) {
+    if state.lists.has((play, name)) {
       fail error.conflict("That performance already has its list.", code: "already_issued")
     }
 
-    if not viewer.is_current(state, fitting) {
-      fail error.conflict(
-        "The play changed while it was being fitted. Try again.",
-        code: "play_changed",
-      )
-    }
+    if not viewer.is_current(state, fitting) { return roll_back(edit tx) }
 
     issued = IssuedList { issued_at: tx.now, plan: fitting.plan }
-    state.lists.insert((play, new.name), Private(play, issued))
-    Created(issued_view(play, new.name, issued)).respond()
+    state.lists.insert((play, name), Private(play, issued))
+    Created(issued_view(play, name, issued)).respond()
   })
 }
 

@@ -755,10 +755,14 @@ test "a performance gets one list, though two people issue it as the play change
     }))
 
     expect replies[2..].all(reply => reply.status() == 204)
+    expect replies[..2].count(reply => reply.status() == 201) == 1
     attempts = [replies[0], replies[1], play.issue("opening")]
     expect attempts.count(reply => reply.status() == 201) == 1
     saved = play.get("/performances/opening")
-    for attempt in attempts { expect attempt.status() == 409 or attempt.body == saved.body }
+    for attempt in attempts {
+      expect attempt.body == saved.body
+        or (attempt.status() == 409 and attempt.text_at("error") == "already_issued")
+    }
 
     // The audio is the take that the cue was timed for.
     length = saved.int_at("cues.0.end_ms") - saved.int_at("cues.0.start_ms")
@@ -784,6 +788,24 @@ test "a list is issued though the pauses were replaced while it was being fitted
 
     expect replies[0].status() == 204 and replies[1].status() == 201
     expect replies[1].int_at("cues.0.start_ms") == 2_000
+  })
+}
+
+test "a list doesn't wait for an upload that's still arriving" with scenarios {
+  with_server(() => {
+    play = new_production("ann")
+    _ = play.measure([(1_000, 9_000)])
+    id = play.add_recorded(Draft { label: "Ghost" }, long: 4_000, short: 2_000)
+    (upload, list) = tasks.all(
+      () => play.over_slow_link(20s).record(id, "long", 3_000, "second take"),
+      () => {
+        wait(5s)
+        play.issue("opening")
+      },
+    )
+
+    expect upload.status() == 204 and checked_downloads(play.client, list) == ["Ghost, long"]
+    expect play.get("/descriptions/{id}/long").body == "second take"
   })
 }
 

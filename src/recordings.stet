@@ -7,6 +7,7 @@ import ./access
 import ./state { database }
 import ./story { AudioFormat, Recording, Version }
 import ./timeline { Length }
+import ./turns
 import ./uploads
 import ./wav
 
@@ -49,7 +50,17 @@ fn upload(
       play,
       database.upload_folder(),
       max_recording_bytes,
-      () => measured(body.next_chunk(request), edit meter, timing.duration_ms),
+      () => {
+        chunk = body.next_chunk(request)
+        if chunk is some(bytes) {
+          meter.add(bytes)
+        } else {
+          refuse_if_longer(meter, timing.duration_ms)
+          turns.wait_for_list(caller, play)
+        }
+
+        chunk
+      },
       database,
       (state, tx, file) => {
         error.check(file.blob.size > 0, "Send the audio as the request's body.", code: "no_audio")
@@ -69,18 +80,13 @@ fn upload(
   out.send(reply)
 }
 
-// Passes on the body's next chunk. At its end, fails if it's a WAV that would overrun its cue.
-fn measured(take chunk: List<u8>?, edit meter: wav.Meter, stated_ms: Length) -> List<u8>? {
-  if chunk is some(bytes) {
-    meter.add(bytes)
-  } else if meter.length_ms() is some(length_ms) and length_ms > stated_ms {
+fn refuse_if_longer(meter: wav.Meter, stated_ms: Length) {
+  if meter.length_ms() is some(length_ms) and length_ms > stated_ms {
     fail error.bad_request(
       "This recording lasts {length_ms} ms, which is longer than its duration_ms.",
       code: "longer_than_stated",
     )
   }
-
-  chunk
 }
 
 fn download(
@@ -112,6 +118,7 @@ fn delete(
   id: Str,
   version: Version,
 ) -> Response {
+  turns.wait_for_list(caller, play)
   database.write(request, caller, (state, tx) => {
     var description = access.writer_for(state, tx, play, :describe).description(state, id)
     _ = error.found(description.recording(version))

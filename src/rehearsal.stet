@@ -7,6 +7,7 @@ import server/verbs { Verbs }
 import ./access
 import ./state { database }
 import ./timeline { Pauses, Span }
+import ./turns
 
 const max_pauses = 10_000
 
@@ -36,6 +37,7 @@ fn replace_pauses(
     fail error.bad_request("Two pauses overlap at {overlap.at_ms} ms.", code: "pauses_overlap")
   }
 
+  turns.wait_for_list(caller, play)
   database.write(request, caller, (state, tx) => {
     _ = access.writer_for(state, tx, play, :measure)
     state.pauses.put(play, Private(play, pauses))

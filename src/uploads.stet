@@ -6,8 +6,8 @@ import sha256
 import server/http { Request, Response, SignedIn }
 import server/marks
 import server/saved_state { Tx }
-import server/slots
 import ./state { database, roll_back, State, was_rolled_back }
+import ./turns
 
 type Authorize = pure fn(State, Tx) fails error.Error allowing marks.Rows
 
@@ -28,14 +28,14 @@ pub fn receive(
   }
 
   // The key is saved just after the file, so requests that share one have to take turns.
-  slots.run_when_free("key {caller.id} {key}", () => 1, forever, () => {
+  turns.take_turn("key {caller.id} {key}", () => {
     is_new = admit(request, caller, authorize) is :new
     hash = if is_new { store(edit out) } else { hash_of_body(request, edit out) }
     database.write(request.with_body(hash), caller, (_, _) => {
       if not is_new { fail error.new(503, "The key expired during the upload.") }
       http.empty(204)
     })
-  }) else fail error.new(503, "The wait for an upload with the same key was canceled.")
+  })
 }
 
 type Admission = new | key_used

@@ -76,6 +76,29 @@ fn Play.check_audio(self, name: Str, list: Plan) {
   })
 }
 
+// Another play's edit and an outsider's try at this one are sent once the fit has begun. If either
+// waited for the fit, it would end about when the list does.
+fn Play.lets_others_by(self, name: Str, other: Play, outsider: web.Client) -> Bool {
+  began = Clock.monotonic()
+  (list_took, others_took) = tasks.all(
+    () => {
+      _ = client.issue(@api, @id, name)
+      Clock.monotonic() - began
+    },
+    () => {
+      _ = tasks.sleep(100ms)
+      other.replace_take(0)
+      client.measure(outsider, @id, []) catch e {
+        if e.cause is not :missing { fail e }
+      }
+
+      Clock.monotonic() - began
+    },
+  )
+
+  others_took < list_took * 3 / 4
+}
+
 fn main() {
   server = client.start_server()
   api = client.sign_up("ann")
@@ -91,6 +114,14 @@ fn main() {
 
   largest = add_play(api, max_descriptions, max_pauses)
   largest.issue_during_edits(3, "takes", turn => largest.replace_take(turn))
+
+  // The other scripts share the disk, and a stall there would look like a wait.
+  outsider = client.sign_up("bo")
+  if not List
+      .filled_by(5, i => "alone-{i}")
+      .any(name => largest.lets_others_by(name, usual, outsider)) {
+    panic("others wait for a play's fit")
+  }
 
   if exec.stop(server, :term, 10s) is not :exited(0) { panic("the server didn't stop cleanly") }
 }
