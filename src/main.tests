@@ -367,6 +367,25 @@ test "an upload that's repeated with its key isn't done again" with scenarios {
   })
 }
 
+test "whatever fails, an upload can be retried with its key, and is then never done again"
+    with scenarios {
+  set_time_limit(5m)
+  with_server(() => {
+    play = new_production("ann")
+    id = play.describe(Draft { label: "Ghost" }).text_at("id")
+    keyed = play.with_header("idempotency-key", "take-1")
+    first_try = simulate(() => keyed.record(id, "long", 5, "first"))
+    if first_try.end is not :status(204) {
+      expect keyed.record(id, "long", 5, "first").status() == 204
+    }
+
+    expect play.get("/descriptions/{id}/long").body == "first"
+    expect play.record(id, "long", 5, "second").status() == 204
+    expect keyed.record(id, "long", 5, "first").status() == 204
+    expect play.get("/descriptions/{id}/long").body == "second"
+  })
+}
+
 test "of two uploads with one key at once, only one is saved" with scenarios {
   with_server(() => {
     play = new_production("ann")
