@@ -14,8 +14,8 @@ It listens on `HOST` and `PORT` (127.0.0.1:8080), and keeps its data in `DATA` (
 to the names that it's reached by.
 
 **Set `JOIN_CODE` on any server that strangers can reach,** or they can sign up and fill it.
-`POST /join` then needs that exact text in a `Join-Code` header. Wrong guesses aren't limited, so
-choose a long, random code. A header can't carry spaces at either end.
+`POST /join` then needs that exact text in a `Join-Code` header, or it gets 403 `bad_join_code`.
+Wrong guesses aren't limited, so choose a long, random code, with no space at either end.
 
 Pauses, descriptions, lists and audio stay on disk, where it also keeps up to 350 MB in reserve.
 Memory holds the accounts, the crews and about 400 bytes for each recording.
@@ -123,6 +123,7 @@ lost, and are refused as overlapping only if two do overlap.
 - An issued list is never changed or removed in the store.
 - Pauses, descriptions, lists and crews are changed only by someone whom the table of roles allows.
 - A play's pauses, descriptions and lists are only opened for a member of its crew.
+- Nobody signs up with a name and a password unless the check of the join code has passed.
 
 The second and third are also checked at each change. The two functions that guard a play are proved
 to admit everyone whom the crew and the table allow, and to refuse an outsider in the same way
@@ -140,6 +141,8 @@ quota of audio. The gate fills a tiny quota, and slow/quota.sh fills the real 8 
 - That no edit gets a list refused or is lost to one, and that other plays don't wait for a fit.
 - That an issued list's audio outlasts new recordings, deletions, races, crashes and a full disk.
 - Measuring a WAV, and refusing one that's longer than stated.
+- That the check of the join code passes just the right code, and never logs it or sends it back.
+- That an acknowledged upload isn't saved again when it's repeated with its idempotency key.
 - Logging in and out, the pages of `/plays`, and a download's type and name.
 - The largest play (1,000 descriptions and 10,000 pauses), which is fitted in about a second.
 - That pauses, descriptions and lists can each outgrow the server's memory without stopping it.

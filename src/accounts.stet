@@ -2,6 +2,7 @@
 import error
 import settings
 import sha256
+import server/account
 import server/http { Anyone, NoLimit, Request, Response, SignedIn }
 import server/members
 import server/verbs { Verbs }
@@ -33,6 +34,7 @@ fn JoinCode.admits(self, request: Request) -> Bool {
 // server/members limits these two itself.
 pub fn join(_: Anyone<NoLimit>, request: Request) -> Response {
   claim before members.sign_up_by_name(_, _) { JoinCode.admits returned true }
+  claim never uses account.sign_up_with_rules except [members.sign_up_by_name]
 
   // This comes first, so that a stranger can't tell which names are taken.
   if not settings.Given<JoinCode>.get().admits(request) {

@@ -25,7 +25,7 @@ import ./state { database }
 // With the claims on these two functions, this says that a play's rows are only read for its crew.
 claim never uses private_rows.read_as except [access.viewer_for, access.writer_for]
 
-// With the claim on `join`, this says that nobody signs up before the join code is checked.
+// With the claims on `join`, this says that nobody signs up before the join code is checked.
 claim never uses account.sign_up_with_rules except [accounts.join]
 
 fn add_routes(edit router: http.Router<Text>) {
