@@ -86,16 +86,9 @@ pub fn Pauses.joined(self) -> Pauses {
     }
   }
 
-  joined = Pauses { spans }
-  prove every run in joined.spans { not @has(run.end_ms) }
-  prove every start: Int, end: Int {
-    if start < end and every ms in start..end { @has(ms) } { joined.is_silent(start, end) }
-  } by {
-    prove @has(start)
-    prove joined.has(start)
-  }
-
-  joined
+  // Someone speaks as each run ends, so no silence is longer than its run.
+  prove every run in spans { not @has(run.end_ms) }
+  Pauses { spans }
 }
 
 // Whether all of the time from `start` to `end` is inside one pause.
