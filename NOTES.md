@@ -2,8 +2,8 @@
 
 ## Open questions
 - **Should a WAV that has more audio than its header says be measured to the end of the file?** Here
-  what follows the stated audio counts as metadata. A recorder that crashed may leave that size at
-  0, so its file is accepted with any duration, and some players would play all of it.
+  it is only if the header says 0 and no chunk follows, as when a recorder has crashed. Otherwise
+  what follows the stated audio counts as metadata, though a player that ignores sizes would play it.
 
 ## What must always hold
 1. No clip plays over dialogue, or over another clip.

@@ -9,7 +9,7 @@ const extensible = 0xFFFE  // The real encoding is then at the start of a GUID, 
 const guid_end: [u8; 8] = [0x80, 0, 0, 0xAA, 0, 0x38, 0x9B, 0x71]
 
 // An RF64 file gives this as its audio's size, and the real one in a "ds64" chunk.
-const size_is_elsewhere = 0xFFFF_FFFF
+const largest_size = 0xFFFF_FFFF
 
 type Positive = Int where it > 0
 data Format { frames_per_second: Positive, frame_bytes: Positive }
@@ -61,6 +61,11 @@ fn Meter.read(edit self, part: Part) -> Part? {
       if not is_wav { return none }
       @is_big_endian = @held.starts_with("RIFX")
     }
+    :chunk_header if @is_after_empty_audio(part.at) and not is_chunk_name(@held[..4]) => {
+      // A recorder that crashed never wrote the audio's size, and players go on to the file's end.
+      @audio = Extent { at: part.at, size: largest_size }
+      return none
+    }
     :chunk_header => return @read_chunk_header(part.next_at)
     :format => @format = try @read_format()
     :long_sizes => @long_audio_size = u32.of(try @held.le64(8))
@@ -72,7 +77,7 @@ fn Meter.read(edit self, part: Part) -> Part? {
 fn Meter.read_chunk_header(edit self, at: Size) -> Part? {
   var size = try @number32(4)
   if @held.starts_with("data") and @audio is none {
-    if size == size_is_elsewhere and @long_audio_size is some(long_size) { size = long_size }
+    if size == largest_size and @long_audio_size is some(long_size) { size = long_size }
     @audio = Extent { at, size }
   }
 
@@ -87,9 +92,13 @@ fn Meter.read_chunk_header(edit self, at: Size) -> Part? {
 }
 
 fn Meter.header_at(self, at: Size) -> Part? {
-  if @format is not none and @audio is not none { return none }
+  if @format is not none and @audio is not none and not @is_after_empty_audio(at) { return none }
   Part { kind: :chunk_header, at, size: 8, next_at: at + 8 }
 }
+
+fn Meter.is_after_empty_audio(self, at: Size) -> Bool { @audio == Extent { at, size: 0 } }
+
+fn is_chunk_name(bytes: [u8]) -> Bool { bytes.all(byte => byte is ' '..='~') }
 
 fn Meter.read_format(self) -> Format? {
   var encoding = try @number16(0)

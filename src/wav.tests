@@ -58,6 +58,10 @@ test "24-bit samples may be stored in 4 bytes" {
   expect length_of(altered(32, [4, 0, 24, 0])) == 500
 }
 
+test "audio whose size was never written runs to the end of the file" {
+  expect length_of(altered(40, [0; 4]), each(1, 1 << 20)) == 1_000
+}
+
 test "metadata after empty audio isn't audio" {
   expect length_of(Wav { frames: 0, after: [filler("LIST", 16_000)] }.bytes()) == 0
 }
