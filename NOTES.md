@@ -1,9 +1,7 @@
 # Notes
 
 ## Open questions
-- **Should a WAV that has more audio than its header says be measured to the end of the file?** Here
-  it is only if the header says 0 and no chunk follows, as when a recorder has crashed. Otherwise
-  what follows the stated audio counts as metadata, though a player that ignores sizes would play it.
+None.
 
 ## What must always hold
 1. No clip plays over dialogue, or over another clip.
@@ -12,18 +10,28 @@
 4. No other selection that fits today's pauses is worth more than the one we're given.
 5. If I cut an omitted description to the length that I was told, it gets in.
 6. An issued list is the best fit of the play as it really stood at one moment, and neither it nor
-   its audio ever changes.
+   its audio ever changes by a byte, even when an event moves or newer lists have more fields.
 7. Only a play's crew can see it, and each of them can change only what their job calls for.
 8. With a join code set, nobody gets an account without it.
-9. No uncompressed WAV is accepted that runs a millisecond or more past its stated duration.
+9. No uncompressed WAV is accepted whose audio, as README.md measures it, runs a millisecond or more
+   past its stated duration.
+10. A tied description plays only inside its window, by the event times that were uploaded with the
+    pauses that it's fitted to, and never if one of its events has no time.
+11. If every moment is tied, and every pause and event moves by the same amount, the same recordings
+    play, moved by that amount, with the same advice.
 
 ## Other rules
 - A clip must have ended by its description's latest moment.
-- A description's moments are fixed times, which don't move with the pauses.
+- A moment that isn't tied to an event is a fixed time, which doesn't move with the pauses.
+- A tied moment counts from its event, which needn't have a time yet. Only a tied `latest_ms` may be
+  negative. It has to be above `earliest_ms` only if both are fixed or both name the same event.
+- Revising a description replaces all of its details, so a moment whose event is left out is fixed.
+- A window is shown, ordered and judged empty as it is, even outside the 24 hours. So one that's
+  wholly past them is omitted as `no_room`, and not as `empty_window`.
 - A selection's value is the sum of its descriptions' importance, whichever recordings play. Long
   recordings use the room that's left, so no description is dropped to make way for one.
-- Story order is by position. A tie goes to the earlier `earliest_ms`, and then to the older
-  description.
+- Story order is by position. A tie goes to the window with the earlier `earliest_ms`, with null
+  windows last, and then to the older description.
 - Of two selections with the same value, the one that has the first description on which they differ
   wins, whichever would leave more room for long recordings.
 - Long recordings are handed out from the most important description down, and in story order among
@@ -31,6 +39,10 @@
 - Each clip starts as early as it can. It may start on the millisecond that dialogue or another clip
   ends, so any margin has to be in the pauses or the recordings.
 - Pauses may be sent in any order. If two overlap, the whole upload is refused.
+- An upload replaces the pauses and the events together, or neither. It may leave out `events` only
+  if the play has none, and `"events":null` counts as leaving them out.
+- Events may share a time or fall in dialogue, but no two share a name. One that has no time never
+  stops a list from being issued.
 - Pauses that touch are one silence. A clip may play across them, and the selection and the advice
   count the whole run. They're still stored and listed as they were sent.
 - One recording is enough, and the long one needn't be the longer. A description with none is
@@ -57,5 +69,5 @@
 - To anyone outside its crew, a play gets 404.
 - A performance lasts at most 24 hours, a recording is at most 100 MiB, and a title or a label has at
   most 200 characters. A member may own 200 plays. A play may have 200 people, 1,000 descriptions,
-  10,000 pauses, 2,000 lists and 8 GiB of audio in 100,000 recordings, which include the old takes
-  in its issued lists.
+  10,000 pauses, 2,000 events, 2,000 lists and 8 GiB of audio in 100,000 recordings, which include
+  the old takes in its issued lists.

@@ -71,6 +71,10 @@ One at or above it is used as given. **Everything else is taken at the describer
 play over dialogue if that's wrong: other formats, a compressed WAV, a WAV whose header can't be
 read, and recordings that were stored before uploads were measured.
 
+A WAV is measured only as far as the audio's size in its header. What follows counts as metadata,
+though a player that ignores sizes would play it. The exception is a size of 0 with no chunk after
+it, as a recorder leaves when it crashes. That audio is measured to the end of the file.
+
 The plan is always fitted to the current pauses and recordings, and a performance's list is the plan
 as it was when it was issued. Both have:
 
