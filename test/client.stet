@@ -34,11 +34,15 @@ pub fn start_server(variables: [exec.EnvVar] = []) -> exec.Child {
   server
 }
 
-pub fn sign_up(name: Str) -> web.Client {
+pub fn sign_up(name: Str) -> web.Client { enter("/join", name) }
+
+pub fn log_in(name: Str) -> web.Client { enter("/login", name) }
+
+fn enter(path: Url, name: Str) -> web.Client {
   url = settings.url("URL") else panic("URL isn't set")
   var api = web.Client { site: web.site(url), timeout: 60s }
   login = Login { name, password: "a long password" }
-  token = api.post_json<Joined>("/join", json.encode(login)).token
+  token = api.post_json<Joined>(path, json.encode(login)).token
   api.auth = web.bearer_from_secret(copy token, url)
   api
 }

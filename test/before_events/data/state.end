@@ -1,0 +1,2 @@
+
+2903574343 12692 23 2 8766
