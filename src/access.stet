@@ -5,9 +5,9 @@ import server/http
 import server/private_rows { Private, Reader }
 import server/saved_state { Tx }
 import ./plan { Fitting }
+import ./stage { Rehearsal }
 import ./state { Action, IssuedList, State, contents }
 import ./story { Description, Entry }
-import ./timeline { Pauses }
 
 // A member of one play's crew.
 pub check Viewer { reader: Reader }
@@ -75,11 +75,11 @@ fn refusal(admit: fn() -> Viewer fails error.Error) -> error.Error? {
   none
 }
 
-// A play has no pauses until they've been measured.
-pub fn Viewer.pauses(self, state: State) -> Pauses {
-  claim state.has_pauses(@reader.owner, result)
+// A play has no pauses or events until they've been measured.
+pub fn Viewer.rehearsal(self, state: State) -> Rehearsal {
+  claim state.has_rehearsal(@reader.owner, result)
 
-  stored = state.pauses.get(@reader.owner) else return Pauses.empty()
+  stored = state.pauses.get(@reader.owner) else return Rehearsal.empty()
   @open(stored)
 }
 
@@ -127,14 +127,14 @@ pub fn Viewer.story(self, state: State) -> List<Entry> {
 pub fn Viewer.fitting(self, state: State) -> Fitting {
   claim state.has_plan(@reader.owner, result.plan)
 
-  Fitting(@story(state), @pauses(state))
+  Fitting(@story(state), @rehearsal(state))
 }
 
-// Whether the play still has the descriptions and the pauses that it was fitted to.
+// Whether the play still has the descriptions, pauses and events that it was fitted to.
 pub fn Viewer.is_current(self, state: State, fitting: Fitting) -> Bool {
   claim if result { state.has_plan(@reader.owner, fitting.plan) }
 
-  @story(state) == fitting.entries and @pauses(state) == fitting.pauses
+  @story(state) == fitting.entries and @rehearsal(state) == fitting.rehearsal
 }
 
 pub fn Viewer.issued_list(self, state: State, performance: Str) -> IssuedList {

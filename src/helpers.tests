@@ -48,7 +48,8 @@ pub fn Production.hire(self, name: Str, role: Str) -> Person {
 
 // These are the server's inputs without their limits, so that a test can send bad ones.
 data SentPause { start_ms: Int, end_ms: Int }
-data SentPauses is Json { pauses: List<SentPause> }
+data SentEvent { name: Text, at_ms: Int }
+data SentRehearsal is Json { pauses: List<SentPause>, events: List<SentEvent>? = none }
 
 pub data Draft is Json {
   label: Text,
@@ -58,9 +59,18 @@ pub data Draft is Json {
   latest_ms: Int = 60_000,
 }
 
+fn sent_pauses(spans: [(Int, Int)]) -> List<SentPause> {
+  spans.map(((start_ms, end_ms)) => SentPause { start_ms, end_ms })
+}
+
+// Leaves out `events`.
 pub fn Production.measure(self, spans: [(Int, Int)]) -> Reply {
-  pauses = spans.map(((start_ms, end_ms)) => SentPause { start_ms, end_ms })
-  @client.put("{@path}/pauses", json.encode(SentPauses { pauses }))
+  @client.put("{@path}/pauses", json.encode(SentRehearsal { pauses: sent_pauses(spans) }))
+}
+
+pub fn Production.rehearse(self, spans: [(Int, Int)], times: [(Text, Int)]) -> Reply {
+  events = times.map(((name, at_ms)) => SentEvent { name, at_ms })
+  @client.put("{@path}/pauses", json.encode(SentRehearsal { pauses: sent_pauses(spans), events }))
 }
 
 pub fn Production.describe(self, draft: Draft) -> Reply {

@@ -21,7 +21,7 @@ fn set_up_company(name: Str) -> Customer {
   describer = play.hire("{name}describer", "describer")
   operator = play.hire("{name}operator", "operator")
   spare = play.hire("{name}spare", "describer")
-  expect play.measure([(1_000, 6_000)]).status() == 204
+  expect play.rehearse([(1_000, 6_000)], [("{name}-enters", 500)]).status() == 204
   _ = play.add_recorded(Draft { label: "{name}'s ghost" }, long: 4_000, short: 2_000)
   expect play.issue("{name}-opening").status() == 201
   Customer {
@@ -190,7 +190,7 @@ test "new pauses replace the old ones, unless they make no sense" with scenarios
     }
 
     expect play.get("/pauses").body
-      == `{"pauses":[{"start_ms":10,"end_ms":20},{"start_ms":30,"end_ms":40}]}`
+      == `{"pauses":[{"start_ms":10,"end_ms":20},{"start_ms":30,"end_ms":40}],"events":[]}`
   })
 }
 

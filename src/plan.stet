@@ -7,6 +7,7 @@ import ./optimum { Problem }
 import ./schedule { Slot, are_playable, plays, value_of }
 import ./selection { Candidate }
 import ./shortening { Advice, is_within }
+import ./stage { Rehearsal }
 import ./story { Description, Entry, Importance, Recording }
 import ./timeline { Length, Pauses, Time }
 
@@ -159,16 +160,16 @@ pub fn fit(entries: [Entry], measured: Pauses) -> Plan {
 // A plan, with what it was fitted to.
 pub type Fitting {
   pub readonly entries: List<Entry>,
-  pub readonly pauses: Pauses,
+  pub readonly rehearsal: Rehearsal,
   pub readonly plan: Plan,
 }
-  claim @plan.is_fit_of(@entries, @pauses)
+  claim @plan.is_fit_of(@entries, @rehearsal.pauses)
 
-pub fn Fitting.new(take entries: List<Entry>, take pauses: Pauses) -> Fitting {
-  claim result.entries == old entries and result.pauses == old pauses
+pub fn Fitting.new(take entries: List<Entry>, take rehearsal: Rehearsal) -> Fitting {
+  claim result.entries == old entries and identical(result.rehearsal, old rehearsal)
 
-  plan = fit(entries, pauses)
-  Fitting { entries, pauses, plan }
+  plan = fit(entries, rehearsal.pauses)
+  Fitting { entries, rehearsal, plan }
 }
 
 // `cut` is the story once the entry at `index` has new recordings, the briefest of this length.

@@ -1,46 +1,61 @@
-// The routes for the pauses that were measured at rehearsal.
+// The routes for the pauses and the events that were measured at rehearsal.
 import error
 import json { Json }
 import server/http { Request, Response, SignedIn }
 import server/private_rows { Private }
 import server/verbs { Verbs }
 import ./access
+import ./stage { Event, Rehearsal }
 import ./state { database }
 import ./timeline { Pauses, Span }
 import ./turns
 
 const max_pauses = 10_000
+const max_events = 2_000
 
 pub fn add_routes(edit router: http.Router<Text>) {
   router.read("GET /plays/:play/pauses", show)
-  router.with(http.Options { max_body: 1 << 20 }, group => {
+  router.with(http.Options { max_body: 2 << 20 }, group => {
     group.write("PUT /plays/:play/pauses", replace_pauses)
   })
 }
 
-type Measured = List<Span> where it.size <= max_pauses
-data Rehearsal is Json { pauses: Measured }
+data RehearsalView is Json { pauses: List<Span>, events: List<Event> }
 
-fn show(caller: SignedIn<Text>, request: Request, play: Str) -> Rehearsal {
+fn show(caller: SignedIn<Text>, request: Request, play: Str) -> RehearsalView {
   database.read(request, state => {
-    Rehearsal { pauses: access.viewer_for(state, caller, play).pauses(state).spans }
+    rehearsal = access.viewer_for(state, caller, play).rehearsal(state)
+    RehearsalView { pauses: rehearsal.pauses.spans, events: rehearsal.events_by_time() }
   })
 }
 
-fn replace_pauses(
-  caller: SignedIn<Text>,
-  request: Request,
-  play: Str,
-  rehearsal: Rehearsal,
-) -> Response {
-  pauses = Pauses(rehearsal.pauses) catch overlap {
+type SentPauses = List<Span> where it.size <= max_pauses
+type SentEvents = List<Event> where it.size <= max_events
+data Upload is Json { pauses: SentPauses, events: SentEvents? }
+
+fn replace_pauses(caller: SignedIn<Text>, request: Request, play: Str, upload: Upload) -> Response {
+  pauses = Pauses(upload.pauses) catch overlap {
     fail error.bad_request("Two pauses overlap at {overlap.at_ms} ms.", code: "pauses_overlap")
+  }
+
+  events = stage.times_of(upload.events else []) catch repeated {
+    fail error.bad_request(
+      "events[{repeated.index}] has the name of an earlier event.",
+      code: "duplicate_event",
+    )
   }
 
   turns.wait_for_list(caller, play)
   database.write(request, caller, (state, tx) => {
-    _ = access.writer_for(state, tx, play, :measure)
-    state.pauses.put(play, Private(play, pauses))
+    viewer = access.writer_for(state, tx, play, :measure)
+    if upload.events is none and not viewer.rehearsal(state).events.is_empty() {
+      fail error.conflict(
+        "This play has events. Send their times with these pauses, or [] to clear them.",
+        code: "events_needed",
+      )
+    }
+
+    state.pauses.put(play, Private(play, Rehearsal { pauses, events }))
     http.empty(204)
   })
 }

@@ -5,8 +5,9 @@ import server/private_rows { Private }
 import server/saved_state { Tx }
 import server/store
 import ./plan { Plan }
+import ./slug { Slug }
+import ./stage { Rehearsal }
 import ./story { Description, Entry }
-import ./timeline { Pauses }
 
 const max_plays_per_owner = 200
 const max_crew = 200
@@ -50,13 +51,8 @@ PlayIndexes is store.Indexes<Text, Play> {
   }
 }
 
-// It's part of a URL, and has just one spelling, so that a performance can't get a second list.
-pub type PerformanceName = Text
-  where is_slug(it), "must be 1 to 64 lower-case letters, digits or hyphens"
-
-fn is_slug(name: Str) -> Bool {
-  1 <= name.size <= 64 and name.bytes.all(byte => byte is 'a'..='z' | '0'..='9' | '-')
-}
+// It has just one spelling, so that a performance can't get a second list.
+pub type PerformanceName = Slug
 
 // Its cues hold their recordings' files, which keeps those on disk when a describer replaces them.
 pub data IssuedList { issued_at: Moment, plan: Plan }
@@ -73,7 +69,7 @@ pub ListIndexes is store.Indexes<(Text, Text), Private<IssuedList>> {
 // nobody can save anything once memory is full.
 pub type State {
   plays: store.Table<Text, Play, store.InMemory, PlayIndexes> = store.Table(),
-  pub pauses: store.Table<Text, Private<Pauses>, store.OnDisk> = store.Table(),
+  pub pauses: store.Table<Text, Private<Rehearsal>, store.OnDisk> = store.Table(),
   pub descriptions: store.Table<(Text, Text), Private<Description>, store.OnDisk> = store.Table(),
   pub lists: store.Table<(Text, Text), Private<IssuedList>, store.OnDisk, ListIndexes> =
     store.Table(),
@@ -157,16 +153,21 @@ pub spec fn State.has_story(self, play: Str, entries: [Entry]) -> Bool {
     }
 }
 
-pub spec fn State.has_pauses(self, play: Str, pauses: Pauses) -> Bool {
-  if @pauses.row(play) is none { return pauses.spans.is_empty() }
-  contents(@pauses.row(play), play) == pauses
+pub spec fn State.has_rehearsal(self, play: Str, rehearsal: Rehearsal) -> Bool {
+  if @pauses.row(play) is none {
+    return rehearsal.pauses.spans.is_empty() and rehearsal.events.is_empty()
+  }
+
+  contents(@pauses.row(play), play) == rehearsal
 }
 
 // This is the fit of the play as it stands.
 pub spec fn State.has_plan(self, play: Str, fitted: Plan) -> Bool {
   opaque
-  any entries: List<Entry>, pauses: Pauses {
-    @has_story(play, entries) and @has_pauses(play, pauses) and fitted.is_fit_of(entries, pauses)
+  any entries: List<Entry>, rehearsal: Rehearsal {
+    @has_story(play, entries)
+      and @has_rehearsal(play, rehearsal)
+      and fitted.is_fit_of(entries, rehearsal.pauses)
   }
 }
 

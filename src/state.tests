@@ -1,6 +1,7 @@
 // These tests break each rule in `State.rules` on purpose. The routes never do, so nothing else
 // would notice if a rule were weakened or removed.
 import ./story { Details }
+import ./timeline { Pauses }
 
 fn ghost() -> Description {
   details = Details { label: "Ghost", position: 1, importance: 5, earliest_ms: 0, latest_ms: 9 }
@@ -61,13 +62,16 @@ test "a crew has at most 200 people" {
 test "only a stage manager or the owner changes the pauses" {
   member = each("ann", "sam", "dee", "opal", "bo", "")
   allowed =
-    is_allowed(member, state => state.pauses.put("hamlet", Private("hamlet", Pauses.empty())))
+    is_allowed(member, state => state.pauses.put("hamlet", Private("hamlet", Rehearsal.empty())))
   expect allowed == (member is "ann" | "sam")
 }
 
 test "a row belongs to the play in its key" {
   expect not is_allowed("ann", state => issue(edit state, "opening", owner: "lear"))
-  expect not is_allowed("ann", state => state.pauses.put("hamlet", Private("lear", Pauses.empty())))
+  expect not is_allowed(
+    "ann",
+    state => state.pauses.put("hamlet", Private("lear", Rehearsal.empty())),
+  )
   expect not is_allowed(
     "ann",
     state => state.descriptions.put(("hamlet", "1"), Private("lear", ghost())),
@@ -114,7 +118,7 @@ test "removing a play removes its rows, and no others" {
   var state = with_hamlet()
   for play in ["hamlet", "othello"] {
     state.save_description(play, "1", ghost())
-    state.pauses.put(play, Private(play, Pauses.empty()))
+    state.pauses.put(play, Private(play, Rehearsal.empty()))
   }
 
   state.remove_play("othello")

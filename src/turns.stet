@@ -20,7 +20,7 @@ pub fn hold_edits<T: Owned>(
   take_turn("lists {play}", () => take_turn("edits {play}", issue))
 }
 
-// Call this just before a change to the play's pauses, descriptions or recordings.
+// Call this just before a change to the play's pauses, events, descriptions or recordings.
 pub fn wait_for_list(caller: SignedIn<Text>, play: Str) {
   // A wait would tell an outsider that there's such a play.
   if access.is_on_crew(database.state(), caller, play) {

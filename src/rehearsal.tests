@@ -1,0 +1,89 @@
+// Scenes about timing stage events.
+import tasks
+import server/scenarios { Reply, power_loss, start }
+import ./helpers { new_production, sign_up }
+import ./main
+
+fn with_server(scenario: fn()) { scenarios.run(main.main, scenario) }
+
+fn refusal(reply: Reply) -> Text { "{reply.status()} {reply.text_at("error")}" }
+
+fn numbered_events(count: Int) -> List<(Text, Int)> { List.filled_by(count, i => ("{i}", i)) }
+
+test "events are listed by time and then name, and are replaced with the pauses" with scenarios {
+  with_server(() => {
+    play = new_production("ann")
+    expect play.get("/pauses").body == `{"pauses":[],"events":[]}`
+    expect play.rehearse([(0, 5)], numbered_events(2_000)).status() == 204
+    expect play.rehearse([(10, 20)], [("a", 86_400_000), ("c", 0), ("b", 0)]).status() == 204
+    power_loss()
+    start([])
+
+    listed = play.get("/pauses")
+    expect listed.json_at("pauses") == `[{"start_ms":10,"end_ms":20}]`
+    expect listed.json_at("events")
+      == `[{"name":"b","at_ms":0},{"name":"c","at_ms":0},{"name":"a","at_ms":86400000}]`
+  })
+}
+
+test "an upload that's refused changes neither the pauses nor the events" with scenarios {
+  with_server(() => {
+    play = new_production("ann")
+    _ = play.rehearse([(60_000, 65_000)], [("ghost-enters", 61_000)])
+    before = play.get("/pauses").body
+
+    expect refusal(play.measure([(0, 9)])) == "409 events_needed"
+    expect refusal(play.client.put("{play.path}/pauses", `{"pauses":[],"events":null}`))
+      == "409 events_needed"
+    for again in [5, 6] {
+      twice = play.rehearse([(0, 9)], [("ghost-enters", 5), ("bell", 5), ("ghost-enters", again)])
+      expect refusal(twice) == "400 duplicate_event"
+    }
+
+    for name in ["Ghost Enters", "", "a".repeat(65)] {
+      expect play.rehearse([(0, 9)], [(name, 5)]).status() == 400
+    }
+
+    for at_ms in [-1, 86_400_001] {
+      expect play.rehearse([(0, 9)], [("bell", at_ms)]).status() == 400
+    }
+
+    expect play.rehearse([(0, 9)], numbered_events(2_001)).status() == 400
+    expect refusal(play.rehearse([(0, 9), (8, 20)], [("bell", 5)])) == "400 pauses_overlap"
+    for (person, status) in [(play.hire("bo", "describer"), 403), (sign_up("cy"), 404)] {
+      expect play.called_by(person).measure([(0, 9)]).status() == status
+      expect play.called_by(person).rehearse([(0, 9)], [("bell", 5)]).status() == status
+    }
+
+    expect play.get("/pauses").body == before
+  })
+}
+
+test "an upload may leave out the events once they've been cleared" with scenarios {
+  with_server(() => {
+    play = new_production("ann")
+    _ = play.rehearse([(60_000, 65_000)], [("ghost-enters", 61_000)])
+    expect play.rehearse([(0, 5)], []).status() == 204
+    expect play.measure([(0, 9)]).status() == 204
+    expect play.get("/pauses").body == `{"pauses":[{"start_ms":0,"end_ms":9}],"events":[]}`
+  })
+}
+
+test "an upload without events can't wipe those that are sent at the same time" with scenarios {
+  with_server(() => {
+    play = new_production("ann")
+    manager = play.called_by(play.hire("bo", "stage_manager"))
+    (timed, untimed) = simulate(
+      only: [],
+      () => tasks.all(
+        () => manager.rehearse([(0, 5)], [("bell", 1)]),
+        () => play.measure([(0, 9)]),
+      ),
+    )
+
+    expect timed.status() == 204
+    expect untimed.status() == 204 or refusal(untimed) == "409 events_needed"
+    expect play.get("/pauses").body
+      == `{"pauses":[{"start_ms":0,"end_ms":5}],"events":[{"name":"bell","at_ms":1}]}`
+  })
+}
