@@ -5,7 +5,7 @@ import server/http
 import server/private_rows { Private, Reader }
 import server/saved_state { Tx }
 import ./plan { Fitting }
-import ./stage { Rehearsal }
+import ./stage { EventTimes, Rehearsal }
 import ./state { Action, IssuedList, State, contents }
 import ./story { Description, Entry }
 
@@ -87,9 +87,9 @@ pub fn Viewer.description(self, state: State, id: Str) -> Description {
   @open(error.found(state.descriptions.get((@reader.owner, id))))
 }
 
-// Returns all of the play's descriptions, in story order.
-pub fn Viewer.story(self, state: State) -> List<Entry> {
-  claim state.has_story(@reader.owner, result)
+// Returns all of the play's descriptions, with their windows and in story order by these events.
+pub fn Viewer.story(self, state: State, events: EventTimes) -> List<Entry> {
+  claim state.has_story(@reader.owner, result) and story.are_timed_by(result, events)
 
   rows = state.descriptions.all().under(@reader.owner).to_list()
   spec play = @reader.owner
@@ -108,7 +108,9 @@ pub fn Viewer.story(self, state: State) -> List<Entry> {
       entry.id == rows[i].0.1 and contents(some(rows[i].1), play) == entry.description
     }
 
-    entries.push(Entry { id, description: @open(stored) })
+    invariant story.are_timed_by(entries, events)
+
+    entries.push(Entry(id, @open(stored), events))
   }
 
   prove story.has_no_id_twice(entries)
@@ -127,14 +129,16 @@ pub fn Viewer.story(self, state: State) -> List<Entry> {
 pub fn Viewer.fitting(self, state: State) -> Fitting {
   claim state.has_plan(@reader.owner, result.plan)
 
-  Fitting(@story(state), @rehearsal(state))
+  rehearsal = @rehearsal(state)
+  Fitting(@story(state, rehearsal.events), rehearsal)
 }
 
 // Whether the play still has the descriptions, pauses and events that it was fitted to.
 pub fn Viewer.is_current(self, state: State, fitting: Fitting) -> Bool {
   claim if result { state.has_plan(@reader.owner, fitting.plan) }
 
-  @story(state) == fitting.entries and @rehearsal(state) == fitting.rehearsal
+  @rehearsal(state) == fitting.rehearsal
+    and @story(state, fitting.rehearsal.events) == fitting.entries
 }
 
 pub fn Viewer.issued_list(self, state: State, performance: Str) -> IssuedList {

@@ -5,7 +5,7 @@ import server/http { Created, Reply, Request, Response, SignedIn }
 import server/verbs { Verbs }
 import ./access
 import ./state { database }
-import ./story { Description, Details, Recording }
+import ./story { Description, Details, Entry, Recording, Window }
 import ./turns
 
 pub fn add_routes(edit router: http.Router<Text>) {
@@ -25,16 +25,19 @@ fn recording_view(recording: Recording) -> RecordingView {
 data DescriptionView {
   id: Text,
   details: format.Flat<Details>,
+  window: Window?,
   long: RecordingView?,
   short: RecordingView?,
 }
 
 DescriptionView is Json { writes_null = true }
 
-fn view_of(id: Str, description: Description) -> DescriptionView {
+fn view_of(entry: Entry) -> DescriptionView {
+  Entry { id, description, window } = entry
   DescriptionView {
     id,
     details: format.Flat { value: description.details },
+    window,
     long: description.long.map(recording_view),
     short: description.short.map(recording_view),
   }
@@ -44,19 +47,20 @@ data DescriptionList is Json { descriptions: List<DescriptionView> }
 
 fn list(caller: SignedIn<Text>, request: Request, play: Str) -> DescriptionList {
   database.read(request, state => {
-    entries = access.viewer_for(state, caller, play).story(state)
-    DescriptionList { descriptions: entries.map(entry => view_of(entry.id, entry.description)) }
+    viewer = access.viewer_for(state, caller, play)
+    entries = viewer.story(state, viewer.rehearsal(state).events)
+    DescriptionList { descriptions: entries.map(view_of) }
   })
 }
 
 fn create(caller: SignedIn<Text>, request: Request, play: Str, details: Details) -> Response {
   turns.wait_for_list(caller, play)
   database.write(request, caller, (state, tx) => {
-    _ = access.writer_for(state, tx, play, :describe)
+    viewer = access.writer_for(state, tx, play, :describe)
     id = tx.new_id()
     description = Description { details }
     state.save_description(play, id, description)
-    Created(view_of(id, description)).respond()
+    Created(view_of(Entry(id, description, viewer.rehearsal(state).events))).respond()
   })
 }
 
@@ -69,10 +73,11 @@ fn revise(
 ) -> Response {
   turns.wait_for_list(caller, play)
   database.write(request, caller, (state, tx) => {
-    var description = access.writer_for(state, tx, play, :describe).description(state, id)
+    viewer = access.writer_for(state, tx, play, :describe)
+    var description = viewer.description(state, id)
     description.details = details
     state.save_description(play, id, description)
-    http.json_of(200, view_of(id, description))
+    http.json_of(200, view_of(Entry(id, description, viewer.rehearsal(state).events)))
   })
 }
 

@@ -57,6 +57,8 @@ pub data Draft is Json {
   importance: Int = 5,
   earliest_ms: Int = 0,
   latest_ms: Int = 60_000,
+  earliest_event: Text? = none,
+  latest_event: Text? = none,
 }
 
 fn sent_pauses(spans: [(Int, Int)]) -> List<SentPause> {

@@ -3,7 +3,7 @@
 import random
 import server/attachments
 import ./selection { Candidate }
-import ./story { Description, Details, Entry, Importance, Recording }
+import ./story { Description, Details, Entry, Importance, Recording, Window }
 import ./timeline { Length, Span, Time }
 
 pub const play_ms = 40
@@ -30,6 +30,7 @@ pub fn entry(
   Entry {
     id: "",
     description: Description { details, long: long.map(recording), short: short.map(recording) },
+    window: Window { earliest_ms: earliest, latest_ms: latest },
   }
 }
 

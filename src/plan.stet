@@ -7,8 +7,8 @@ import ./optimum { Problem }
 import ./schedule { Slot, are_playable, plays, value_of }
 import ./selection { Candidate }
 import ./shortening { Advice, is_within }
-import ./stage { Rehearsal }
-import ./story { Description, Entry, Importance, Recording }
+import ./stage { EventName, EventTimes, Rehearsal }
+import ./story { Details, Entry, Importance, Recording }
 import ./timeline { Length, Pauses, Time }
 
 // One clip for the operator to play. `id` and `label` are its description's.
@@ -86,11 +86,12 @@ spec fn win_ties(slots: [Slot], entries: [Entry], pauses: Pauses) -> Bool {
 }
 
 // All that a plan has to be. `advice_is_exact` says what the last line means for a describer.
-pub spec fn Plan.is_fit_of(self, entries: [Entry], measured: Pauses) -> Bool {
+pub spec fn Plan.is_fit_of(self, entries: [Entry], rehearsal: Rehearsal) -> Bool {
   opaque
-  pauses = measured.joined()
+  pauses = rehearsal.pauses.joined()
   slots = @slots()
-  are_playable(slots, entries, pauses)
+  story.are_timed_by(entries, rehearsal.events)
+    and are_playable(slots, entries, pauses)
     and (every cue in @cues {
       entries.get(cue.slot.index) is some(entry) and cue.is_for(entry)
     })
@@ -103,25 +104,39 @@ pub spec fn Plan.is_fit_of(self, entries: [Entry], measured: Pauses) -> Bool {
     and @solves(problem_of(entries, pauses))
 }
 
+// Whether the moment `offset` after this event, or after the start, has come by `ms`. It's none if
+// nobody knows.
+spec fn has_come(event: EventName?, offset: Int, ms: Int, events: EventTimes) -> Bool? {
+  name = event else return offset <= ms
+  at_ms = try events.get(name)
+  at_ms + offset <= ms
+}
+
+spec fn matches_stage(details: Details, ms: Int, events: EventTimes) -> Bool {
+  has_come(details.earliest_event, details.earliest_ms, ms, events) == true
+    and has_come(details.latest_event, details.latest_ms, ms, events) == false
+}
+
 // `entries` are in story order.
-pub fn fit(entries: [Entry], measured: Pauses) -> Plan {
+pub fn fit(entries: [Entry], rehearsal: Rehearsal) -> Plan {
+  proved require story.are_timed_by(entries, rehearsal.events)
   claim never panics
   claim terminates
-  claim result.is_fit_of(entries, measured)
+  claim result.is_fit_of(entries, rehearsal)
 
-  // What a listener would notice: two voices at once, or news of what hasn't happened yet.
+  // What a listener would notice: two voices at once, or words that don't match the stage.
   claim every i, cue in result.cues {
     every ms: Int {
       if cue.is_heard_at(ms) {
-        measured.has(ms)
+        rehearsal.pauses.has(ms)
           and (every j in 0..i { not result.cues[j].is_heard_at(ms) })
-          and entries[cue.slot.index].description.details.earliest_ms <= ms
+          and matches_stage(entries[cue.slot.index].description.details, ms, rehearsal.events)
       }
     }
   }
 
-  pauses = measured.joined()
-  candidates = entries.map(entry => candidate_for(entry.description))
+  pauses = rehearsal.pauses.joined()
+  candidates = entries.map(entry => candidate_for(entry))
   chosen = selection.choose(candidates, pauses)
   spec problem = problem_of(entries, pauses)
   prove problem == Problem { candidates, pauses }
@@ -163,12 +178,13 @@ pub type Fitting {
   pub readonly rehearsal: Rehearsal,
   pub readonly plan: Plan,
 }
-  claim @plan.is_fit_of(@entries, @rehearsal.pauses)
+  claim @plan.is_fit_of(@entries, @rehearsal)
 
 pub fn Fitting.new(take entries: List<Entry>, take rehearsal: Rehearsal) -> Fitting {
+  proved require story.are_timed_by(entries, rehearsal.events)
   claim result.entries == old entries and identical(result.rehearsal, old rehearsal)
 
-  plan = fit(entries, rehearsal.pauses)
+  plan = fit(entries, rehearsal)
   Fitting { entries, rehearsal, plan }
 }
 
@@ -190,13 +206,14 @@ spec fn is_rerecorded(entries: [Entry], cut: [Entry], index: Int, length: Length
 pub proof fn advice_is_exact(
   entries: [Entry],
   cut: [Entry],
-  pauses: Pauses,
+  rehearsal: Rehearsal,
   before: Plan,
   after: Plan,
   k: Size,
   length: Length,
 ) {
-  require before.is_fit_of(entries, pauses), after.is_fit_of(cut, pauses), k < before.omitted.size
+  require before.is_fit_of(entries, rehearsal), after.is_fit_of(cut, rehearsal)
+  require k < before.omitted.size
 
   spec index = before.unplayed(entries.size)[k]
   spec advice = before.omitted[k].to_fit
@@ -208,9 +225,9 @@ pub proof fn advice_is_exact(
     plays(after.slots(), i) == (i == index or plays(before.slots(), i))
   }
 
-  problem = problem_of(entries, pauses.joined())
+  problem = problem_of(entries, rehearsal.pauses.joined())
   recut = problem.with_length(index, length)
-  prove problem_of(cut, pauses.joined()).candidates == recut.candidates
+  prove problem_of(cut, rehearsal.pauses.joined()).candidates == recut.candidates
   picks = best_picks(problem).with_item_at(index, true)
   prove every i in 0..entries.size {
     picks[i] == (i == index or plays(before.slots(), i))
@@ -220,31 +237,25 @@ pub proof fn advice_is_exact(
   prove is_within(length, advice.max_ms_keeping_others) == recut.is_best(picks, 0, 0)
 }
 
-spec fn stands_for(candidate: Candidate, description: Description) -> Bool {
-  details = description.details
-  candidate.importance == details.importance
-    and candidate.earliest == details.earliest_ms
-    and candidate.latest == details.latest_ms
-    and candidate.length == description.briefest_ms()
+spec fn stands_for(candidate: Candidate, entry: Entry) -> Bool {
+  candidate.importance == entry.description.details.importance
+    and (candidate.earliest, candidate.latest) == entry.usable_time()
+    and candidate.length == entry.description.briefest_ms()
 }
 
 // A description is worth the same whichever recording plays, so it competes with its briefest.
-fn candidate_for(description: Description) -> Candidate {
-  claim stands_for(result, description)
+fn candidate_for(entry: Entry) -> Candidate {
+  claim stands_for(result, entry)
 
-  details = description.details
+  description = entry.description
   length = if description.briefest() is some(version) {
     description.duration(version)
   } else {
     none
   }
 
-  Candidate {
-    importance: details.importance,
-    earliest: details.earliest_ms,
-    latest: details.latest_ms,
-    length,
-  }
+  (earliest, latest) = entry.usable_time()
+  Candidate { importance: description.details.importance, earliest, latest, length }
 }
 
 fn cue_for(entry: Entry, slot: Slot) -> Cue {

@@ -1,11 +1,15 @@
 import random
 import ./model { entry }
-import ./story { Details, Version }
+import ./story { Description, Version }
 import ./timeline { Span }
+
+fn fit_fixed(entries: [Entry], pauses: [Span]) -> Plan {
+  fit(entries, Rehearsal { pauses: Pauses(pauses), events: Map() })
+}
 
 test "no description is dropped to make way for a long recording" {
   entries = [entry(10, long: 10, short: 5), entry(1, long: 9, short: 5)]
-  plan = fit(entries, Pauses([Span { start_ms: 0, end_ms: 10 }]))
+  plan = fit_fixed(entries, [Span { start_ms: 0, end_ms: 10 }])
   expect plan.value == 11 and plan.cues.map(cue => cue.recording.duration_ms) == [5, 5]
 }
 
@@ -30,7 +34,7 @@ test "the best selection plays, the rest are reported, and no more long recordin
       id: "{i}",
     })
 
-    plan = fit(entries, Pauses(sample.pauses))
+    plan = fit_fixed(entries, sample.pauses)
     for i, is_best in sample.best() {
       expect plan.cues.any(cue => cue.id == "{i}") == is_best
       expect plan.omitted.any(omission => omission.id == "{i}") != is_best
@@ -83,7 +87,7 @@ test "long recordings go by importance and then story order, and no clip could s
   for _ in 0..10 {
     sample = model.sample(edit rng)
     entries = sample.candidates.map(candidate => with_two_takes(candidate, edit rng))
-    cues = fit(entries, Pauses(sample.pauses)).cues
+    cues = fit_fixed(entries, sample.pauses).cues
     played = cues.map(cue => entries[cue.slot.index].description)
     expect cues.map(cue => cue.slot.version) == model_versions(played, sample.pauses)
 

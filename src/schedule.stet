@@ -12,11 +12,9 @@ pub data Slot { index: Size, version: Version, start_ms: Time, end_ms: Time }
 pub spec fn Slot.is_safe(self, entries: [Entry], pauses: Pauses) -> Bool {
   entry = entries.get(@index) else return false
   recording = entry.description.recording(@version) else return false
-  details = entry.description.details
   @end_ms == @start_ms + recording.duration_ms
     and pauses.is_silent(@start_ms, @end_ms)
-    and details.earliest_ms <= @start_ms
-    and @end_ms <= details.latest_ms
+    and entry.makes_sense(@start_ms, @end_ms)
 }
 
 // No two slots overlap, share a description or are out of story order.
@@ -55,7 +53,7 @@ pub spec fn start_early(slots: [Slot], entries: [Entry], pauses: Pauses) -> Bool
   every k, slot in slots {
     every sooner: Time {
       if sooner < slot.start_ms and entries.get(slot.index) is some(entry) {
-        sooner < entry.description.details.earliest_ms
+        (entry.window is some(window) and sooner < window.earliest_ms)
           or (k > 0 and sooner < slots[k - 1].end_ms)
           or not pauses.is_silent(sooner, sooner + slot.end_ms - slot.start_ms)
       }
@@ -117,8 +115,8 @@ fn lay_out(entries: [Entry], versions: [Version?], pauses: Pauses) -> List<Slot>
 
     version = versions[index] else continue
     length = entry.description.duration(version) else panic("only recorded versions are laid out")
-    details = entry.description.details
-    start_ms = try pauses.first_start(length, max(free_at, details.earliest_ms), details.latest_ms)
+    (earliest, latest) = entry.usable_time()
+    start_ms = try pauses.first_start(length, max(free_at, earliest), latest)
     free_at = start_ms + length
     slots.push(Slot { index, version, start_ms, end_ms: free_at })
   }

@@ -167,7 +167,7 @@ pub spec fn State.has_plan(self, play: Str, fitted: Plan) -> Bool {
   any entries: List<Entry>, rehearsal: Rehearsal {
     @has_story(play, entries)
       and @has_rehearsal(play, rehearsal)
-      and fitted.is_fit_of(entries, rehearsal.pauses)
+      and fitted.is_fit_of(entries, rehearsal)
   }
 }
 

@@ -1,7 +1,6 @@
 // These tests break each rule in `State.rules` on purpose. The routes never do, so nothing else
 // would notice if a rule were weakened or removed.
 import ./story { Details }
-import ./timeline { Pauses }
 
 fn ghost() -> Description {
   details = Details { label: "Ghost", position: 1, importance: 5, earliest_ms: 0, latest_ms: 9 }
@@ -11,7 +10,7 @@ fn ghost() -> Description {
 fn issue(edit state: State, name: Str, seconds: Int = 0, owner: Str = "hamlet") {
   issued = IssuedList {
     issued_at: Moment.from_seconds(seconds),
-    plan: plan.fit([], Pauses.empty()),
+    plan: plan.fit([], Rehearsal.empty()),
   }
 
   state.lists.put(("hamlet", name), Private(owner, issued))

@@ -1,23 +1,73 @@
 // What the describers supply.
 import json { Json }
 import server/attachments
-import ./timeline { Length, Time }
+import ./stage { EventName, EventTimes }
+import ./timeline { Length, Time, last_ms }
 
 pub type Label = Text where 1 <= it.char_count() <= 200
 
 // Fitting takes time and memory in proportion to a play's total importance, so the scale is short.
 pub type Importance = Int where 1 <= it <= 10
 
-// `position` is the description's place in the story. Positions may have gaps between them.
+// Milliseconds after an event, or before it if negative.
+pub type Offset = Int where -last_ms <= it <= last_ms
+
+// `position` is the description's place in the story. Positions may have gaps between them. Each
+// moment counts from its event, or is a fixed time if it has none.
 pub data Details {
   label: Label,
   position: Int,
   importance: Importance,
   earliest_ms: Time,
-  latest_ms: Time,
-} where earliest_ms < latest_ms, "latest_ms must be after earliest_ms"
+  latest_ms: Offset,
+  earliest_event: EventName? = none,
+  latest_event: EventName? = none,
+}
+  where earliest_event != latest_event or earliest_ms < latest_ms,
+    "latest_ms must be after earliest_ms",
+    latest_event is not none or latest_ms >= 0, "latest_ms can't be negative without its event"
 
-pub Details is Json
+pub Details is Json { writes_null = true }
+
+// A time in the performance, which may be outside its 24 hours.
+pub type WindowTime = Int where -last_ms <= it <= 2 * last_ms
+
+// A description's moments, as times in one performance. They may be in the wrong order.
+pub data Window { earliest_ms: WindowTime, latest_ms: WindowTime }
+pub Window is Json
+
+pub spec fn is_untimed(event: EventName?, events: EventTimes) -> Bool {
+  event is some(name) and not events.has(name)
+}
+
+// Whether a moment with this event, or with none, counts from the time `origin`.
+pub spec fn counts_from(event: EventName?, origin: Int, events: EventTimes) -> Bool {
+  name = event else return origin == 0
+  events.get(name) is some(at_ms) and origin == at_ms
+}
+
+pub spec fn Details.has_window(self, window: Window?, events: EventTimes) -> Bool {
+  times =
+    window else return is_untimed(@earliest_event, events) or is_untimed(@latest_event, events)
+  counts_from(@earliest_event, times.earliest_ms - @earliest_ms, events)
+    and counts_from(@latest_event, times.latest_ms - @latest_ms, events)
+}
+
+// Returns none if either of its events has no time.
+pub fn Details.window(self, events: EventTimes) -> Window? {
+  claim @has_window(result, events)
+
+  Window {
+    earliest_ms: try time_of(@earliest_event, @earliest_ms, events),
+    latest_ms: try time_of(@latest_event, @latest_ms, events),
+  }
+}
+
+fn time_of(event: EventName?, ms: Offset, events: EventTimes) -> WindowTime? {
+  name = event else return ms
+  at_ms = try events.get(name)
+  at_ms + ms
+}
 
 // The audio is never decoded. Its format only decides how a download is labeled.
 pub table AudioFormat | media_type: Str            | extension: Str {
@@ -88,14 +138,46 @@ pub fn Description.set_recording(edit self, version: Version, take recording: Re
   }
 }
 
-pub data Entry { id: Text, description: Description }
+// A description, with its window by one rehearsal's events.
+pub data Entry { id: Text, description: Description, window: Window? }
+
+pub fn Entry.new(id: Str, take description: Description, events: EventTimes) -> Entry {
+  window = description.details.window(events)
+  Entry { id, description, window }
+}
+
+pub spec fn are_timed_by(entries: [Entry], events: EventTimes) -> Bool {
+  every entry in entries { entry.description.details.has_window(entry.window, events) }
+}
+
+// Whether the description makes sense for all of this time.
+pub spec fn Entry.makes_sense(self, start: Int, end: Int) -> Bool {
+  @window is some(window) and window.earliest_ms <= start and end <= window.latest_ms
+}
+
+// Returns the part of its window that's in the 24 hours, which is all that a pause can reach. It's
+// empty if there's no window.
+pub fn Entry.usable_time(self) -> (Time, Time) {
+  claim every start: Time, end: Time {
+    if start < end {
+      (result.0 <= start and end <= result.1) == @makes_sense(start, end)
+    }
+  }
+
+  window = @window else return (0, 0)
+  (window.earliest_ms.clamp(0, last_ms), window.latest_ms.clamp(0, last_ms))
+}
 
 // Ids rise as descriptions are added, so the one that was added first wins a complete tie.
 spec fn Entry.may_precede(self, other: Entry) -> Bool {
   (mine, theirs) = (@description.details, other.description.details)
   if mine.position != theirs.position { return mine.position < theirs.position }
-  if mine.earliest_ms != theirs.earliest_ms { return mine.earliest_ms < theirs.earliest_ms }
-  @id <= other.id
+  match (@window?.earliest_ms, other.window?.earliest_ms) {
+    (some(my_start), some(their_start)) if my_start != their_start => my_start < their_start
+    (some(_), none) => true
+    (none, some(_)) => false
+    else => @id <= other.id
+  }
 }
 
 pub spec fn is_in_story_order(entries: [Entry]) -> Bool {
@@ -114,10 +196,13 @@ pub fn in_story_order(take entries: List<Entry>) -> List<Entry> {
   claim is_permutation(result, old entries) and is_in_story_order(result)
   claim if has_no_id_twice(old entries) { has_no_id_twice(result) }
 
-  entries.sort_by(entry => {
-    details = entry.description.details
-    (details.position, details.earliest_ms, entry.id[..])
-  })
+  entries.sort_by(
+    entry => (
+      entry.description.details.position,
+      entry.window?.earliest_ms else Int.max_value(),
+      entry.id[..],
+    )
+  )
 
   entries
 }

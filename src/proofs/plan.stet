@@ -2,7 +2,7 @@
 part of plan
 
 spec fn problem_of(entries: [Entry], pauses: Pauses) -> Problem {
-  Problem { candidates: entries.map(entry => candidate_for(entry.description)), pauses }
+  Problem { candidates: entries.map(entry => candidate_for(entry)), pauses }
 }
 
 spec fn best_picks(problem: Problem) -> [Bool] {
@@ -20,7 +20,7 @@ spec fn Plan.solves(self, problem: Problem) -> Bool {
 
 spec fn is_problem_of(problem: Problem, entries: [Entry]) -> Bool {
   problem.candidates.size == entries.size
-    and every i, entry in entries { stands_for(problem.candidates[i], entry.description) }
+    and every i, entry in entries { stands_for(problem.candidates[i], entry) }
 }
 
 // The slots are a way to play the entries from `at` on, in the time from `free_at` on.

@@ -1,0 +1,165 @@
+// Scenes about descriptions that are tied to stage events.
+import server/scenarios { Reply, power_loss, start }
+import ./helpers { Draft, Production, new_production }
+import ./main
+
+fn with_server(scenario: fn()) { scenarios.run(main.main, scenario) }
+
+fn tied(label: Str, event: Str, earliest_ms: Int, latest_ms: Int) -> Draft {
+  Draft { label, earliest_ms, latest_ms, earliest_event: event, latest_event: event }
+}
+
+fn add_short(play: Production, draft: Draft, duration_ms: Int) {
+  id = play.describe(draft).text_at("id")
+  expect play.record(id, "short", duration_ms, draft.label).status() == 204
+}
+
+// Returns these fields of each item of a list in the reply, as JSON without its quotes.
+fn rows(reply: Reply, list: Str, fields: [Str]) -> List<Text> {
+  List.filled_by(reply.int_at("{list}.size"), i => {
+    fields.map(field => reply.json_at("{list}.{i}.{field}").replace("\"", "")).join(" ")
+  })
+}
+
+fn cues(plan: Reply) -> List<Text> { rows(plan, "cues", ["label", "start_ms", "end_ms"]) }
+
+fn omitted(plan: Reply) -> List<Text> {
+  rows(plan, "omitted", ["label", "to_fit.max_ms", "to_fit.max_ms_keeping_others"])
+}
+
+fn story_of(play: Production) -> List<Text> {
+  rows(play.get("/descriptions"), "descriptions", ["label"])
+}
+
+fn first_window(play: Production) -> Text {
+  play.get("/descriptions").json_at("descriptions.0.window")
+}
+
+test "a tied description follows its event, and an issued list doesn't" with scenarios {
+  with_server(() => {
+    play = new_production("ann")
+    add_short(play, tied("Ghost", "ghost-enters", 500, 10_000), 2_000)
+    _ = play.rehearse([(60_000, 65_000)], [("ghost-enters", 61_000)])
+    expect first_window(play) == `{"earliest_ms":61500,"latest_ms":71000}`
+    opening = play.issue("opening")
+    for plan in [play.get("/plan"), opening] { expect cues(plan) == ["Ghost 61500 63500"] }
+
+    _ = play.rehearse([(60_000, 65_000), (93_000, 96_000)], [("ghost-enters", 91_000)])
+    for _ in 0..2 {
+      expect cues(play.get("/plan")) == ["Ghost 93000 95000"]
+      expect play.get("/performances/opening").body == opening.body
+      power_loss()
+      start([])
+    }
+  })
+}
+
+test "a clip can be made to end before an event, and never plays if that has no time"
+    with scenarios {
+  with_server(() => {
+    play = new_production("ann")
+    add_short(play, Draft { ..tied("Gun", "gun-drawn", 0, -500), latest_event: "shot" }, 3_000)
+    _ = play.rehearse([(0, 20_000)], [("gun-drawn", 10_000), ("shot", 13_500)])
+    expect cues(play.get("/plan")) == ["Gun 10000 13000"]
+
+    for (shot, omission) in [
+      (13_499, "Gun 2999 2999"),
+      (10_501, "Gun 1 1"),
+      (10_500, "Gun null null"),
+      (200, "Gun null null"),
+    ] {
+      _ = play.rehearse([(0, 20_000)], [("gun-drawn", 10_000), ("shot", shot)])
+      expect omitted(play.get("/plan")) == [omission]
+    }
+
+    expect first_window(play) == `{"earliest_ms":10000,"latest_ms":-300}`
+
+    _ = play.rehearse([(0, 20_000)], [(each("gun-drawn", "shot"), 10_000)])
+    expect first_window(play) == "null"
+    for plan in [play.get("/plan"), play.issue("opening")] {
+      expect omitted(plan) == ["Gun null null"]
+    }
+  })
+}
+
+test "descriptions that share a position go by their windows, with null ones last" with scenarios {
+  with_server(() => {
+    play = new_production("ann")
+    add_short(play, tied("A", "a", 0, 5_000), 1_000)
+    add_short(play, tied("B", "b", 0, 5_000), 1_000)
+    add_short(play, Draft { label: "C", earliest_ms: 3_000, latest_ms: 9_000 }, 1_000)
+
+    _ = play.rehearse([(0, 20_000)], [("a", 1_000), ("b", 6_000)])
+    expect cues(play.get("/plan")) == ["A 1000 2000", "C 3000 4000", "B 6000 7000"]
+    _ = play.rehearse([(0, 20_000)], [("a", 6_000), ("b", 1_000)])
+    expect cues(play.get("/plan")) == ["B 1000 2000", "C 3000 4000", "A 6000 7000"]
+    _ = play.rehearse([(0, 20_000)], [("b", 6_000)])
+    expect story_of(play) == ["C", "B", "A"]
+    _ = play.rehearse([(0, 20_000)], [("a", 86_400_000), ("b", 6_000)])
+    expect omitted(play.get("/plan")) == ["A null null"]
+
+    _ = play.rehearse([], [])
+    _ = play.describe(Draft { ..tied("First", "cut", 0, 1), position: 0 })
+    expect story_of(play) == ["First", "C", "A", "B"]
+  })
+}
+
+test "windows past the 24 hours are shown and ordered as they are" with scenarios {
+  with_server(() => {
+    play = new_production("ann")
+    _ = play.rehearse([], [("end", 86_400_000)])
+    later = play.describe(tied("Later", "end", 2, 86_400_000))
+    expect later.json_at("window") == `{"earliest_ms":86400002,"latest_ms":172800000}`
+    _ = play.describe(tied("Sooner", "end", 1, 9))
+    expect story_of(play) == ["Sooner", "Later"]
+  })
+}
+
+test "one moment can be tied and the other fixed" with scenarios {
+  with_server(() => {
+    play = new_production("ann")
+    _ = play.rehearse([], [("door", 1_000)])
+    draft = Draft { label: "Door", earliest_ms: 500, latest_ms: 0 }
+    added = play.describe(Draft { ..draft, earliest_event: "door" })
+    expect added.json_at("window") == `{"earliest_ms":1500,"latest_ms":0}`
+    expect added.text_at("earliest_event") == "door" and added.json_at("latest_event") == "null"
+
+    revised = play.revise(added.text_at("id"), Draft { ..draft, latest_event: "door" })
+    expect revised.json_at("window") == `{"earliest_ms":500,"latest_ms":1000}`
+    expect revised.json_at("earliest_event") == "null" and revised.text_at("latest_event") == "door"
+  })
+}
+
+test "a tied description has to make sense, and is fixed again if it's revised without events"
+    with scenarios {
+  with_server(() => {
+    play = new_production("ann")
+    _ = play.measure([(0, 4_000)])
+    good = Draft { ..tied("Door", "door", 500, 0), latest_event: "bell" }
+    added = play.describe(good)
+    expect added.status() == 201 and added.json_at("window") == "null"
+    id = added.text_at("id")
+    for bad in [
+      Draft { ..good, earliest_ms: -1 },
+      Draft { ..good, earliest_ms: 86_400_001 },
+      Draft { ..good, latest_ms: -1, latest_event: none },
+      Draft { ..good, latest_ms: -86_400_001 },
+      Draft { ..good, latest_ms: 86_400_001 },
+      Draft { ..good, earliest_event: "The Door" },
+      Draft { ..good, latest_event: "" },
+      tied("Door", "door", 500, 500),
+    ] {
+      expect play.describe(bad).status() == 400 and play.revise(id, bad).status() == 400
+    }
+
+    expect play.revise(id, Draft { ..good, latest_ms: -86_400_000 }).status() == 200
+    expect omitted(play.get("/plan")) == ["Door null null"]
+
+    nulls = each("", `,"earliest_event":null,"latest_event":null`)
+    body = `{"label":"Door","position":1,"importance":5,"earliest_ms":0,"latest_ms":10000` + nulls
+    revised = play.client.put("{play.path}/descriptions/{id}", body + "}")
+    for field in ["earliest_event", "latest_event"] { expect revised.json_at(field) == "null" }
+    expect revised.json_at("window") == `{"earliest_ms":0,"latest_ms":10000}`
+    expect omitted(play.get("/plan")) == ["Door 4000 4000"]
+  })
+}
