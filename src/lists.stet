@@ -6,8 +6,10 @@ import server/http { Created, Reply, Request, Response, SignedIn }
 import server/private_rows { Private }
 import server/verbs { Verbs }
 import ./access
-import ./plan { Cue, Omission, Plan }
+import ./plan { Cue, Omission, Plan, Reason }
 import ./recordings
+import ./shortening { Advice }
+import ./stage { EventName }
 import ./state { database, IssuedList, PerformanceName, roll_back, was_rolled_back }
 import ./story { Version }
 import ./turns
@@ -20,6 +22,8 @@ pub fn add_routes(edit router: http.Router<Text>) {
   router.stream("GET /plays/:play/performances/:name/cues/:number", download)
 }
 
+// A list that was issued before there were events mustn't gain a byte, so in these views each field
+// that's newer is a `T??`. That's left out if it's none, and is null if it's `some(none)`.
 data CueView {
   number: Int,
   id: Text,
@@ -27,12 +31,33 @@ data CueView {
   version: Version,
   start_ms: Int,
   end_ms: Int,
+  event: EventName??,
+  after_event_ms: Int??,
   bytes: Int,
   sha256: Text,
   url: Text,
 }
 
-data PlanView { value: Int, cues: List<CueView>, omitted: List<Omission> }
+CueView is Json { writes_null = true }
+
+data OmissionView {
+  id: Text,
+  label: Text,
+  importance: Int,
+  duration_ms: Int?,
+  reason: Reason??,
+  to_fit: Advice,
+}
+
+OmissionView is Json { writes_null = true }
+
+data PlanView {
+  value: Int,
+  cues: List<CueView>,
+  omitted: List<OmissionView>,
+  untimed_events: List<EventName>??,
+}
+
 PlanView is Json { writes_null = true }
 
 // `url_of` is given each cue with its number, which counts from 1.
@@ -46,13 +71,32 @@ fn view_of(fitted: Plan, url_of: fn(Int, Cue) -> Text) -> PlanView {
       version: cue.slot.version,
       start_ms: cue.slot.start_ms,
       end_ms: cue.slot.end_ms,
+      event: if_explained(fitted, cue.after.map(after => after.event)),
+      after_event_ms: if_explained(fitted, cue.after?.ms),
       bytes: cue.recording.file.blob.size,
       sha256: cue.recording.file.sha256,
       url: url_of(i + 1, cue),
     }
   })
 
-  PlanView { value: fitted.value, cues, omitted: fitted.omitted }
+  omitted = fitted.omitted.map(omission => {
+    Omission { id, label, importance, duration_ms, to_fit, reason } = omission
+    OmissionView {
+      id,
+      label,
+      importance,
+      duration_ms,
+      reason: if_explained(fitted, reason),
+      to_fit,
+    }
+  })
+
+  untimed_events = if_explained(fitted, fitted.untimed_events)
+  PlanView { value: fitted.value, cues, omitted, untimed_events }
+}
+
+fn if_explained<T>(fitted: Plan, take field: T?) -> T?? {
+  if fitted.predates_events() { none } else { some(field) }
 }
 
 // The working plan isn't stored, so it can't be out of date.

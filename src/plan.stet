@@ -11,8 +11,15 @@ import ./stage { EventName, EventTimes, Rehearsal }
 import ./story { Details, Entry, Importance, Recording }
 import ./timeline { Length, Pauses, Time }
 
-// One clip for the operator to play. `id` and `label` are its description's.
-pub data Cue { id: Text, label: Text, slot: Slot, recording: Recording }
+// A cue starts `ms` after this event.
+pub data AfterEvent { event: EventName, ms: Int }
+
+// One clip for the operator to play. `id` and `label` are its description's. It has no `after` if
+// its earliest moment is fixed.
+pub data Cue { id: Text, label: Text, slot: Slot, recording: Recording, after: AfterEvent? = none }
+
+pub type Reason = untimed_event | empty_window | no_recording | no_room
+pub Reason is Json
 
 // A description that was left out. `duration_ms` is that of its briefest recording, if it has any.
 pub data Omission {
@@ -21,19 +28,22 @@ pub data Omission {
   importance: Importance,
   duration_ms: Length?,
   to_fit: Advice,
+  reason: Reason? = none,
 }
 
-pub Omission is Json { writes_null = true }
-
-// Only `fit` makes one, so its claims hold of every plan that's shown or issued.
+// Only `fit` makes one, so its claims hold of every plan that's shown or issued. A list that was
+// issued before there were events has none for `untimed_events`, and for each omission's `reason`.
 pub type Plan {
   pub readonly value: Int,
   pub readonly cues: List<Cue>,
   pub readonly omitted: List<Omission>,
+  pub readonly untimed_events: List<EventName>? = none,
 }
 
 pub Plan is store.Row
 pub Plan is Equal
+
+pub fn Plan.predates_events(self) -> Bool { @untimed_events is none }
 
 spec fn Cue.is_heard_at(self, ms: Int) -> Bool {
   @slot.start_ms <= ms < @slot.start_ms + @recording.duration_ms
@@ -52,12 +62,34 @@ spec fn Cue.is_for(self, entry: Entry) -> Bool {
     and entry.description.recording(@slot.version) == @recording
 }
 
+// The operator hears it at the right moment by waiting that long after its earliest event.
+spec fn Cue.follows_event(self, details: Details, events: EventTimes) -> Bool {
+  after = @after else return details.earliest_event is none
+  details.earliest_event == after.event
+    and events.get(after.event) is some(at_ms)
+    and at_ms + after.ms == @slot.start_ms
+}
+
+// Whether this is the first reason that applies.
+spec fn Reason.explains(self, entry: Entry) -> Bool {
+  is_open = entry.window is some(window) and window.earliest_ms < window.latest_ms
+  is_recorded = entry.description.long is not none or entry.description.short is not none
+  match self {
+    :untimed_event => entry.window is none
+    :empty_window => entry.window is not none and not is_open
+    :no_recording => is_open and not is_recorded
+    :no_room => is_open and is_recorded
+  }
+}
+
 spec fn Omission.is_for(self, entry: Entry) -> Bool {
   description = entry.description
   @id == entry.id
     and @label == description.details.label
     and @importance == description.details.importance
     and @duration_ms == description.briefest_ms()
+    and @reason is some(reason)
+    and reason.explains(entry)
 }
 
 // Each description that has no cue is reported once, and no other is.
@@ -93,9 +125,12 @@ pub spec fn Plan.is_fit_of(self, entries: [Entry], rehearsal: Rehearsal) -> Bool
   story.are_timed_by(entries, rehearsal.events)
     and are_playable(slots, entries, pauses)
     and (every cue in @cues {
-      entries.get(cue.slot.index) is some(entry) and cue.is_for(entry)
+      entries.get(cue.slot.index) is some(entry)
+        and cue.is_for(entry)
+        and cue.follows_event(entry.description.details, rehearsal.events)
     })
     and @reports_the_rest(entries)
+    and (@untimed_events is some(names) and story.are_the_untimed(names, entries, rehearsal.events))
     and @value == value_of(slots, entries)
     and are_most_valuable(slots, entries, pauses)
     and win_ties(slots, entries, pauses)
@@ -144,7 +179,7 @@ pub fn fit(entries: [Entry], rehearsal: Rehearsal) -> Plan {
   prove is_problem_of(problem, entries)
   proof best_can_all_play(problem, entries, chosen.is_chosen)
   slots = schedule.arrange(entries, chosen.is_chosen, pauses)
-  cues = slots.map(slot => cue_for(entries[slot.index], slot))
+  cues = slots.map(slot => cue_for(entries[slot.index], slot, rehearsal.events))
   prove cues.map(cue => cue.slot) == slots
   proof best_is_most_valuable(problem, entries, slots)
 
@@ -164,10 +199,12 @@ pub fn fit(entries: [Entry], rehearsal: Rehearsal) -> Plan {
       importance: details.importance,
       duration_ms: candidates[i].length,
       to_fit,
+      reason: reason_for(entries[i]),
     })
   }
 
-  plan = Plan { value: chosen.value, cues, omitted }
+  untimed_events = story.untimed_events(entries, rehearsal.events)
+  plan = Plan { value: chosen.value, cues, omitted, untimed_events }
   prove plan.slots() == slots and plan.reports_the_rest(entries) and plan.solves(problem)
   plan
 }
@@ -258,7 +295,21 @@ fn candidate_for(entry: Entry) -> Candidate {
   Candidate { importance: description.details.importance, earliest, latest, length }
 }
 
-fn cue_for(entry: Entry, slot: Slot) -> Cue {
+fn cue_for(entry: Entry, slot: Slot, events: EventTimes) -> Cue {
+  details = entry.description.details
   recording = entry.description.recording(slot.version) else panic("a slot has a recording")
-  Cue { id: entry.id, label: entry.description.details.label, slot, recording }
+  after = details.earliest_event.map(event => {
+    at_ms = events.get(event) else panic("a description plays only if its events have times")
+    AfterEvent { event, ms: slot.start_ms - at_ms }
+  })
+
+  Cue { id: entry.id, label: details.label, slot, recording, after }
+}
+
+fn reason_for(omitted: Entry) -> Reason {
+  claim result.explains(omitted)
+
+  window = omitted.window else return :untimed_event
+  if window.latest_ms <= window.earliest_ms { return :empty_window }
+  if omitted.description.briefest() is none { :no_recording } else { :no_room }
 }

@@ -206,3 +206,30 @@ pub fn in_story_order(take entries: List<Entry>) -> List<Entry> {
 
   entries
 }
+
+spec fn Entry.names(self, event: EventName) -> Bool {
+  @description.details.earliest_event == event or @description.details.latest_event == event
+}
+
+// These are the events that the entries name and that have no time, each once and in byte order.
+pub spec fn are_the_untimed(names: [EventName], entries: [Entry], events: EventTimes) -> Bool {
+  opaque
+  (every i in 1..names.size { names[i - 1] < names[i] }) and every name: EventName {
+    names.has(name) == (not events.has(name) and any entry in entries { entry.names(name) })
+  }
+}
+
+pub fn untimed_events(entries: [Entry], events: EventTimes) -> List<EventName> {
+  claim are_the_untimed(result, entries, events)
+
+  var names = List<EventName>()
+  for entry in entries {
+    details = entry.description.details
+    if details.earliest_event is some(name) and not events.has(name) { names.push(name) }
+    if details.latest_event is some(name) and not events.has(name) { names.push(name) }
+  }
+
+  names.sort()
+  names.dedup()
+  names
+}

@@ -21,10 +21,12 @@ fn rows(reply: Reply, list: Str, fields: [Str]) -> List<Text> {
   })
 }
 
-fn cues(plan: Reply) -> List<Text> { rows(plan, "cues", ["label", "start_ms", "end_ms"]) }
+fn cues(plan: Reply) -> List<Text> {
+  rows(plan, "cues", ["label", "start_ms", "end_ms", "event", "after_event_ms"])
+}
 
 fn omitted(plan: Reply) -> List<Text> {
-  rows(plan, "omitted", ["label", "to_fit.max_ms", "to_fit.max_ms_keeping_others"])
+  rows(plan, "omitted", ["label", "reason", "to_fit.max_ms", "to_fit.max_ms_keeping_others"])
 }
 
 fn story_of(play: Production) -> List<Text> {
@@ -42,11 +44,13 @@ test "a tied description follows its event, and an issued list doesn't" with sce
     _ = play.rehearse([(60_000, 65_000)], [("ghost-enters", 61_000)])
     expect first_window(play) == `{"earliest_ms":61500,"latest_ms":71000}`
     opening = play.issue("opening")
-    for plan in [play.get("/plan"), opening] { expect cues(plan) == ["Ghost 61500 63500"] }
+    for plan in [play.get("/plan"), opening] {
+      expect cues(plan) == ["Ghost 61500 63500 ghost-enters 500"]
+    }
 
     _ = play.rehearse([(60_000, 65_000), (93_000, 96_000)], [("ghost-enters", 91_000)])
     for _ in 0..2 {
-      expect cues(play.get("/plan")) == ["Ghost 93000 95000"]
+      expect cues(play.get("/plan")) == ["Ghost 93000 95000 ghost-enters 2000"]
       expect play.get("/performances/opening").body == opening.body
       power_loss()
       start([])
@@ -60,13 +64,13 @@ test "a clip can be made to end before an event, and never plays if that has no 
     play = new_production("ann")
     add_short(play, Draft { ..tied("Gun", "gun-drawn", 0, -500), latest_event: "shot" }, 3_000)
     _ = play.rehearse([(0, 20_000)], [("gun-drawn", 10_000), ("shot", 13_500)])
-    expect cues(play.get("/plan")) == ["Gun 10000 13000"]
+    expect cues(play.get("/plan")) == ["Gun 10000 13000 gun-drawn 0"]
 
     for (shot, omission) in [
-      (13_499, "Gun 2999 2999"),
-      (10_501, "Gun 1 1"),
-      (10_500, "Gun null null"),
-      (200, "Gun null null"),
+      (13_499, "Gun no_room 2999 2999"),
+      (10_501, "Gun no_room 1 1"),
+      (10_500, "Gun empty_window null null"),
+      (200, "Gun empty_window null null"),
     ] {
       _ = play.rehearse([(0, 20_000)], [("gun-drawn", 10_000), ("shot", shot)])
       expect omitted(play.get("/plan")) == [omission]
@@ -74,10 +78,12 @@ test "a clip can be made to end before an event, and never plays if that has no 
 
     expect first_window(play) == `{"earliest_ms":10000,"latest_ms":-300}`
 
-    _ = play.rehearse([(0, 20_000)], [(each("gun-drawn", "shot"), 10_000)])
+    (timed, untimed) = each(("gun-drawn", "shot"), ("shot", "gun-drawn"))
+    _ = play.rehearse([(0, 20_000)], [(timed, 10_000)])
     expect first_window(play) == "null"
-    for plan in [play.get("/plan"), play.issue("opening")] {
-      expect omitted(plan) == ["Gun null null"]
+    for plan in [play.get("/plan"), play.issue("opening"), play.get("/performances/opening")] {
+      expect omitted(plan) == ["Gun untimed_event null null"]
+      expect plan.json_at("untimed_events") == "[\"{untimed}\"]"
     }
   })
 }
@@ -90,13 +96,15 @@ test "descriptions that share a position go by their windows, with null ones las
     add_short(play, Draft { label: "C", earliest_ms: 3_000, latest_ms: 9_000 }, 1_000)
 
     _ = play.rehearse([(0, 20_000)], [("a", 1_000), ("b", 6_000)])
-    expect cues(play.get("/plan")) == ["A 1000 2000", "C 3000 4000", "B 6000 7000"]
+    expect cues(play.get("/plan"))
+      == ["A 1000 2000 a 0", "C 3000 4000 null null", "B 6000 7000 b 0"]
     _ = play.rehearse([(0, 20_000)], [("a", 6_000), ("b", 1_000)])
-    expect cues(play.get("/plan")) == ["B 1000 2000", "C 3000 4000", "A 6000 7000"]
+    expect cues(play.get("/plan"))
+      == ["B 1000 2000 b 0", "C 3000 4000 null null", "A 6000 7000 a 0"]
     _ = play.rehearse([(0, 20_000)], [("b", 6_000)])
     expect story_of(play) == ["C", "B", "A"]
     _ = play.rehearse([(0, 20_000)], [("a", 86_400_000), ("b", 6_000)])
-    expect omitted(play.get("/plan")) == ["A null null"]
+    expect omitted(play.get("/plan")) == ["A no_room null null"]
 
     _ = play.rehearse([], [])
     _ = play.describe(Draft { ..tied("First", "cut", 0, 1), position: 0 })
@@ -153,13 +161,41 @@ test "a tied description has to make sense, and is fixed again if it's revised w
     }
 
     expect play.revise(id, Draft { ..good, latest_ms: -86_400_000 }).status() == 200
-    expect omitted(play.get("/plan")) == ["Door null null"]
+    expect omitted(play.get("/plan")) == ["Door untimed_event null null"]
+    expect play.get("/plan").json_at("untimed_events") == `["bell","door"]`
 
     nulls = each("", `,"earliest_event":null,"latest_event":null`)
     body = `{"label":"Door","position":1,"importance":5,"earliest_ms":0,"latest_ms":10000` + nulls
     revised = play.client.put("{play.path}/descriptions/{id}", body + "}")
     for field in ["earliest_event", "latest_event"] { expect revised.json_at(field) == "null" }
     expect revised.json_at("window") == `{"earliest_ms":0,"latest_ms":10000}`
-    expect omitted(play.get("/plan")) == ["Door 4000 4000"]
+    expect omitted(play.get("/plan")) == ["Door no_recording 4000 4000"]
+    expect play.get("/plan").json_at("untimed_events") == "[]"
+  })
+}
+
+test "an untimed event is listed once, in byte order, and comes before any other reason"
+    with scenarios {
+  with_server(() => {
+    play = new_production("ann")
+    _ = play.rehearse([(0, 9_000)], [("door", 1_000), ("unused", 5)])
+    for event in ["b", "a9", "a10", "b", "a-z"] { _ = play.describe(tied(event, event, 0, 9)) }
+    _ = play.describe(Draft { label: "Late", latest_ms: 1_000, earliest_event: "door" })
+    plan = play.get("/plan")
+    expect plan.json_at("untimed_events") == `["a-z","a10","a9","b"]`
+    expect omitted(plan)[..2] == ["Late empty_window null null", "b untimed_event null null"]
+  })
+}
+
+test "a cue gives only its earliest event, and a list has the new fields though nothing is tied"
+    with scenarios {
+  with_server(() => {
+    play = new_production("ann")
+    expect play.issue("empty").json_at("untimed_events") == "[]"
+    _ = play.rehearse([(0, 9_000)], [("shot", 5_000)])
+    add_short(play, Draft { label: "Gun", latest_ms: 0, latest_event: "shot" }, 1_000)
+    for plan in [play.issue("opening"), play.get("/performances/opening")] {
+      expect cues(plan) == ["Gun 0 1000 null null"]
+    }
   })
 }

@@ -7,10 +7,11 @@ import web
 data Login is Json { name: Text, password: Text }
 data Joined is Json { token: Text }
 data NewPlay is Json { title: Text }
-data Rehearsal is Json { pauses: List<Pause> }
+data Rehearsal is Json { pauses: List<Pause>, events: List<Event>? = none }
 data Performance is Json { name: Text }
 
 pub data Pause { start_ms: Int, end_ms: Int }
+pub data Event { name: Text, at_ms: Int }
 pub data Added is Json { id: Text }
 pub data Cue { start_ms: Int, end_ms: Int, url: Text, bytes: Int, sha256: Text }
 pub data Plan is Json { cues: List<Cue>, omitted: List<Added> }
@@ -73,6 +74,11 @@ pub fn add_description(api: web.Client, play: Str, position: Int) -> Text {
 
 pub fn measure(api: web.Client, play: Str, pauses: [Pause]) {
   put(api, "/plays/{play}/pauses", "application/json", json.encode(Rehearsal { pauses }))
+}
+
+pub fn rehearse(api: web.Client, play: Str, pauses: [Pause], events: [Event]) {
+  rehearsal = Rehearsal { pauses, events: copy events }
+  put(api, "/plays/{play}/pauses", "application/json", json.encode(rehearsal))
 }
 
 pub fn issue(api: web.Client, play: Str, name: Str) -> Plan {

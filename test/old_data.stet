@@ -40,6 +40,21 @@ fn outline(plan: [u8]) -> List<Text> {
   lines
 }
 
+fn check_fixed_moments(api: web.Client, play: Str) {
+  pauses = read(api, "/plays/{play}/pauses")
+  if pauses != `{"pauses":[{"start_ms":60000,"end_ms":65000}],"events":[]}`.bytes {
+    panic("the pauses changed")
+  }
+
+  listed = json.parse(read(api, "/plays/{play}/descriptions"))
+  for i, (earliest_ms, latest_ms) in [(61_000, 90_000), (0, 70_000), (0, 500)] {
+    description = listed.at("descriptions").item(i)
+    shown = ["earliest_event", "latest_event", "window"].map(field => description.at(field).json())
+    window = json.object().put("earliest_ms", earliest_ms).put("latest_ms", latest_ms).finish()
+    if shown.join(" ") != "null null {window}" { panic("a moment is no longer fixed") }
+  }
+}
+
 fn main() {
   io.make_folders("data/blobs")
   io.make_folders("data/store")
@@ -50,8 +65,9 @@ fn main() {
   play = json.parse(read(api, "/plays")).at("plays").item(0).at("id").text()
   check_old_lists(api, play)
   if outline(read(api, "/plays/{play}/plan")) != outline(opening) { panic("the plan changed") }
+  check_fixed_moments(api, play)
 
-  client.measure(api, play, [])
+  client.rehearse(api, play, [], [client.Event { name: "ghost-enters", at_ms: 91_000 }])
   _ = client.issue(api, play, "matinee")
   _ = exec.stop(server, :kill, 0s)
   server = client.start_server()
