@@ -810,6 +810,27 @@ test "a list is issued though the pauses were replaced while it was being fitted
   })
 }
 
+test "a list follows an event that moved while it was being fitted" with scenarios {
+  with_server(() => {
+    play = new_production("ann")
+    _ = play.rehearse([(5_000, 9_000)], [("door", 1_000)])
+    _ = play.add_recorded(Draft { label: "Door", earliest_event: "door" }, long: 900, short: 500)
+
+    // Only the event changes, and the list is fitted while that's still being synced.
+    set_disk_fault(:slow(2s))
+    (upload, list) = tasks.all(
+      () => play.rehearse([(5_000, 9_000)], [("door", 6_000)]),
+      () => {
+        wait(1s)
+        play.issue("opening")
+      },
+    )
+
+    expect upload.status() == 204 and list.status() == 201
+    expect (list.int_at("cues.0.start_ms"), list.int_at("cues.0.after_event_ms")) == (6_000, 0)
+  })
+}
+
 test "a list doesn't wait for an upload that's still arriving" with scenarios {
   with_server(() => {
     play = new_production("ann")

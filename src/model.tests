@@ -3,6 +3,7 @@
 import random
 import server/attachments
 import ./selection { Candidate }
+import ./stage { Event, EventName }
 import ./story { Description, Details, Entry, Importance, Recording, Window }
 import ./timeline { Length, Span, Time }
 
@@ -109,4 +110,78 @@ pub fn Sample.best(self) -> List<Bool> {
   }
 
   best
+}
+
+// A play as its crew sent it. The descriptions are in the order that they were added.
+pub data TiedPlay { descriptions: List<Description>, pauses: List<Span>, events: List<Event> }
+
+// Of the events, "cut" never has a time. A moment is fixed only if `may_be_fixed`.
+pub fn tied_play(edit rng: random.Rng, may_be_fixed: Bool) -> TiedPlay {
+  names: List<EventName?> = ["a", "a", "b", "b", "c", "c", "cut", none, none]
+  choices = if may_be_fixed { names.size } else { names.size - 2 }
+  timed: List<EventName> = ["a", "b", "c"]
+  events = timed.map(name => Event { name, at_ms: rng.below(9) * rng.below(6) })
+  Sample { candidates, pauses } = sample(edit rng)
+  descriptions = candidates.map(candidate => {
+    (earliest_event, latest_event) = (names[rng.below(choices)], names[rng.below(choices)])
+    earliest_ms = rng.below(8)
+    is_free = earliest_event != latest_event and latest_event is not none
+    details = Details {
+      label: "Ghost",
+      position: rng.below(2),
+      importance: candidate.importance,
+      earliest_ms,
+      latest_ms: rng.below(play_ms) + if is_free { -10 } else { earliest_ms + 1 },
+      earliest_event,
+      latest_event,
+    }
+
+    long = candidate.length.map(length => recording(length + rng.below(5)))
+    Description { details, long, short: candidate.length.map(recording) }
+  })
+
+  TiedPlay { descriptions, pauses, events }
+}
+
+pub fn TiedPlay.moved(self, ms: Int) -> TiedPlay {
+  TiedPlay {
+    ..self,
+    pauses: @pauses.map(pause => Span { start_ms: pause.start_ms + ms, end_ms: pause.end_ms + ms }),
+    events: @events.map(event => Event { ..event, at_ms: event.at_ms + ms }),
+  }
+}
+
+// A fixed moment counts from 0.
+pub fn TiedPlay.time_of(self, name: EventName?) -> Int? {
+  if name is none { return 0 }
+  @events.first_where(event => event.name == name)?.at_ms
+}
+
+pub fn TiedPlay.window(self, index: Int) -> (Int, Int)? {
+  details = @descriptions[index].details
+  from = try @time_of(details.earliest_event)
+  until = try @time_of(details.latest_event)
+  (from + details.earliest_ms, until + details.latest_ms)
+}
+
+// Returns the descriptions' indexes.
+pub fn TiedPlay.story_order(self) -> List<Int> {
+  List.filled_by(@descriptions.size, i => i).sorted_by(i => {
+    window = @window(i)
+    (@descriptions[i].details.position, window is none, (window else (0, 0)).0, i)
+  })
+}
+
+// A description that has no time to play in stands as one that has no recording.
+pub fn TiedPlay.as_sample(self) -> Sample {
+  candidates = @story_order().map(i => {
+    importance = @descriptions[i].details.importance
+    if @window(i) is some((earliest, latest)) and earliest < latest {
+      Candidate { importance, earliest, latest, length: @descriptions[i].short?.duration_ms }
+    } else {
+      Candidate { importance, earliest: 0, latest: 0, length: none }
+    }
+  })
+
+  Sample { candidates, pauses: @pauses }
 }

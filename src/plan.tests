@@ -1,5 +1,5 @@
 import random
-import ./model { entry }
+import ./model { TiedPlay, entry }
 import ./story { Description, Version }
 import ./timeline { Span }
 
@@ -96,6 +96,64 @@ test "long recordings go by importance and then story order, and no clip could s
       sooner = Candidate { ..clip_of(played[i], cue.slot.version), latest: cue.slot.end_ms - 1 }
       expect not model.can_all_play([sooner], sample.pauses, free_at)
       free_at = cue.slot.end_ms
+    }
+  }
+}
+
+// A description's id is its index, which is a single digit.
+fn fit_tied(play: TiedPlay) -> Plan {
+  events = stage.times_of(play.events)
+  entries = List.filled_by(play.descriptions.size, i => Entry("{i}", play.descriptions[i], events))
+  fit(story.in_story_order(entries), Rehearsal { pauses: Pauses(play.pauses), events })
+}
+
+fn model_reason(play: TiedPlay, index: Int) -> Reason {
+  (earliest, latest) = play.window(index) else return :untimed_event
+  if not (latest > earliest) { return :empty_window }
+  if play.descriptions[index].short is none { :no_recording } else { :no_room }
+}
+
+test "tied descriptions are chosen, ordered and explained as the model has it" (seed: u64) {
+  var rng = random.new(seed)
+  for _ in 0..20 {
+    play = model.tied_play(edit rng, may_be_fixed: true)
+    (plan, best) = (fit_tied(play), play.as_sample().best())
+    var cues = plan.cues.reversed(), omitted = plan.omitted.reversed()
+    for at, i in play.story_order() {
+      if best[at] {
+        Cue { id, slot, after, .. } = cues.pop() else panic("a cue is missing")
+        event = play.descriptions[i].details.earliest_event
+        expect id == "{i}" and after?.event == event
+        expect play.window(i) is some((from, until))
+          and from <= slot.start_ms
+          and slot.end_ms <= until
+        if after is some(given) { expect play.time_of(event) == slot.start_ms - given.ms }
+      } else {
+        Omission { id, reason, to_fit, .. } = omitted.pop() else panic("an omission is missing")
+        expect id == "{i}" and reason == model_reason(play, i)
+        if reason is some(:untimed_event | :empty_window) {
+          expect to_fit == Advice { max_ms: none, max_ms_keeping_others: none }
+        }
+      }
+    }
+
+    expect cues.is_empty() and omitted.is_empty()
+  }
+}
+
+// The second move takes the play to the end of the 24 hours, and many of its windows past them.
+test "if everything is tied and the whole rehearsal moves, so does the plan" (seed: u64) {
+  var rng = random.new(seed)
+  for _ in 0..20 {
+    play = model.tied_play(edit rng, may_be_fixed: false)
+    before = fit_tied(play)
+    for ms in [1 + rng.below(50), timeline.last_ms - model.play_ms] {
+      after = fit_tied(play.moved(ms))
+      expect after.omitted == before.omitted and after.untimed_events == before.untimed_events
+      expect after.cues == before.cues.map(cue => Cue {
+        ..cue,
+        slot: Slot { ..cue.slot, start_ms: cue.slot.start_ms + ms, end_ms: cue.slot.end_ms + ms },
+      })
     }
   }
 }
