@@ -16,10 +16,19 @@ pub data Added is Json { id: Text }
 pub data Cue { start_ms: Int, end_ms: Int, url: Text, bytes: Int, sha256: Text }
 pub data Plan is Json { cues: List<Cue>, omitted: List<Added> }
 
-data Draft is Json { label: Text, position: Int, importance: Int, earliest_ms: Int, latest_ms: Int }
+data Draft is Json {
+  label: Text,
+  position: Int,
+  importance: Int,
+  earliest_ms: Int,
+  latest_ms: Int,
+  earliest_event: Text? = none,
+  latest_event: Text? = none,
+}
 
 pub const max_descriptions = 1_000
 pub const max_pauses = 10_000
+pub const max_events = 2_000
 
 pub fn start_server(variables: [exec.EnvVar] = []) -> exec.Child {
   program = settings.program("PROGRAM") else panic("PROGRAM isn't set")
@@ -58,13 +67,21 @@ pub fn add_play(api: web.Client) -> Text {
 
 // It has the longest label, is as important as can be, and may play at any time, which is the most
 // to store and to fit.
-pub fn description_json(position: Int) -> Text {
+fn draft(position: Int) -> Draft {
+  Draft { label: "🎭".repeat(200), position, importance: 10, earliest_ms: 0, latest_ms: 86_400_000 }
+}
+
+pub fn description_json(position: Int) -> Text { json.encode(draft(position)) }
+
+// The names are as long as can be, and differ only at the end.
+pub fn event_name(number: Int) -> Text { number.zero_pad(64) }
+
+// The same description, tied to two events of its own.
+pub fn tied_description_json(position: Int) -> Text {
   json.encode(Draft {
-    label: "🎭".repeat(200),
-    position,
-    importance: 10,
-    earliest_ms: 0,
-    latest_ms: 86_400_000,
+    ..draft(position),
+    earliest_event: event_name(2 * position),
+    latest_event: event_name(2 * position + 1),
   })
 }
 

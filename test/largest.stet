@@ -2,7 +2,7 @@
 import exec
 import tasks
 import web
-import ./client { Pause, Plan, max_descriptions, max_pauses, put, start_server }
+import ./client { Event, Pause, Plan, max_descriptions, max_events, max_pauses, put, start_server }
 
 const largest_recording = 100 << 20
 
@@ -17,15 +17,21 @@ fn describe(api: web.Client, play: Str, position: Int) -> Text {
 }
 
 // One pause in every `spacing` can hold exactly one clip, and the others are too short for any.
-fn issue_with_pauses(api: web.Client, play: Str, name: Str, spacing: Int) -> Plan {
+fn issue_with_pauses(
+  api: web.Client,
+  play: Str,
+  name: Str,
+  spacing: Int,
+  events: [Event] = [],
+) -> Plan {
   pauses = List.filled_by(max_pauses, i => {
     Pause { start_ms: i * 8_000, end_ms: i * 8_000 + if i % spacing == 0 { 1_999 } else { 500 } }
   })
 
-  client.measure(api, play, pauses)
+  client.rehearse(api, play, pauses, events)
   began = Clock.monotonic()
   issued = client.issue(api, play, name)
-  Console.print("issued {issued.cues.size} cues in {Clock.monotonic() - began}")
+  Console.print("issued {issued.cues.size} cues for {name} in {Clock.monotonic() - began}")
 
   expected = min(max_pauses / spacing, max_descriptions)
   if issued.cues.size != expected { panic("the list doesn't use every pause that it could") }
@@ -34,6 +40,19 @@ fn issue_with_pauses(api: web.Client, play: Str, name: Str, spacing: Int) -> Pla
   previews = tasks.map_index(8, _ => api.get_json<Plan>("/plays/{play}/plan"))
   if previews.any(plan => plan.omitted != issued.omitted) { panic("the list isn't the plan") }
   issued
+}
+
+// The events are all near the start, so the fit has as much to do as it had before.
+fn issue_with_ties(api: web.Client, play: Str, ids: [Text]) {
+  _ = tasks.map_index(ids.size, 64, position => {
+    path: Url = "/plays/{play}/descriptions/{ids[position]}"
+    put(api, path, "application/json", client.tied_description_json(position))
+  })
+
+  if client.issue(api, play, "untimed").omitted.size != ids.size { panic("an untimed clip plays") }
+  events = List.filled_by(max_events, i => Event { name: client.event_name(i), at_ms: i / 2 })
+  _ = issue_with_pauses(api, play, "tied-roomy", spacing: 1, events: events)
+  _ = issue_with_pauses(api, play, "tied-tight", spacing: 16, events: events)
 }
 
 fn main() {
@@ -47,6 +66,7 @@ fn main() {
   _ = issue_with_pauses(api, play, "roomy", spacing: 1)
   _ = issue_with_pauses(api, play, "exact", spacing: 10)
   tight = issue_with_pauses(api, play, "tight", spacing: 16)
+  issue_with_ties(api, play, ids)
   _ = api.request("/plays/{play}/descriptions/{ids[0]}", web.Request { method: "DELETE" })
 
   _ = exec.stop(server, :kill, 0s)
