@@ -223,7 +223,11 @@ pub fn untimed_events(entries: [Entry], events: EventTimes) -> List<EventName> {
   claim are_the_untimed(result, entries, events)
 
   var names = List<EventName>()
-  for entry in entries {
+  for done, entry in entries {
+    invariant every name: EventName {
+      names.has(name) == (not events.has(name) and any i in 0..done { entries[i].names(name) })
+    }
+
     details = entry.description.details
     if details.earliest_event is some(name) and not events.has(name) { names.push(name) }
     if details.latest_event is some(name) and not events.has(name) { names.push(name) }
