@@ -1,5 +1,5 @@
 // Fits a play's descriptions into its pauses.
-part proofs/plan
+part proofs/moving, proofs/plan
 
 import json { Json }
 import server/store
@@ -8,7 +8,7 @@ import ./schedule { Slot, are_playable, plays, value_of }
 import ./selection { Candidate }
 import ./shortening { Advice, is_within }
 import ./stage { EventName, EventTimes, Rehearsal }
-import ./story { Details, Entry, Importance, Recording }
+import ./story { Details, Entry, Importance, Offset, Recording }
 import ./timeline { Length, Pauses, Time }
 
 // A cue starts `ms` after this event.
@@ -272,6 +272,61 @@ pub proof fn advice_is_exact(
   }
 
   prove is_within(length, advice.max_ms_keeping_others) == recut.is_best(picks, 0, 0)
+}
+
+// Every pause and event of `one` is `ms` later in `other`, and there are no others.
+spec fn is_moved(one: Rehearsal, other: Rehearsal, ms: Int) -> Bool {
+  one.pauses.moves_to(other.pauses, ms) and every name: EventName {
+    if one.events.get(name) is some(at_ms) {
+      other.events.get(name) is some(moved_ms) and moved_ms == at_ms + ms
+    } else {
+      not other.events.has(name)
+    }
+  }
+}
+
+// The two have the same descriptions in the same order, and every moment is tied.
+spec fn is_one_tied_story(entries: [Entry], retimed: [Entry]) -> Bool {
+  retimed.size == entries.size and every i, entry in entries {
+    retimed[i].id == entry.id
+      and retimed[i].description == entry.description
+      and entry.description.details.earliest_event is not none
+      and entry.description.details.latest_event is not none
+  }
+}
+
+// If every moment is tied, and the whole rehearsal moves by `ms`, the story keeps its order, the
+// same recordings play `ms` later, and the same descriptions are omitted with the same advice.
+pub proof fn plan_moves_with_the_show(
+  entries: [Entry],
+  retimed: [Entry],
+  one: Rehearsal,
+  other: Rehearsal,
+  before: Plan,
+  after: Plan,
+  ms: Offset,
+) {
+  require is_one_tied_story(entries, retimed), is_moved(one, other, ms)
+  require before.is_fit_of(entries, one), after.is_fit_of(retimed, other)
+
+  claim story.is_in_story_order(entries) == story.is_in_story_order(retimed)
+  claim after.omitted == before.omitted
+  claim after.cues.size == before.cues.size and every k, cue in before.cues {
+    after.cues[k].id == cue.id
+      and after.cues[k].recording == cue.recording
+      and after.cues[k].slot.start_ms == cue.slot.start_ms + ms
+      and after.cues[k].after == cue.after
+  }
+
+  windows_move(entries, retimed, one, other, ms)
+  order_stays(entries, retimed, ms)
+  from = Show { entries, pauses: one.pauses.joined() }
+  to = Show { entries: retimed, pauses: other.pauses.joined() }
+  show_moves(from, to, one.pauses, other.pauses, ms)
+  show_moves(to, from, other.pauses, one.pauses, -ms)
+  selection_stays(from, to, before, after, ms)
+  slots_move(from, to, before.slots(), after.slots(), ms)
+  omissions_stay(from, to, before, after, ms)
 }
 
 spec fn stands_for(candidate: Candidate, entry: Entry) -> Bool {

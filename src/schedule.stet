@@ -61,12 +61,12 @@ pub spec fn start_early(slots: [Slot], entries: [Entry], pauses: Pauses) -> Bool
   }
 }
 
-spec fn plays_long(slots: [Slot], index: Int) -> Bool {
+pub spec fn plays_long(slots: [Slot], index: Int) -> Bool {
   any slot in slots { slot.index == index and slot.version is :long }
 }
 
 // Whether entry `i` is offered its long recording before entry `j` is.
-spec fn outranks(entries: [Entry], i: Int, j: Int) -> Bool {
+pub spec fn outranks(entries: [Entry], i: Int, j: Int) -> Bool {
   importance = entries.get(i)?.description.details.importance else 0
   other = entries.get(j)?.description.details.importance else 0
   importance > other or (importance == other and i < j)

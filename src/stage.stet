@@ -29,7 +29,9 @@ pub fn times_of(events: [Event]) -> EventTimes {
 
   var times = Map<EventName, Time>()
   for index, event in events {
-    invariant every name, _ in times { any i in 0..index { events[i].name == name } }
+    invariant every name, _ in times {
+      any i in 0..index { events[i].name == name }
+    }
 
     if times.has(event.name) { fail Repeated { index } }
     times[event.name] = event.at_ms

@@ -91,6 +91,13 @@ pub fn Pauses.joined(self) -> Pauses {
   Pauses { spans }
 }
 
+// `other` has the same pauses, each `ms` later.
+pub spec fn Pauses.moves_to(self, other: Pauses, ms: Int) -> Bool {
+  other.spans.size == @spans.size and every i, pause in @spans {
+    other.spans[i].start_ms == pause.start_ms + ms and other.spans[i].end_ms == pause.end_ms + ms
+  }
+}
+
 // Whether all of the time from `start` to `end` is inside one pause.
 pub spec fn Pauses.is_silent(self, start: Int, end: Int) -> Bool {
   any pause in @spans { pause.start_ms <= start and end <= pause.end_ms }
