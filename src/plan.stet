@@ -318,10 +318,10 @@ pub proof fn plan_moves_with_the_show(
       and after.cues[k].after == cue.after
   }
 
-  windows_move(entries, retimed, one, other, ms)
-  order_stays(entries, retimed, ms)
   from = Show { entries, pauses: one.pauses.joined() }
   to = Show { entries: retimed, pauses: other.pauses.joined() }
+
+  // Each rehearsal has all the room that the other has.
   show_moves(from, to, one.pauses, other.pauses, ms)
   show_moves(to, from, other.pauses, one.pauses, -ms)
   selection_stays(from, to, before, after, ms)

@@ -44,23 +44,6 @@ spec fn Show.moves_to(self, to: Show, ms: Offset) -> Bool {
     and to.carries_to(self, -ms)
 }
 
-proof fn windows_move(
-  entries: [Entry],
-  retimed: [Entry],
-  one: Rehearsal,
-  other: Rehearsal,
-  ms: Offset,
-) {
-  require is_one_tied_story(entries, retimed), is_moved(one, other, ms)
-  require story.are_timed_by(entries, one.events), story.are_timed_by(retimed, other.events)
-  claim have_moved_windows(entries, retimed, ms)
-}
-
-proof fn order_stays(entries: [Entry], retimed: [Entry], ms: Offset) {
-  require have_moved_windows(entries, retimed, ms)
-  claim story.is_in_story_order(entries) == story.is_in_story_order(retimed)
-}
-
 proof fn silence_moves(one: Pauses, other: Pauses, ms: Offset, start: Int, end: Int) {
   require one.moves_to(other, ms), start < end, one.joined().is_silent(start, end)
   claim other.joined().is_silent(start + ms, end + ms)
@@ -78,11 +61,6 @@ proof fn show_moves(from: Show, to: Show, one: Pauses, other: Pauses, ms: Offset
   } by {
     silence_moves(one, other, ms, start, end)
   }
-}
-
-proof fn time_moves(from: Show, to: Show, ms: Offset, index: Int, start: Int, end: Int) {
-  require from.carries_to(to, ms), from.suits(index, start, end)
-  claim to.suits(index, start + ms, end + ms)
 }
 
 // Either nothing has played in both, or what has played ends `ms` later in the second.
@@ -124,12 +102,6 @@ proof fn ends_no_later(
   require are_twins(from, to, one, other, ms), are_in_step(free_at, moved_free_at, ms)
   claim if one.end_of(at, free_at) is some(end) {
     other.end_of(at, moved_free_at) is some(moved_end) and moved_end <= end + ms
-  }
-
-  if one.end_of(at, free_at) is some(end) and one.candidates[at].length is some(length) {
-    prove one.pauses.is_silent(end - length, end) and free_at <= end - length
-    time_moves(from, to, ms, at, end - length, end)
-    prove other.candidates[at].fits_between(other.pauses, moved_free_at, end + ms)
   }
 }
 
@@ -227,7 +199,6 @@ proof fn omissions_stay(from: Show, to: Show, before: Plan, after: Plan, ms: Off
   selection_stays(from, to, before, after, ms)
   unplayed = before.unplayed(from.entries.size)
   same_unplayed(before.slots(), after.slots(), from.entries.size)
-  prove after.unplayed(to.entries.size) == unplayed
   prove every k, i in unplayed { after.omitted[k].to_fit == before.omitted[k].to_fit } by {
     advice_stays(
       from,
@@ -239,8 +210,6 @@ proof fn omissions_stay(from: Show, to: Show, before: Plan, after: Plan, ms: Off
       after.omitted[k].to_fit,
     )
   }
-
-  prove every k in 0..unplayed.size { after.omitted[k] == before.omitted[k] }
 }
 
 // The slots follow every rule of `schedule.arrange`.
@@ -273,16 +242,7 @@ proof fn moved_slots_play(from: Show, to: Show, slots: [Slot], ms: Offset) {
       and schedule.plays_long(moved, i) == schedule.plays_long(slots, i)
   }
 
-  prove every slot in slots { to.suits(slot.index, slot.start_ms + ms, slot.end_ms + ms) } by {
-    time_moves(from, to, ms, slot.index, slot.start_ms, slot.end_ms)
-  }
-
-  prove every k, slot in slots {
-    moved[k].index == slot.index
-      and moved[k].version == slot.version
-      and moved[k].start_ms == slot.start_ms + ms
-      and moved[k].end_ms == slot.end_ms + ms
-  }
+  prove every slot in slots { to.suits(slot.index, slot.start_ms + ms, slot.end_ms + ms) }
 }
 
 // If only one had a long recording, the other would have one of higher rank, and so on for ever.
@@ -309,7 +269,6 @@ proof fn indexes_agree(slots: [Slot], others: [Slot], k: Size) {
 
   if k > 0 { indexes_agree(slots, others, k - 1) }
   prove plays(others, slots[k].index)
-  prove k < others.size and others[k].index <= slots[k].index
   prove plays(slots, others[k].index)
 }
 
@@ -328,9 +287,6 @@ proof fn starts_no_later(from: Show, to: Show, slots: [Slot], others: [Slot], ms
   claim others[k].start_ms <= slots[k].start_ms + ms and others[k].end_ms <= slots[k].end_ms + ms
 
   if k > 0 { starts_no_later(from, to, slots, others, ms, k - 1) }
-  time_moves(from, to, ms, slots[k].index, slots[k].start_ms, slots[k].end_ms)
-  sooner = slots[k].start_ms + ms
-  prove to.pauses.is_silent(sooner, sooner + others[k].end_ms - others[k].start_ms)
 }
 
 proof fn slots_move(from: Show, to: Show, slots: [Slot], others: [Slot], ms: Offset) {
@@ -338,7 +294,6 @@ proof fn slots_move(from: Show, to: Show, slots: [Slot], others: [Slot], ms: Off
   claim play_alike(slots, others)
   claim every k, slot in slots { others[k].start_ms == slot.start_ms + ms }
 
-  prove every i: Int { plays(others, i) == plays(slots, i) }
   prove every k, slot in slots { k < others.size and others[k].index == slot.index } by {
     indexes_agree(slots, others, k)
   }
