@@ -1,9 +1,10 @@
 # Description Clips Between Lines
 
 An HTTP service that fits a play's audio description into the pauses in its dialogue. Describers
-upload a long and a short recording of each description, and the stage manager uploads the pauses.
-The service picks the most valuable selection that fits, says how short each omitted description
-would have to be, and issues the operator a fixed download list for each performance.
+upload a long and a short recording of each description, and the stage manager uploads the pauses
+and the times of stage events. The service picks the most valuable selection that fits, says how
+short each omitted description would have to be, and issues the operator a fixed download list for
+each performance.
 
 ## Running it
 
@@ -17,8 +18,11 @@ to the names that it's reached by.
 `POST /join` then needs that exact text in a `Join-Code` header, or it gets 403 `bad_join_code`.
 Wrong guesses aren't limited, so choose a long, random code, with no space at either end.
 
-Pauses, descriptions, lists and audio stay on disk, where it also keeps up to 350 MB in reserve.
-Memory holds the accounts, the crews and about 400 bytes for each recording.
+Pauses, events, descriptions, lists and audio stay on disk, where it also keeps up to 350 MB in
+reserve. Memory holds the accounts, the crews and about 400 bytes for each recording.
+
+Data from before there were stage events opens as it is, with fixed moments and no events. Back it
+up first, since going back to that older build takes the backup.
 
 This fits one description into one pause. It needs two recordings, long.wav of up to 6 s and
 short.wav of up to 2.5 s.
@@ -42,6 +46,22 @@ api $PLAY/performances --json '{"name":"opening"}'  # The short recording plays 
 api -OJ $PLAY/performances/opening/cues/1           # This saves opening-0001.wav.
 ```
 
+Those moments are fixed times. Tie them to a stage event, and the ghost follows a second rehearsal
+with nothing retyped.
+
+```sh
+api -X PUT $GHOST --json '{"label":"The ghost appears","position":10,"importance":9,
+  "earliest_event":"ghost-enters","earliest_ms":500,"latest_event":"ghost-enters","latest_ms":10000}'
+api -X PUT $PLAY/pauses --json '{"pauses":[{"start_ms":60000,"end_ms":65000}],
+  "events":[{"name":"ghost-enters","at_ms":61000}]}'
+api $PLAY/plan  # It plays at 61500 ms, which is 500 ms after ghost-enters.
+
+api -X PUT $PLAY/pauses --json '{"pauses":[{"start_ms":60000,"end_ms":65000},
+  {"start_ms":93000,"end_ms":96000}],"events":[{"name":"ghost-enters","at_ms":91000}]}'
+api $PLAY/plan                  # It plays at 93000 ms, which is 2000 ms after ghost-enters.
+api $PLAY/performances/opening  # This is as it was.
+```
+
 ## The API
 
 Times are milliseconds from the start of the performance. `POST /join` and `/login` take a `name`
@@ -55,14 +75,24 @@ The rest is under `/plays/:play`. All of the crew may read everything, and the o
 |-|-|-|-|
 | (the play and its crew) | GET, DELETE | owner | |
 | `/crew/:member_id` | PUT, DELETE | owner, or a member who's leaving | `role`: `describer`, `stage_manager` or `operator` |
-| `/pauses` | GET, PUT | stage manager | all of the `pauses`, each with `start_ms` and `end_ms` |
-| `/descriptions` | GET, POST | describer | `label`, `position` in the story, `importance` from 1 to 10, `earliest_ms`, `latest_ms` |
+| `/pauses` | GET, PUT | stage manager | all of the `pauses`, each with `start_ms` and `end_ms`, and all of the `events`, each with a `name` and `at_ms` |
+| `/descriptions` | GET, POST | describer | `label`, `position` in the story, `importance` from 1 to 10, `earliest_ms`, `latest_ms`, and optionally `earliest_event` and `latest_event` |
 | `/descriptions/:id` | PUT, DELETE | describer | the same |
 | `/descriptions/:id/long` or `/short` | GET, PUT, DELETE | describer | the audio, with `?duration_ms=` |
 | `/plan` | GET | | |
 | `/performances` | GET, POST | operator or stage manager | a `name` of lower-case letters, digits and hyphens |
 | `/performances/:name` | GET | nobody | |
 | `/performances/:name/cues/:number` | GET | nobody | |
+
+**Events** are named as performances are, and are listed by time and then name. A name that's sent
+twice gets 400 `duplicate_event`. Leaving out `events` gets 409 `events_needed` if the play has any,
+and `[]` clears them.
+
+A description's `earliest_ms` counts from its `earliest_event`, and its `latest_ms` from its
+`latest_event`. A moment whose event is left out or null is a fixed time. A tied `latest_ms` may be
+as low as -86,400,000, so that a clip ends before its event. Each description is shown with both
+event fields and a `window`, which is what's fitted. That has its `earliest_ms` and `latest_ms` as
+times in the performance by today's events, or is null if either event has no time.
 
 An upload that's an uncompressed WAV (integer or floating-point samples) is measured, whatever its
 content type. Its length is the frames that it really has over its sample rate, rounded down to a
@@ -75,16 +105,24 @@ A WAV is measured only as far as the audio's size in its header. What follows co
 though a player that ignores sizes would play it. The exception is a size of 0 with no chunk after
 it, as a recorder leaves when it crashes. That audio is measured to the end of the file.
 
-The plan is always fitted to the current pauses and recordings, and a performance's list is the plan
-as it was when it was issued. Both have:
+The plan is always fitted to the current pauses, events and recordings, and a performance's list is
+the plan as it was when it was issued. Both have:
 
 - `value`: the total importance of what plays.
-- `cues`, in order, each with its `version`, `start_ms`, `end_ms`, `url`, `bytes` and `sha256`.
+- `cues`, in order, each with its `version`, `start_ms`, `end_ms`, `url`, `bytes` and `sha256`. Its
+  `event` is its description's `earliest_event`, and `after_event_ms` is how long after that it
+  starts, so that the operator can go by the stage. Both are null for a fixed earliest moment.
 - `omitted`, each with its briefest recording's `duration_ms` (null if it has none), and two lengths
   under `to_fit`. At `max_ms` or less it gets in, though it may displace other descriptions. At
   `max_ms_keeping_others` or less it displaces none, though they may move or lose their long
   recordings. A null there means that no cut is enough. Both suppose that nothing else changes, so
-  look at the plan again after each cut.
+  look at the plan again after each cut. Each also has a `reason`, the first of these that applies:
+  `untimed_event` (its window is null), `empty_window` (that doesn't end after it starts),
+  `no_recording` or `no_room`. With the first two, both lengths are null.
+- `untimed_events`: each name that a description uses and that has no time, in byte order.
+
+A list that was issued before there were events has no `event`, `after_event_ms`, `reason` or
+`untimed_events`.
 
 A list is the plan as it stood at one moment between the request and the reply, whatever is being
 edited. While it's being issued:
@@ -102,10 +140,11 @@ An error looks like `{"error":"already_issued","message":"…"}`.
 ## What's proved, and what's tested
 
 **Proved of every plan,** for a play of any size, going by the durations that the describers gave
-(`Plan.is_fit_of` and `advice_is_exact` in src/plan.stet):
+(`Plan.is_fit_of`, `advice_is_exact` and `plan_moves_with_the_show` in src/plan.stet):
 
 - Each clip is inside a pause, or a run of pauses that touch, and between its description's earliest
-  and latest moments.
+  and latest moments. Tied moments go by the events that are stored with those pauses, and a
+  description never plays if one of its events has no time.
 - No two clips overlap, no description plays twice, and they play in story order.
 - Each description is either a cue or listed once as omitted, and never both.
 - `value` is the total importance of the cues. No other schedule that keeps the first two rules is
@@ -115,18 +154,24 @@ An error looks like `{"error":"already_issued","message":"…"}`.
 - A cue has its short recording only if there's no long one, if that wouldn't fit, or if it would
   take the long recording from a description that's more important, or as important and earlier.
 - No clip could start sooner, given the one before it.
+- Each cue's event and its time after that, each omission's reason, and the list of untimed events
+  are as described above.
+- If every moment is tied, and every pause and event moves by the same amount, the story keeps its
+  order, the same recordings play, moved by that amount, and the same descriptions are omitted, with
+  the same advice and reasons.
 - Fitting always ends, and never panics. That says nothing of its time or memory.
 
-**Proved of what's fitted.** A fit is given the play's stored pauses, and each of its stored
-descriptions once, in order of position, earliest moment and id. Uploaded pauses are sorted with none
-lost, and are refused as overlapping only if two do overlap.
+**Proved of what's fitted.** A fit is given the play's stored pauses and events, and each of its
+stored descriptions once, in order of position, start of window (null ones last) and id. Uploaded
+pauses are sorted with none lost, and are refused as overlapping only if two do overlap. Uploaded
+events keep their times with none lost or added, and are refused as repeated just when a name is.
 
 **Proved of every route.** These trust the library's store and sign-in.
 
 - A list that's issued is such a plan, of the play as it stood in the change that saved the list.
 - An issued list is never changed or removed in the store.
-- Pauses, descriptions, lists and crews are changed only by someone whom the table of roles allows.
-- A play's pauses, descriptions and lists are only opened for a member of its crew.
+- Pauses, events, descriptions, lists and crews are changed only by someone whom the table of roles allows.
+- A play's pauses, events, descriptions and lists are only opened for a member of its crew.
 - Nobody signs up with a name and a password unless the check of the join code has passed.
 
 The second and third are also checked at each change. The two functions that guard a play are proved
@@ -140,6 +185,10 @@ quota of audio. The gate fills a tiny quota, and slow/quota.sh fills the real 8 
 **Only tested:**
 
 - That a route stores what it was sent, that ids rise with age, and that `/plan` sends the fit.
+- `events_needed`, the order in which events are listed, which moments are refused, and that a reply
+  shows the window that's fitted.
+- That data from before there were events opens, and that its lists are sent byte for byte as they
+  were. test/old_data.stet has such data.
 - That a performance's routes send the list that was stored for it, and the right cue's audio.
 - A plan's JSON, including that a cue's `bytes` and `sha256` match what its `url` downloads.
 - That no edit gets a list refused or is lost to one, and that other plays don't wait for a fit.
@@ -148,5 +197,6 @@ quota of audio. The gate fills a tiny quota, and slow/quota.sh fills the real 8 
 - That the check of the join code passes just the right code, and never logs it or sends it back.
 - That an acknowledged upload isn't saved again when it's repeated with its idempotency key.
 - Logging in and out, the pages of `/plays`, and a download's type and name.
-- The largest play (1,000 descriptions and 10,000 pauses), which is fitted in about a second.
+- The largest play (1,000 descriptions, 10,000 pauses and 2,000 events), which is fitted in about a
+  second, tied or not.
 - That pauses, descriptions and lists can each outgrow the server's memory without stopping it.
