@@ -1,7 +1,9 @@
 # Notes
 
 ## Open questions
-None.
+- Should a correction ever take an uncompressed WAV below its measured length? The ticket gives 204
+  to any correction, up or down, but that would undo rule 9 and let the clip play over dialogue. So
+  it gets 400 `longer_than_stated`, as an upload does.
 
 ## What must always hold
 1. No clip plays over dialogue, or over another clip.
@@ -10,15 +12,18 @@ None.
 4. No other selection that fits today's pauses is worth more than the one we're given.
 5. If I cut an omitted description to the length that I was told, it gets in.
 6. An issued list is the best fit of the play as it really stood at one moment, and neither it nor
-   its audio ever changes by a byte, even when an event moves or newer lists have more fields.
+   its audio ever changes by a byte, even when an event moves, a duration is corrected or newer
+   lists have more fields.
 7. Only a play's crew can see it, and each of them can change only what their job calls for.
 8. With a join code set, nobody gets an account without it.
 9. No uncompressed WAV is accepted whose audio, as README.md measures it, runs a millisecond or more
-   past its stated duration.
+   past its stated duration, and no correction changes its duration to one that short.
 10. A tied description plays only inside its window, by the event times that were uploaded with the
     pauses that it's fitted to, and never if one of its events has no time.
 11. If every moment is tied, and every pause and event moves by the same amount, the same recordings
     play, moved by that amount, with the same advice.
+12. A correction changes that one duration and nothing else. The audio, its type, the other recording
+    and the description's details stay as they were.
 
 ## Other rules
 - A clip must have ended by its description's latest moment.
@@ -50,6 +55,10 @@ None.
 - RF64, BW64 and big-endian RIFX files are WAVs too. Only a WAV's first format and first `data` chunk
   count. If its block size disagrees with its channels and bits, those decide, except that 17 to 24
   bits may be stored in 4 bytes. A header with 0 for any of those, or for its rate, can't be read.
+- A correction applies to the take that's there when it's saved, and is measured against that one,
+  even if it was uploaded a moment before.
+- A WAV that was stored before uploads were measured may be longer than stated. Sending its present
+  duration gets 204, since that changes nothing, but any other has to cover all of its audio.
 - A download has its upload's type if that was WAV, AIFF, FLAC, MP3, M4A or Ogg. Any other is sent
   as plain bytes, with no extension.
 - Issuing a performance's list a second time gets 409 `already_issued`. A corrected list needs a new
