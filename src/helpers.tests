@@ -97,16 +97,22 @@ pub fn Production.record(
   @client.with_header("content-type", media_type).put(path, audio, :text)
 }
 
-// Uploads any bytes as a description's long recording.
+// Uploads any bytes as a description's recording.
 pub fn Production.upload(
   self,
   id: Str,
   duration_ms: Int,
   audio: [u8],
   media_type: Str = "audio/wav",
+  version: Str = "long",
 ) -> Reply {
-  path = "{@path}/descriptions/{id}/long?duration_ms={duration_ms}"
+  path = "{@path}/descriptions/{id}/{version}?duration_ms={duration_ms}"
   @client.with_header("content-type", media_type).call_with_bytes("PUT", path, audio)
+}
+
+pub fn Production.correct(self, id: Str, version: Str, duration_ms: Int) -> Reply {
+  body = json.object().put("duration_ms", duration_ms).finish()
+  @client.put("{@path}/descriptions/{id}/{version}/duration", body)
 }
 
 // Adds a description with recordings of these durations, and returns its id. The audio is text such

@@ -15,6 +15,7 @@ import server/saved_state_disk
 import server/slots
 import ./access
 import ./accounts
+import ./corrections
 import ./descriptions
 import ./lists
 import ./plays
@@ -34,6 +35,7 @@ fn add_routes(edit router: http.Router<Text>) {
   rehearsal.add_routes(edit router)
   descriptions.add_routes(edit router)
   recordings.add_routes(edit router)
+  corrections.add_routes(edit router)
   lists.add_routes(edit router)
   router.health("/healthz", () => true)
 }

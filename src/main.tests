@@ -713,10 +713,11 @@ test "each role does its own job, and is refused the others" with scenarios {
       play.describe(Draft { label: "Duel" }).status(),
       play.revise(id, Draft { label: "The king" }).status(),
       play.record(id, "long", 5, "audio").status(),
+      play.correct(id, "long", 6).status(),
       play.delete("/descriptions/{id}/long").status(),
       play.delete("/descriptions/{id}").status(),
     ]
-    expect describing == if role == "describer" { [201, 200, 204, 204, 204] } else { [403; 5] }
+    expect describing == if role == "describer" { [201, 200, 204, 204, 204, 204] } else { [403; 6] }
   })
 }
 

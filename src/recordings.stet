@@ -55,7 +55,7 @@ fn upload(
         if chunk is some(bytes) {
           meter.add(bytes)
         } else {
-          refuse_if_longer(meter, timing.duration_ms)
+          refuse_if_longer(meter.length_ms(), timing.duration_ms)
           turns.wait_for_list(caller, play)
         }
 
@@ -80,8 +80,9 @@ fn upload(
   out.send(reply)
 }
 
-fn refuse_if_longer(meter: wav.Meter, stated_ms: Length) {
-  if meter.length_ms() is some(length_ms) and length_ms > stated_ms {
+// Audio that couldn't be measured is taken on trust.
+pub fn refuse_if_longer(measured_ms: Int?, stated_ms: Length) {
+  if measured_ms is some(length_ms) and length_ms > stated_ms {
     fail error.bad_request(
       "This recording lasts {length_ms} ms, which is longer than its duration_ms.",
       code: "longer_than_stated",

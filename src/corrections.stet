@@ -1,0 +1,93 @@
+// The route that corrects a stored recording's duration.
+import error
+import json { Json }
+import server/attachments { File }
+import server/blobs
+import server/http { Request, Response, SignedIn }
+import server/saved_state { Tx }
+import server/verbs { Verbs }
+import ./access
+import ./recordings
+import ./state { database, roll_back, State, was_rolled_back }
+import ./story { Version }
+import ./timeline { Length }
+import ./turns
+import ./wav
+
+pub fn add_routes(edit router: http.Router<Text>) {
+  router.write("PUT /plays/:play/descriptions/:id/:version/duration", correct)
+}
+
+data Correction is Json { duration_ms: Length }
+
+// `length_ms` is none unless the file is an uncompressed WAV.
+data Measured { file: File, length_ms: Int? }
+
+fn correct(
+  caller: SignedIn<Text>,
+  request: Request,
+  play: Str,
+  id: Str,
+  version: Version,
+  correction: Correction,
+) -> Response {
+  // A change can't read a file, so the take is measured first, and again if it has been replaced.
+  loop {
+    file = current_file(caller, request, play, id, version)
+    measured = file.map(measure) catch e {
+      // A take's file is deleted once it's replaced.
+      if current_file(caller, request, play, id, version) == file { fail e }
+      continue
+    }
+
+    turns.wait_for_list(caller, play)
+    reply = database.write(request, caller, (state, tx) => {
+      save(edit state, edit tx, play, id, version, correction.duration_ms, measured)
+    })
+
+    if not was_rolled_back(reply) { return reply }
+  }
+}
+
+// This leaves a 404 to the change, so that a repeat with an idempotency key gets the first reply.
+fn current_file(
+  caller: SignedIn<Text>,
+  request: Request,
+  play: Str,
+  id: Str,
+  version: Version,
+) -> File? {
+  database.read(request, state => {
+    access.viewer_for(state, caller, play).description(state, id).recording(version)?.file
+  }) catch error.Error { status: 404, .. } {
+    none
+  }
+}
+
+fn measure(file: File) -> Measured {
+  var meter = wav.Meter()
+  blobs.read(database.upload_folder(), file.blob, 0, file.blob.size, bytes => meter.add(bytes))
+  Measured { file, length_ms: meter.length_ms() }
+}
+
+// Rolls back if the take isn't the one that was measured.
+fn save(
+  edit state: State,
+  edit tx: Tx,
+  play: Str,
+  id: Str,
+  version: Version,
+  duration_ms: Length,
+  measured: Measured?,
+) -> Response {
+  var description = access.writer_for(state, tx, play, :describe).description(state, id)
+  var recording = error.found(description.recording(version))
+  if recording.duration_ms == duration_ms { return http.empty(204) }
+  if measured?.file != recording.file { return roll_back(edit tx) }
+
+  recordings.refuse_if_longer(measured?.length_ms, duration_ms)
+  recording.duration_ms = duration_ms
+  description.set_recording(version, recording)
+  state.save_description(play, id, description)
+  http.empty(204)
+}

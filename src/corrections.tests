@@ -1,0 +1,200 @@
+// Scenes about correcting a recording's duration.
+import random
+import server/scenarios { Reply, anonymous, power_loss, start }
+import ./helpers { Draft, Production, new_production, sign_up }
+import ./main
+import ./wav_files { Sample, Wav }
+
+fn with_server(scenario: fn()) { scenarios.run(main.main, scenario) }
+
+fn wav_of(length_ms: Size) -> List<u8> { Wav { frames: length_ms * 8 }.bytes() }
+
+// Its short recording is a WAV of 2,500 ms, and its pause has room for 4,000.
+fn add_ghost(play: Production, stated_ms: Int) -> Text {
+  expect play.measure([(60_000, 65_000)]).status() == 204
+  id = play.describe(Draft { label: "Ghost", earliest_ms: 61_000, latest_ms: 90_000 }).text_at("id")
+  expect play.upload(id, stated_ms, wav_of(2_500), version: "short").status() == 204
+  id
+}
+
+fn cues(plan: Reply) -> List<Text> {
+  List.filled_by(plan.int_at("cues.size"), i => {
+    ["label", "version", "start_ms", "end_ms"]
+      .map(field => plan.text_at("cues.{i}.{field}"))
+      .join(" ")
+  })
+}
+
+fn omitted(plan: Reply) -> List<Text> {
+  List.filled_by(plan.int_at("omitted.size"), i => {
+    ["label", "reason", "duration_ms", "to_fit.max_ms"]
+      .map(field => plan.text_at("omitted.{i}.{field}"))
+      .join(" ")
+  })
+}
+
+fn duration(play: Production, version: Str) -> Int {
+  play.get("/descriptions").int_at("descriptions.0.{version}.duration_ms")
+}
+
+fn download(play: Production, path: Str) -> (List<u8>, Text, Text) {
+  reply = play.get(path)
+  expect reply.status() == 200
+  (reply.bytes(), reply.header("content-type"), reply.header("content-disposition"))
+}
+
+test "a corrected duration is stored and fitted, and nothing else changes" with scenarios {
+  with_server(() => {
+    play = new_production("ann")
+    describer = play.called_by(play.hire("bo", "describer"))
+    id = add_ghost(play, stated_ms: 25_000)
+    expect omitted(play.get("/plan")) == ["Ghost no_room 25000 4000"]
+    listed = play.get("/descriptions").body
+    audio = download(play, "/descriptions/{id}/short")
+
+    // The second time, it's already the recording's duration.
+    for _ in 0..2 {
+      expect describer.correct(id, "short", 2_500).status() == 204
+      for restarts in [false, true] {
+        if restarts {
+          power_loss()
+          start([])
+        }
+
+        expect cues(play.get("/plan")) == ["Ghost short 61000 63500"]
+        expect play.get("/descriptions").body
+          == listed.replace(`"duration_ms":25000`, `"duration_ms":2500`)
+        expect download(play, "/descriptions/{id}/short") == audio
+      }
+    }
+  })
+}
+
+test "a correction changes the plan and later lists, and no list that's been issued"
+    with scenarios {
+  with_server(() => {
+    play = new_production("ann")
+    id = add_ghost(play, stated_ms: 25_000)
+    expect play.correct(id, "short", 2_500).status() == 204
+    opening = play.issue("opening")
+    expect cues(opening) == ["Ghost short 61000 63500"]
+
+    expect play.correct(id, "short", 4_000).status() == 204
+    expect cues(play.get("/plan")) == ["Ghost short 61000 65000"]
+    expect play.correct(id, "short", 4_001).status() == 204
+    expect omitted(play.get("/plan")) == ["Ghost no_room 4001 4000"]
+    expect play.get("/performances/opening").body == opening.body
+    expect play.get("/performances/opening/cues/1").bytes() == wav_of(2_500)
+
+    expect play.correct(id, "short", 3_000).status() == 204
+    expect cues(play.issue("second")) == ["Ghost short 61000 64000"]
+  })
+}
+
+test "each recording is corrected by itself, once it's there" with scenarios {
+  with_server(() => {
+    play = new_production("ann")
+    id = add_ghost(play, stated_ms: 3_000)
+    expect play.correct(id, "long", 3_500).status() == 404
+
+    expect play.upload(id, 35_000, wav_of(3_500)).status() == 204
+    expect cues(play.get("/plan")) == ["Ghost short 61000 64000"]
+    expect play.correct(id, "long", 3_500).status() == 204
+    expect cues(play.get("/plan")) == ["Ghost long 61000 64500"]
+    expect duration(play, "short") == 3_000
+  })
+}
+
+test "a correction needs a describer and a recording, or it changes nothing" with scenarios {
+  with_server(() => {
+    play = new_production("ann")
+    id = add_ghost(play, stated_ms: 3_000)
+    describer = play.called_by(play.hire("bo", "describer"))
+    listed = play.get("/descriptions").body
+    for (caller, description, version, status) in [
+      (play.called_by(play.hire("sam", "stage_manager")), id[..], "short", 403),
+      (play.called_by(play.hire("opal", "operator")), id[..], "short", 403),
+      (play.called_by(sign_up("olly")), id[..], "short", 404),
+      (Production { ..play, client: anonymous() }, id[..], "short", 401),
+      (describer, "nothing", "short", 404),
+      (describer, id[..], "medium", 404),
+    ] {
+      // The others are its present duration, and one that's too short for its audio.
+      for duration_ms in [3_200, 3_000, 1] {
+        expect caller.correct(description, version, duration_ms).status() == status
+        expect play.get("/descriptions").body == listed
+      }
+    }
+  })
+}
+
+test "a correction is one whole number of milliseconds, of up to 24 hours" with scenarios {
+  with_server(() => {
+    play = new_production("ann")
+    id = add_ghost(play, stated_ms: 3_000)
+    listed = play.get("/descriptions").body
+    for bad in [
+      `{}`,
+      `{"duration_ms":0}`,
+      `{"duration_ms":3200.5}`,
+      `{"duration_ms":"3200"}`,
+      `{"duration_ms":86400001}`,
+      `{"duration_ms":3200,"label":"x"}`,
+      `{"duration_ms":null}`,
+      `{"duration_ms":-3200}`,
+    ] {
+      expect play.client.put("{play.path}/descriptions/{id}/short/duration", bad).status() == 400
+      expect play.get("/descriptions").body == listed
+    }
+
+    expect play.correct(id, "short", 86_400_000).status() == 204
+    expect duration(play, "short") == 86_400_000
+  })
+}
+
+test "an MP3 is taken on trust, and gets in once it's corrected as the plan says" with scenarios {
+  with_server(() => {
+    play = new_production("ann")
+    _ = play.measure([(0, 5_000)])
+    a = play.describe(Draft { label: "A", latest_ms: 10_000 }).text_at("id")
+    b = play.describe(Draft { label: "B", position: 2, importance: 4, latest_ms: 10_000 })
+      .text_at("id")
+    for id in [a, b] {
+      expect play.record(id, "short", 3_000, "ID3", "audio/mpeg").status() == 204
+    }
+
+    expect omitted(play.get("/plan")) == ["B no_room 3000 2000"]
+
+    expect play.correct(b, "short", 2_001).status() == 204
+    expect omitted(play.get("/plan")) == ["B no_room 2001 2000"]
+    expect play.correct(b, "short", 2_000).status() == 204
+    plan = play.get("/plan")
+    expect cues(plan) == ["A short 0 3000", "B short 3000 5000"] and plan.int_at("value") == 9
+    expect play.get("/descriptions/{b}/short").header("content-type") == "audio/mpeg"
+    expect play.correct(b, "short", 1).status() == 204
+  })
+}
+
+test "any uncompressed WAV can be corrected to its length, and not to 1 ms less" (seed: u64)
+    with scenarios {
+  with_server(() => {
+    play = new_production("ann")
+    id = play.describe(Draft { label: "Ghost" }).text_at("id")
+    var rng = random.new(seed)
+    for _ in 0..5 {
+      Sample { bytes, length_ms } = wav_files.sample(edit rng)
+      media_type = ["audio/wav", "audio/mpeg", "text/plain"][rng.below(3)]
+      version = ["long", "short"][rng.below(2)]
+      expect play.upload(id, 86_400_000, bytes, media_type, version).status() == 204
+      if length_ms > 1 {
+        refused = play.correct(id, version, length_ms - 1)
+        expect refused.status() == 400 and refused.text_at("error") == "longer_than_stated"
+        expect refused.text_at("message").contains(" {length_ms} ms")
+        expect duration(play, version) == 86_400_000
+      }
+
+      expect play.correct(id, version, max(length_ms, 1)).status() == 204
+      expect duration(play, version) == max(length_ms, 1)
+    }
+  })
+}
