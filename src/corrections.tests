@@ -1,6 +1,7 @@
 // Scenes about correcting a recording's duration.
 import random
-import server/scenarios { Reply, anonymous, power_loss, start }
+import tasks
+import server/scenarios { Reply, anonymous, power_loss, set_disk_fault, start, wait }
 import ./helpers { Draft, Production, new_production, sign_up }
 import ./main
 import ./wav_files { Sample, Wav }
@@ -196,5 +197,89 @@ test "any uncompressed WAV can be corrected to its length, and not to 1 ms less"
       expect play.correct(id, version, max(length_ms, 1)).status() == 204
       expect duration(play, version) == max(length_ms, 1)
     }
+  })
+}
+
+test "a correction is measured against a take that replaces the old one meanwhile" with scenarios {
+  with_server(() => {
+    play = new_production("ann")
+    id = add_ghost(play, stated_ms: 25_000)
+    set_disk_fault(:slow(2s))
+
+    // One of these comes while the new take's row is still being synced, and so measures the old.
+    var statuses = List<Int>()
+    for seconds in 0..12 {
+      expect play.upload(id, 25_000, wav_of(2_500), version: "short").status() == 204
+      (upload, correction) = tasks.all(
+        () => play.upload(id, 3_600, wav_of(3_500), version: "short"),
+        () => {
+          wait(1s * seconds)
+          play.correct(id, "short", 2_500)
+        },
+      )
+
+      statuses.push_unique(correction.status())
+      expect upload.status() == 204 and duration(play, "short") == 3_600
+      expect play.get("/descriptions/{id}/short").bytes() == wav_of(3_500)
+    }
+
+    expect statuses == [204, 400]
+  })
+}
+
+test "a correction isn't refused because its take is being replaced" with scenarios {
+  with_server(() => {
+    play = new_production("ann")
+    id = add_ghost(play, stated_ms: 25_000)
+    (upload, corrections) = simulate(
+      only: [],
+      () => tasks.all(
+        () => play.upload(id, 3_600, wav_of(3_500), version: "short"),
+        () => [4_000, 4_001, 4_002].map(ms => play.correct(id, "short", ms).status()),
+      ),
+    )
+
+    expect upload.status() == 204 and corrections == [204, 204, 204]
+    expect duration(play, "short") is 3_600 | 4_002
+    expect play.get("/descriptions/{id}/short").bytes() == wav_of(3_500)
+  })
+}
+
+test "two corrections and a revision at once are all kept" with scenarios {
+  with_server(() => {
+    play = new_production("ann")
+    describer = play.called_by(play.hire("bo", "describer"))
+    id = play.add_recorded(Draft { label: "Ghost" }, long: 40_000, short: 20_000)
+    replies = simulate(only: [], () => tasks.map_index(3, i => match i {
+      0 => play.correct(id, "long", 4_000)
+      1 => describer.correct(id, "short", 2_000)
+      else => describer.revise(id, Draft { label: "The king" })
+    }))
+
+    expect replies.map(reply => reply.status()) == [204, 204, 200]
+    expect duration(play, "long") == 4_000 and duration(play, "short") == 2_000
+    expect play.get("/descriptions").text_at("descriptions.0.label") == "The king"
+  })
+}
+
+test "whatever fails, a correction can be retried with its key, and is then never done again"
+    with scenarios {
+  set_time_limit(5m)
+  with_server(() => {
+    play = new_production("ann")
+    id = add_ghost(play, stated_ms: 25_000)
+    keyed = play.with_header("idempotency-key", "slip-1")
+    first_try = simulate(() => keyed.correct(id, "short", 2_500))
+    if first_try.end is not :status(204) {
+      expect keyed.correct(id, "short", 2_500).status() == 204
+    }
+
+    expect duration(play, "short") == 2_500
+    expect play.upload(id, 3_500, wav_of(3_500), version: "short").status() == 204
+    expect keyed.correct(id, "short", 2_500).status() == 204
+    expect duration(play, "short") == 3_500
+
+    expect play.delete("/descriptions/{id}").status() == 204
+    expect keyed.correct(id, "short", 2_500).status() == 204
   })
 }

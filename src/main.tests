@@ -671,6 +671,21 @@ test "a play's quota counts the old takes in its issued lists, and no other play
   })
 }
 
+test "a correction uses none of the quota, and keeps its audio on disk" with scenarios {
+  scenarios.run(serve_with_100_bytes, () => {
+    play = new_production("ann")
+    id = play.describe(Draft { label: "Ghost" }).text_at("id")
+    expect play.record(id, "long", 50, "a".repeat(60)).status() == 204
+    expect play.correct(id, "long", 5).status() == 204
+    expect play.record(id, "short", 5, "b".repeat(41)).text_at("error") == "over_quota"
+    expect play.record(id, "short", 5, "b".repeat(40)).status() == 204
+
+    expect play.correct(id, "long", 6).status() == 204
+    wait(48h)  // Unused files are gone by now.
+    expect play.get("/descriptions/{id}/long").body == "a".repeat(60)
+  })
+}
+
 test "a performance needs a plain name, and has only the cues in its list" with scenarios {
   with_server(() => {
     play = new_production("ann")
@@ -850,13 +865,13 @@ test "a list doesn't wait for an upload that's still arriving" with scenarios {
   })
 }
 
-type Edit = retake | delete_take | revise | delete_description | describe | measure
+type Edit = retake | correct | delete_take | revise | delete_description | describe | measure
 
-// Returns the ids of the four descriptions that `make_edit` changes.
+// Returns the ids of the five descriptions that `make_edit` changes.
 fn set_up_for_edits(play: Production) -> List<Text> {
   _ = play.measure([(0, 30_000)])
   List.filled_by(
-    4,
+    5,
     i => play.add_recorded(Draft { label: "{i}", position: i }, long: 4_000, short: 2_000),
   )
 }
@@ -865,6 +880,7 @@ fn set_up_for_edits(play: Production) -> List<Text> {
 fn make_edit(play: Production, ids: [Text], kind: Edit) {
   reply = match kind {
     :retake => play.record(ids[0], "long", 3_000, "second take")
+    :correct => play.correct(ids[4], "long", 3_500)
     :delete_take => play.delete("/descriptions/{ids[1]}/long")
     :revise => play.revise(ids[2], Draft { label: "Revised", position: 2 })
     :delete_description => play.delete("/descriptions/{ids[3]}")
@@ -904,7 +920,7 @@ test "whatever is edited meanwhile, a list is issued of the play as it stood, an
     }
 
     set_disk_fault(:slow(100ms))
-    delay = Duration.from_ms(rng.below(800))
+    delay = Duration.from_ms(rng.below(900))
     (edit_times, (asked_at, list, replied_at)) = tasks.all(
       () => edits.map(kind => {
         began = Clock.monotonic()
