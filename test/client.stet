@@ -9,6 +9,7 @@ data Joined is Json { token: Text }
 data NewPlay is Json { title: Text }
 data Rehearsal is Json { pauses: List<Pause>, events: List<Event>? = none }
 data Performance is Json { name: Text }
+data Correction is Json { duration_ms: Int }
 
 pub data Pause { start_ms: Int, end_ms: Int }
 pub data Event { name: Text, at_ms: Int }
@@ -87,6 +88,11 @@ pub fn tied_description_json(position: Int) -> Text {
 
 pub fn add_description(api: web.Client, play: Str, position: Int) -> Text {
   api.post_json<Added>("/plays/{play}/descriptions", description_json(position)).id
+}
+
+pub fn correct(api: web.Client, play: Str, id: Str, version: Str, duration_ms: Int) {
+  path: Url = "/plays/{play}/descriptions/{id}/{version}/duration"
+  put(api, path, "application/json", json.encode(Correction { duration_ms }))
 }
 
 pub fn measure(api: web.Client, play: Str, pauses: [Pause]) {

@@ -1,0 +1,2 @@
+
+1694867162 26186 27 2 8764

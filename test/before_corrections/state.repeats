@@ -1,0 +1,1 @@
+¼—‡ŸÛOÈWÑM5¥ë™#Ï8Šsçl3z$X²ðyõ®p¼Ò

@@ -1,0 +1,86 @@
+// Corrects recordings that were saved before there were corrections. before_corrections/ is that
+// data folder, less its reserves of disk space. Keep it as is.
+//
+// Ann and Bo each have a ghost whose short recording is a WAV of 2,500 ms, with room for 4,000. Ann
+// gave it 25,000 ms. Bo gave it 900, in a build that didn't yet measure uploads.
+import exec
+import io
+import json
+import system
+import web
+import ./client { Plan }
+
+const old_files = embed "before_corrections/"
+
+data Ghost { api: web.Client, play: Text, id: Text }
+
+fn read(api: web.Client, path: Url) -> List<u8> { api.request(path, web.Request {}).body }
+
+fn ghost_of(name: Str) -> Ghost {
+  api = client.log_in(name)
+  play = json.parse(read(api, "/plays")).at("plays").item(0).at("id").text()
+  listed = json.parse(read(api, "/plays/{play}/descriptions"))
+  Ghost { api, play, id: listed.at("descriptions").item(0).at("id").text() }
+}
+
+fn Ghost.correct(self, duration_ms: Int) { client.correct(@api, @play, @id, "short", duration_ms) }
+
+fn Ghost.cues(self) -> List<(Int, Int)> {
+  @api.get_json<Plan>("/plays/{@play}/plan").cues.map(cue => (cue.start_ms, cue.end_ms))
+}
+
+fn Ghost.listing(self) -> Text { read(@api, "/plays/{@play}/descriptions").utf8_lossy() }
+
+fn Ghost.download(self) -> (List<u8>, Text?, Text?) {
+  reply = @api.request("/plays/{@play}/descriptions/{@id}/short", web.Request {})
+  (reply.body, reply.header("content-type"), reply.header("content-disposition"))
+}
+
+fn Ghost.check_refused(self, duration_ms: Int) {
+  before = @listing()
+  body = json.object().put("duration_ms", duration_ms).finish()
+  call = web.Request { method: "PUT", body: :bytes("application/json", body) }
+  :response(reply) = @api.send("/plays/{@play}/descriptions/{@id}/short/duration", call)
+    else panic("a correction got no reply")
+  if reply.status != 400 or json.parse(reply.body).at("error").text() != "longer_than_stated" {
+    panic("a WAV that's longer than its correction wasn't refused for that")
+  }
+
+  if @listing() != before { panic("a refused correction changed something") }
+}
+
+fn check_understated(ghost: Ghost) {
+  for duration_ms in [899, 901, 2_499] { ghost.check_refused(duration_ms) }
+  ghost.correct(900)
+  if ghost.cues() != [(61_000, 61_900)] { panic("its present duration changed something") }
+  ghost.correct(2_500)
+  if ghost.cues() != [(61_000, 63_500)] { panic("the plan doesn't go by the longer duration") }
+}
+
+fn main() {
+  io.make_folders("data/blobs")
+  io.make_folders("data/store")
+  for (name, bytes) in old_files { io.save(system.any_path("data/{name}"), bytes) }
+
+  var server = client.start_server()
+  check_understated(ghost_of("bo"))
+
+  ghost = ghost_of("ann")
+  if not ghost.cues().is_empty() { panic("the ghost plays before it's corrected") }
+  ghost.check_refused(2_499)
+  corrected = ghost.listing().replace(`"duration_ms":25000`, `"duration_ms":2500`)
+  audio = ghost.download()
+  for restarts in [false, true] {
+    ghost.correct(2_500)
+    if restarts {
+      _ = exec.stop(server, :kill, 0s)
+      server = client.start_server()
+    }
+
+    if ghost.cues() != [(61_000, 63_500)] { panic("the plan doesn't go by the correction") }
+    if ghost.listing() != corrected { panic("the description isn't as corrected") }
+    if ghost.download() != audio { panic("the download changed") }
+  }
+
+  if exec.stop(server, :term, 10s) is not :exited(0) { panic("the server didn't stop cleanly") }
+}
