@@ -37,6 +37,10 @@ fn Play.replace_take(self, turn: Int) {
   @record(@descriptions[turn % @descriptions.size], "long", 1_999, "take {turn}")
 }
 
+fn Play.correct(self, turn: Int) {
+  client.correct(@api, @id, @descriptions[turn % @descriptions.size], "long", 1_998 - turn % 97)
+}
+
 fn Play.revise(self, turn: Int) {
   path: Url = "/plays/{@id}/descriptions/{@descriptions[0]}"
   put(@api, path, "application/json", client.description_json(-turn))
@@ -105,6 +109,7 @@ fn main() {
 
   usual = add_play(api, 260, 370)
   usual.issue_during_edits(20, "takes", turn => usual.replace_take(turn))
+  usual.issue_during_edits(3, "corrections", turn => usual.correct(turn))
   usual.issue_during_edits(3, "revisions", turn => usual.revise(turn))
   usual.issue_during_edits(3, "additions", turn => {
     _ = client.add_description(api, usual.id, turn)

@@ -55,6 +55,18 @@ fn issue_with_ties(api: web.Client, play: Str, ids: [Text]) {
   _ = issue_with_pauses(api, play, "tied-tight", spacing: 16, events: events)
 }
 
+// All of its audio is read back, to be measured.
+fn correct_largest(api: web.Client, play: Str, id: Str) {
+  began = Clock.monotonic()
+  client.correct(api, play, id, "long", 1_600)
+  Console.print("corrected the largest recording in {Clock.monotonic() - began}")
+
+  cue = api.get_json<Plan>("/plays/{play}/plan").cues[0]
+  if cue.end_ms - cue.start_ms != 1_600 or cue.bytes != largest_recording {
+    panic("the plan doesn't go by the correction")
+  }
+}
+
 fn main() {
   var server = start_server()
   api = client.sign_up("ann")
@@ -67,6 +79,7 @@ fn main() {
   _ = issue_with_pauses(api, play, "exact", spacing: 10)
   tight = issue_with_pauses(api, play, "tight", spacing: 16)
   issue_with_ties(api, play, ids)
+  correct_largest(api, play, ids[0])
   _ = api.request("/plays/{play}/descriptions/{ids[0]}", web.Request { method: "DELETE" })
 
   _ = exec.stop(server, :kill, 0s)
