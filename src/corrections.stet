@@ -8,8 +8,8 @@ import server/saved_state { Tx }
 import server/verbs { Verbs }
 import ./access
 import ./recordings
-import ./state { database, roll_back, State, was_rolled_back }
-import ./story { Version }
+import ./state { contents, database, roll_back, State, was_rolled_back }
+import ./story { Description, Recording, Version }
 import ./timeline { Length }
 import ./turns
 import ./wav
@@ -70,6 +70,21 @@ fn measure(file: File) -> Measured {
   Measured { file, length_ms: meter.length_ms() }
 }
 
+// The two differ at most in this version's duration, which ends up as `duration_ms`.
+spec fn is_corrected(
+  before: Description,
+  after: Description,
+  version: Version,
+  duration_ms: Length,
+) -> Bool {
+  recording = before.recording(version) else return false
+  corrected = Recording { ..recording, duration_ms }
+  after == match version {
+    :long => Description { ..before, long: corrected }
+    :short => Description { ..before, short: corrected }
+  }
+}
+
 // Rolls back if the take isn't the one that was measured.
 fn save(
   edit state: State,
@@ -80,6 +95,27 @@ fn save(
   duration_ms: Length,
   measured: Measured?,
 ) -> Response {
+  spec before = contents((old state).descriptions.row((play, id)), play)
+  claim if succeeds and result.status == 204 {
+    before is some(was)
+      and contents(state.descriptions.row((play, id)), play) is some(now)
+      and is_corrected(was, now, version, duration_ms)
+  }
+
+  claim if fails or result.status != 204 { identical(state, old state) }
+  claim identical(state.pauses, old state.pauses) and identical(state.lists, old state.lists)
+  claim every key: (Text, Text) {
+    if key != (play, id) {
+      state.descriptions.row(key) == (old state).descriptions.row(key)
+    }
+  }
+
+  // Nothing changes unless this very take was measured, and isn't known to outlast the duration.
+  claim identical(state, old state)
+    or (measured is some(found)
+      and before?.recording(version)?.file == found.file
+      and if found.length_ms is some(length_ms) { length_ms <= duration_ms })
+
   var description = access.writer_for(state, tx, play, :describe).description(state, id)
   var recording = error.found(description.recording(version))
   if recording.duration_ms == duration_ms { return http.empty(204) }
