@@ -62,6 +62,15 @@ api $PLAY/plan                  # It plays at 93000 ms, which is 2000 ms after g
 api $PLAY/performances/opening  # This is as it was.
 ```
 
+A duration that was mistyped is corrected without the audio.
+
+```sh
+api -T short.wav -H 'Content-Type: audio/wav' "$GHOST/short?duration_ms=25000"
+api $PLAY/plan  # The ghost is omitted.
+api -X PUT $GHOST/short/duration --json '{"duration_ms":2500}'
+api $PLAY/plan  # It plays from 93000 to 95500 ms again.
+```
+
 ## The API
 
 Times are milliseconds from the start of the performance. `POST /join` and `/login` take a `name`
@@ -79,6 +88,7 @@ The rest is under `/plays/:play`. All of the crew may read everything, and the o
 | `/descriptions` | GET, POST | describer | `label`, `position` in the story, `importance` from 1 to 10, `earliest_ms`, `latest_ms`, and optionally `earliest_event` and `latest_event` |
 | `/descriptions/:id` | PUT, DELETE | describer | the same |
 | `/descriptions/:id/long` or `/short` | GET, PUT, DELETE | describer | the audio, with `?duration_ms=` |
+| `/descriptions/:id/long/duration` or `/short/duration` | PUT | describer | `duration_ms`, from 1 to 86,400,000 |
 | `/plan` | GET | | |
 | `/performances` | GET, POST | operator or stage manager | a `name` of lower-case letters, digits and hyphens |
 | `/performances/:name` | GET | nobody | |
@@ -104,6 +114,12 @@ read, and recordings that were stored before uploads were measured.
 A WAV is measured only as far as the audio's size in its header. What follows counts as metadata,
 though a player that ignores sizes would play it. The exception is a size of 0 with no chunk after
 it, as a recorder leaves when it crashes. That audio is measured to the end of the file.
+
+**A correction** changes a stored recording's duration, up or down, and gets 204, or 404 if there's
+no such recording. It uses none of the quota of audio, and lists that were already issued stay as
+they are. The stored audio is measured as an upload is, so taking an uncompressed WAV below its
+length gets 400 `longer_than_stated`, whose message gives that length. Sending the present duration
+changes nothing, and gets 204.
 
 The plan is always fitted to the current pauses, events and recordings, and a performance's list is
 the plan as it was when it was issued. Both have:
@@ -166,6 +182,12 @@ stored descriptions once, in order of position, start of window (null ones last)
 pauses are sorted with none lost, and are refused as overlapping only if two do overlap. Uploaded
 events keep their times with none lost or added, and are refused as repeated just when a name is.
 
+**Proved of the change that saves a correction** (`save` in src/corrections.stet). If it answers 204,
+that recording has the new duration, and its audio and type, the other recording and the details are
+as they were. Otherwise it changes nothing. It never touches another description, the pauses, the
+events or a list. A duration only changes if that same take was measured, and wasn't found to be
+longer. The measuring is only tested, as is that a good correction is accepted.
+
 **Proved of every route.** These trust the library's store and sign-in.
 
 - A list that's issued is such a plan, of the play as it stood in the change that saved the list.
@@ -193,7 +215,9 @@ quota of audio. The gate fills a tiny quota, and slow/quota.sh fills the real 8 
 - A plan's JSON, including that a cue's `bytes` and `sha256` match what its `url` downloads.
 - That no edit gets a list refused or is lost to one, and that other plays don't wait for a fit.
 - That an issued list's audio outlasts new recordings, deletions, races, crashes and a full disk.
-- Measuring a WAV, and refusing one that's longer than stated.
+- Measuring a WAV, as it's uploaded or corrected, and refusing an upload that's longer than stated.
+- Which corrections' bodies are refused, that a correction uses no quota, and that it works on
+  recordings that older builds saved. test/old_recordings.stet has such data.
 - That the check of the join code passes just the right code, and never logs it or sends it back.
 - That an acknowledged upload isn't saved again when it's repeated with its idempotency key.
 - Logging in and out, the pages of `/plays`, and a download's type and name.
