@@ -121,6 +121,10 @@ they are. The stored audio is measured as an upload is, so taking an uncompresse
 length gets 400 `longer_than_stated`, whose message gives that length. Sending the present duration
 changes nothing, and gets 204.
 
+To measure it, the server looks through all of its audio files for one with that size and hash. So
+a correction takes about 5 ms with 1,000 files and 0.2 s with 100,000, and about 1 s more for each
+GB in files of exactly its size. One that runs past a request's 30 s fails, and changes nothing.
+
 The plan is always fitted to the current pauses, events and recordings, and a performance's list is
 the plan as it was when it was issued. Both have:
 

@@ -2,26 +2,25 @@
 import error
 import json { Json }
 import server/attachments { File }
-import server/blobs
 import server/http { Request, Response, SignedIn }
 import server/saved_state { Tx }
 import server/verbs { Verbs }
 import ./access
 import ./recordings
 import ./state { contents, database, roll_back, State, was_rolled_back }
+import ./stored_audio { Measured }
 import ./story { Description, Recording, Version }
 import ./timeline { Length }
 import ./turns
-import ./wav
 
 pub fn add_routes(edit router: http.Router<Text>) {
-  router.write("PUT /plays/:play/descriptions/:id/:version/duration", correct)
+  // Finding the audio may mean hashing every file of its size, which yields to other requests.
+  router.with(http.Options { cpu: 30s }, group => {
+    group.write("PUT /plays/:play/descriptions/:id/:version/duration", correct)
+  })
 }
 
 data Correction is Json { duration_ms: Length }
-
-// `length_ms` is none unless the file is an uncompressed WAV.
-data Measured { file: File, length_ms: Int? }
 
 fn correct(
   caller: SignedIn<Text>,
@@ -34,10 +33,11 @@ fn correct(
   // A change can't read a file, so the take is measured first, and again if it has been replaced.
   loop {
     file = current_file(caller, request, play, id, version)
-    measured = file.map(measure) catch e {
+    measured = measure(file)
+    if measured?.file != file {
       // A take's file is deleted once it's replaced.
-      if current_file(caller, request, play, id, version) == file { fail e }
-      continue
+      if current_file(caller, request, play, id, version) != file { continue }
+      fail error.new(500, "A recording's audio wasn't found, so it couldn't be measured.")
     }
 
     turns.wait_for_list(caller, play)
@@ -64,10 +64,8 @@ fn current_file(
   }
 }
 
-fn measure(file: File) -> Measured {
-  var meter = wav.Meter()
-  blobs.read(database.upload_folder(), file.blob, 0, file.blob.size, bytes => meter.add(bytes))
-  Measured { file, length_ms: meter.length_ms() }
+fn measure(file: File?) -> Measured? {
+  stored_audio.measure("{database.upload_folder().path}/blobs", try file)
 }
 
 // The two differ at most in this version's duration, which ends up as `duration_ms`.
