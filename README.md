@@ -159,8 +159,12 @@ An error looks like `{"error":"already_issued","message":"…"}`.
 
 ## What's proved, and what's tested
 
-**Proved of every plan,** for a play of any size, going by the durations that the describers gave
-(`Plan.is_fit_of`, `advice_is_exact` and `plan_moves_with_the_show` in src/plan.stet):
+The proofs go by the durations that the describers gave, and not by the audio. So a recording that's
+longer than stated can still play over dialogue or another clip. Only uncompressed WAVs are
+measured, and that's only tested. REVIEWS.md has a case that it misses.
+
+**Proved of every plan,** for a play of any size (`Plan.is_fit_of`, `advice_is_exact` and
+`plan_moves_with_the_show` in src/plan.stet):
 
 - Each clip is inside a pause, or a run of pauses that touch, and between its description's earliest
   and latest moments. Tied moments go by the events that are stored with those pauses, and a
@@ -171,8 +175,8 @@ An error looks like `{"error":"already_issued","message":"…"}`.
   worth more, whichever recordings and starts it has, and ties go as NOTES.md says.
 - An omitted description gets in if it's cut to `max_ms` or less, and not otherwise. It gets in with
   all of the others if it's cut to `max_ms_keeping_others` or less, and not otherwise.
-- A cue has its short recording only if there's no long one, if that wouldn't fit, or if it would
-  take the long recording from a description that's more important, or as important and earlier.
+- A cue has its long recording, if there is one, unless that wouldn't fit with all of the other cues,
+  or would take the long recording from one that's more important, or as important and earlier.
 - No clip could start sooner, given the one before it.
 - Each cue's event and its time after that, each omission's reason, and the list of untimed events
   are as described above.
@@ -189,28 +193,32 @@ events keep their times with none lost or added, and are refused as repeated jus
 **Proved of the change that saves a correction** (`save` in src/corrections.stet). If it answers 204,
 that recording has the new duration, and its audio and type, the other recording and the details are
 as they were. Otherwise it changes nothing. It never touches another description, the pauses, the
-events or a list. A duration only changes if that same take was measured, and wasn't found to be
-longer. The measuring is only tested, as is that a good correction is accepted.
+events or a list. It never changes a duration to less than the length that was measured for that
+same take. A take that has no measured length, such as an MP3, may be given any duration. That a good
+correction is accepted is only tested.
 
 **Proved of every route.** These trust the library's store and sign-in.
 
 - A list that's issued is such a plan, of the play as it stood in the change that saved the list.
-- An issued list is never changed or removed in the store.
-- Pauses, events, descriptions, lists and crews are changed only by someone whom the table of roles allows.
+- An issued list is never changed or removed in the store. That its reply and its audio stay the
+  same is only tested.
+- Pauses, events, descriptions, lists and crews are changed only by someone whose role allows it.
 - A play's pauses, events, descriptions and lists are only opened for a member of its crew.
 - Nobody signs up with a name and a password unless the check of the join code has passed.
 
-The second and third are also checked at each change. The two functions that guard a play are proved
-to admit everyone whom the crew and the table allow, and to refuse an outsider in the same way
-whatever the play holds. These are only tested: looking up a member's role, that the table of roles
-matches the one above, and that nothing else in a reply gives a play away.
+That lists stay fixed, and who may change what, are also checked at each change. The check of a
+caller's role is proved to admit everyone whose role allows the request, and to refuse an outsider in
+the same way whatever the play holds. These are only tested: looking up a member's role, that the
+program's roles match the table under "The API", and that outsiders learn nothing else of a play,
+such as its title, its crew or its performances' names.
 
 **Checked at each change, and tested:** the limits on plays, crews, descriptions and lists, and the
 quota of audio. The gate fills a tiny quota, and slow/quota.sh fills the real 8 GiB.
 
 **Only tested:**
 
-- That a route stores what it was sent, that ids rise with age, and that `/plan` sends the fit.
+- That a route stores what it was sent, including a correction's duration, that ids rise with age,
+  and that `/plan` sends the fit.
 - `events_needed`, the order in which events are listed, which moments are refused, and that a reply
   shows the window that's fitted.
 - That data from before there were events opens, and that its lists are sent byte for byte as they
