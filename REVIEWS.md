@@ -53,3 +53,45 @@ README.md or NOTES.md names each of these. I saw each one, and it could hurt a u
    then worked.
 6. **Any member who knows your id can put you on their crews.** One account added 200 plays to
    another's `/plays`, and the only way out is to leave each.
+
+## 2027-01-08, a second review, at 2ab7293
+
+I found no new bug. The code hasn't changed, so the one above still stands. I ran the built server with:
+
+- Data that two older builds saved (9a3ddec and 7fdb7a1), with its lists, keys and corrections.
+- 1,400 uploads with keys whose clients hung up, each repeated after a newer take. Also a logout, a
+  revision and the play's deletion in mid-upload.
+- Each of the store's files cut short, removed or with a bit flipped, a second server on the same data,
+  and writes that failed for a while. Every list was intact, or the server refused to start.
+- 2,000 lists of a play with 260 descriptions, then a kill, and then every description deleted. Every
+  list, and all 926 takes that they play, were unchanged.
+- 40 lists at once, and up to 64 plans at once, of a play with 1,000 descriptions and 10,000 pauses.
+- Resumed downloads, chunked uploads, corrections of files at multiples of 64 KiB, extreme positions
+  and cue numbers, odd names, labels and join codes, and pages of `/plays` while plays were deleted.
+
+### Gaps for the owner to decide
+
+I saw each of these, and it could hurt a user. README.md or NOTES.md gives the rule behind the first four.
+
+1. **An operator can stop a play from ever getting another list.** One issued 2,000 empty lists in 3 s.
+   After dismissing them, the owner got 409 for `opening`, and 409 for deleting the play. Old takes use
+   up the quota for good too. After 81 lists, each with a new 100 MiB take, the next take got 403, whose
+   whole message was "over_quota". Deleting the recording didn't help.
+2. **An overlong WAV from before uploads were measured is still issued, with no warning.** A 6 s take,
+   stored as 900 ms, was cued in a 1 s pause. Correcting it to 900 got 204, which looks like a check
+   that passed. Correcting it to 901 got 400, giving 6000 ms.
+3. **After a crash, a repeated upload can overwrite a newer take.** I killed the server during 80
+   uploads with keys, uploaded a newer take, and then repeated each. Of the 27 that had been saved, 9
+   were saved again, and the newer take was lost.
+4. **A play can't be handed over.** Appointing a new owner got 400, and leaving got 409. So an owner
+   who has left the company keeps every right, and nobody else can change the crew.
+5. **With little memory, readers of a very large play can get its list refused.** I had 16 callers
+   keep reading the plan of the 1,000 descriptions. With `STET_MEMORY=512M`, 4 of 10 lists got 500
+   `unsure`, and weren't issued. With 1G all 10 were issued, but none of 202 reads succeeded: they got
+   500 `over_cpu` or 503. Another play's lists were all issued, and at 4G, 64 reads at once succeeded.
+   That's the library holding off callers, but README.md doesn't say how much memory fitting needs.
+6. **A list that was issued before 72c288b no longer has the same bytes.** Its `"to_fit":{}` now has two
+   nulls, and an unrecorded description gains `"duration_ms":null`. Its cues and audio are the same. A
+   ticket asked for those nulls, but rule 6 and README.md's "byte for byte" make no exception for them.
+7. **An upload can get 409 `key_reused`, and yet replace the take.** That happened when its sender used
+   the same key for another write while the audio was arriving. Only an `x-partly-done` header says so.
