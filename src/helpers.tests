@@ -110,6 +110,12 @@ pub fn Production.upload(
   @client.with_header("content-type", media_type).call_with_bytes("PUT", path, audio)
 }
 
+pub fn is_refused_as(reply: Reply, length_ms: Int) -> Bool {
+  reply.status() == 400
+    and reply.text_at("error") == "longer_than_stated"
+    and reply.text_at("message").contains(" {length_ms} ms")
+}
+
 pub fn Production.correct(self, id: Str, version: Str, duration_ms: Int) -> Reply {
   body = json.object().put("duration_ms", duration_ms).finish()
   @client.put("{@path}/descriptions/{id}/{version}/duration", body)

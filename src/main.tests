@@ -10,7 +10,7 @@ import server/scenarios {
   set_disk_fault, start, wait,
 }
 import server/two_worlds
-import ./helpers { Draft, Production, new_production, sign_up }
+import ./helpers { Draft, Production, is_refused_as, new_production, sign_up }
 import ./wav_files { Sample, Wav, filler }
 
 fn with_server(scenario: fn()) { scenarios.run(main, scenario) }
@@ -255,12 +255,6 @@ test "a recording needs a description, a version, a duration and some audio" wit
     expect play.record(id, "long", 1, "").text_at("error") == "no_audio"
     expect play.get("/descriptions/{id}/long").status() == 404
   })
-}
-
-fn is_refused_as(reply: Reply, length_ms: Int) -> Bool {
-  reply.status() == 400
-    and reply.text_at("error") == "longer_than_stated"
-    and reply.text_at("message").contains(" {length_ms} ms")
 }
 
 test "a WAV that's longer than stated is refused, whatever its type, and the earlier take stays"

@@ -52,6 +52,11 @@ pub fn Wav.bytes(self) -> List<u8> {
   concat([@container.magic, @number(if has_long_sizes { 0xFFFF_FFFF } else { body.size }, 4), body])
 }
 
+// As a recorder leaves it when it crashes, with the sizes that it wrote before there was any audio.
+pub fn Wav.crashed(self, samples: [u8]) -> List<u8> {
+  concat([Wav { ..self, frames: 0, after: [] }.bytes(), samples])
+}
+
 fn Wav.format(self) -> List<u8> {
   plain = concat([
     @number(if @is_extensible { 0xFFFE } else { @encoding }, 2),
