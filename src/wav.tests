@@ -62,6 +62,11 @@ test "audio whose size was never written runs to the end of the file" {
   expect length_of(altered(40, [0; 4]), each(1, 1 << 20)) == 1_000
 }
 
+test "a crashed recorder's WAV is as long as its samples, whatever they are" (samples: List<u8>) {
+  wav = Wav { frames: 0, rate: 1_000, bits: 8, container: each(wav_files.Container.all) }
+  expect length_of(wav.crashed(samples), each(1, 1 << 20)) == samples.size
+}
+
 test "metadata after empty audio isn't audio" {
   expect length_of(Wav { frames: 0, after: [filler("LIST", 16_000)] }.bytes()) == 0
 }

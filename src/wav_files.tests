@@ -80,11 +80,12 @@ fn Wav.number(self, value: Size, width: Size) -> List<u8> {
 
 pub data Sample { bytes: List<u8>, length_ms: Int }
 
-// An uncompressed WAV of any kind, which may have been cut off at any byte of its audio.
+// An uncompressed WAV of any kind. It may be whole, cut off at any byte of its audio, or left by a
+// recorder that crashed.
 pub fn sample(edit rng: random.Rng) -> Sample {
   is_float = rng.below(3) == 0
   wav = Wav {
-    frames: rng.below(1_000),
+    frames: if rng.below(10) == 0 { 0 } else { rng.below(1_000) },
     rate: [1, 999, 8_000, 11_025, 44_100, 96_000][rng.below(6)],
     channels: 1 + rng.below(6),
     bits: if is_float { [32, 64][rng.below(2)] } else { [8, 12, 16, 20, 24, 32][rng.below(6)] },
@@ -96,15 +97,38 @@ pub fn sample(edit rng: random.Rng) -> Sample {
     after: metadata(edit rng),
   }
 
-  if wav.has_format_last or rng.below(3) > 0 {
-    return Sample { bytes: wav.bytes(), length_ms: wav.frames * 1_000 / wav.rate }
+  (whole, audio_size) = (wav.bytes(), wav.frames * wav.frame_bytes())
+  up_to_audio = Wav { ..wav, frames: 0, has_format_last: false, after: [] }.bytes().size
+  audio_at = up_to_audio - if wav.has_format_last { 8 + wav.format().size } else { 0 }
+  match if wav.has_format_last { 0 } else { rng.below(4) } {
+    0 | 1 => wav.sample(whole, if audio_size == 0 { whole.size - audio_at } else { audio_size })
+    2 => {
+      kept = rng.below(audio_size + 1)
+      wav.sample(whole[..audio_at + kept], kept)
+    }
+    else => {
+      samples = misleading_samples(edit rng)
+      wav.sample(wav.crashed(samples), samples.size)
+    }
   }
+}
 
-  header_bytes = Wav { ..wav, frames: 0, after: [] }.bytes().size
-  audio_bytes = rng.below(wav.frames * wav.frame_bytes() + 1)
-  Sample {
-    bytes: copy wav.bytes()[..header_bytes + audio_bytes],
-    length_ms: audio_bytes / wav.frame_bytes() * 1_000 / wav.rate,
+fn Wav.sample(self, bytes: [u8], audio_size: Size) -> Sample {
+  Sample { bytes, length_ms: audio_size / @frame_bytes() * 1_000 / @rate }
+}
+
+// Sound may be any bytes at all: noise, text, or chunks with the right names and sizes.
+fn misleading_samples(edit rng: random.Rng) -> List<u8> {
+  size = rng.below([9, 5_000][rng.below(2)])
+  match rng.below(3) {
+    0 => List.filled_by(size, _ => u8(rng.below(256)))
+    1 => List.filled_by(size, _ => u8(32 + rng.below(95)))
+    else => copy Wav {
+      frames: size,
+      rate: 192_000,
+      has_format_last: rng.below(2) == 0,
+      before: metadata(edit rng),
+    }.bytes()[12..]
   }
 }
 
