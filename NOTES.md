@@ -17,7 +17,8 @@
 7. Only a play's crew can see it, and each of them can change only what their job calls for.
 8. With a join code set, nobody gets an account without it.
 9. No uncompressed WAV is accepted whose audio, as README.md measures it, runs a millisecond or more
-   past its stated duration, and no correction changes its duration to one that short.
+   past its stated duration, and no correction changes its duration to one that short. That goes for
+   a crashed recorder's WAV too, whatever its samples are.
 10. A tied description plays only inside its window, by the event times that were uploaded with the
     pauses that it's fitted to, and never if one of its events has no time.
 11. If every moment is tied, and every pause and event moves by the same amount, the same recordings

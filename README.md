@@ -112,8 +112,9 @@ play over dialogue if that's wrong: other formats, a compressed WAV, a WAV whose
 read, and recordings that were stored before uploads were measured.
 
 A WAV is measured only as far as the audio's size in its header. What follows counts as metadata,
-though a player that ignores sizes would play it. The exception is a size of 0 with no chunk after
-it, as a recorder leaves when it crashes. That audio is measured to the end of the file.
+though a player that ignores sizes would play it. The exception is a size of 0, as a recorder leaves
+when it crashes. All the rest of the file then counts as audio, whatever it looks like. So a WAV
+that's really empty has its later metadata counted, and needs a `duration_ms` that covers it.
 
 **A correction** changes a stored recording's duration, up or down, and gets 204, or 404 if there's
 no such recording. It uses none of the quota of audio, and lists that were already issued stay as
@@ -161,7 +162,7 @@ An error looks like `{"error":"already_issued","message":"…"}`.
 
 The proofs go by the durations that the describers gave, and not by the audio. So a recording that's
 longer than stated can still play over dialogue or another clip. Only uncompressed WAVs are
-measured, and that's only tested. REVIEWS.md has a case that it misses.
+measured, and that's only tested.
 
 **Proved of every plan,** for a play of any size (`Plan.is_fit_of`, `advice_is_exact` and
 `plan_moves_with_the_show` in src/plan.stet):

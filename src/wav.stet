@@ -61,11 +61,6 @@ fn Meter.read(edit self, part: Part) -> Part? {
       if not is_wav { return none }
       @is_big_endian = @held.starts_with("RIFX")
     }
-    :chunk_header if @is_after_empty_audio(part.at) and not is_chunk_name(@held[..4]) => {
-      // A recorder that crashed never wrote the audio's size, and players go on to the file's end.
-      @audio = Extent { at: part.at, size: largest_size }
-      return none
-    }
     :chunk_header => return @read_chunk_header(part.next_at)
     :format => @format = try @read_format()
     :long_sizes => @long_audio_size = u32.of(try @held.le64(8))
@@ -78,7 +73,10 @@ fn Meter.read_chunk_header(edit self, at: Size) -> Part? {
   var size = try @number32(4)
   if @held.starts_with("data") and @audio is none {
     if size == largest_size and @long_audio_size is some(long_size) { size = long_size }
-    @audio = Extent { at, size }
+
+    // A recorder that crashed never wrote the audio's size, and players go on to the file's end.
+    // Its samples may look like anything, so an empty WAV's metadata can't be told from them.
+    @audio = Extent { at, size: if size == 0 { largest_size } else { size } }
   }
 
   next_at = at + size + size % 2
@@ -92,13 +90,9 @@ fn Meter.read_chunk_header(edit self, at: Size) -> Part? {
 }
 
 fn Meter.header_at(self, at: Size) -> Part? {
-  if @format is not none and @audio is not none and not @is_after_empty_audio(at) { return none }
+  if @format is not none and @audio is not none { return none }
   Part { kind: :chunk_header, at, size: 8, next_at: at + 8 }
 }
-
-fn Meter.is_after_empty_audio(self, at: Size) -> Bool { @audio == Extent { at, size: 0 } }
-
-fn is_chunk_name(bytes: [u8]) -> Bool { bytes.all(byte => byte is ' '..='~') }
 
 fn Meter.read_format(self) -> Format? {
   var encoding = try @number16(0)

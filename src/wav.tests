@@ -67,8 +67,9 @@ test "a crashed recorder's WAV is as long as its samples, whatever they are" (sa
   expect length_of(wav.crashed(samples), each(1, 1 << 20)) == samples.size
 }
 
-test "metadata after empty audio isn't audio" {
-  expect length_of(Wav { frames: 0, after: [filler("LIST", 16_000)] }.bytes()) == 0
+test "all that follows empty audio counts as audio, even the format" {
+  expect length_of(Wav { frames: 0, after: [filler("LIST", 15_992)] }.bytes()) == 1_000
+  expect length_of(Wav { frames: 0, rate: 1, has_format_last: true }.bytes()) == 12_000
 }
 
 test "no damage to a header makes it panic" (seed: u64, damage: List<(u8, u8)>) {
