@@ -51,14 +51,15 @@ data SentPause { start_ms: Int, end_ms: Int }
 data SentEvent { name: Text, at_ms: Int }
 data SentRehearsal is Json { pauses: List<SentPause>, events: List<SentEvent>? = none }
 
+// An event that's none is left out, and one that's `some(none)` is sent as null.
 pub data Draft is Json {
   label: Text,
   position: Int = 1,
   importance: Int = 5,
   earliest_ms: Int = 0,
   latest_ms: Int = 60_000,
-  earliest_event: Text? = none,
-  latest_event: Text? = none,
+  earliest_event: Text?? = none,
+  latest_event: Text?? = none,
 }
 
 fn sent_pauses(spans: [(Int, Int)]) -> List<SentPause> {

@@ -1,6 +1,6 @@
 // Scenes about descriptions that are tied to stage events.
 import server/scenarios { Reply, power_loss, start }
-import ./helpers { Draft, Production, new_production }
+import ./helpers { Draft, Production, new_production, sign_up }
 import ./main
 
 fn with_server(scenario: fn()) { scenarios.run(main.main, scenario) }
@@ -171,6 +171,65 @@ test "a tied description has to make sense, and is fixed again if it's revised w
     expect revised.json_at("window") == `{"earliest_ms":0,"latest_ms":10000}`
     expect omitted(play.get("/plan")) == ["Door no_recording 4000 4000"]
     expect play.get("/plan").json_at("untimed_events") == "[]"
+  })
+}
+
+const null: Text?? = some(none)
+
+// Returns the id of a description that plays just after the shot.
+fn add_shot(play: Production) -> Text {
+  _ = play.rehearse([(0, 5_000), (60_000, 65_000)], [("shot", 61_000)])
+  add_short(play, tied("Shot", "shot", 500, 10_000), 2_000)
+  expect cues(play.get("/plan")) == ["Shot 61500 63500 shot 500"]
+  play.get("/descriptions").text_at("descriptions.0.id")
+}
+
+test "a revision that leaves out a tied moment's event is refused, and changes nothing"
+    with scenarios {
+  with_server(() => {
+    play = new_production("ann")
+    id = add_shot(play)
+    if each(false, true) { _ = play.rehearse([(0, 5_000), (60_000, 65_000)], []) }
+    (operator, outsider) = (play.hire("opal", "operator"), sign_up("olly"))
+    before = (play.get("/descriptions").body, play.get("/plan").body)
+    relabeled = Draft { label: "He falls", earliest_ms: 500, latest_ms: 10_000 }
+    for draft in [
+      relabeled,
+      Draft { ..relabeled, earliest_event: "shot" },
+      Draft { ..relabeled, earliest_event: null },
+    ] {
+      refused = play.revise(id, draft)
+      expect refused.status() == 409 and refused.text_at("error") == "events_needed"
+      expect refused.text_at("message").contains("latest_event")
+      expect play.called_by(operator).revise(id, draft).status() == 403
+      expect play.called_by(outsider).revise(id, draft).status() == 404
+      expect play.revise("nothing", draft).status() == 404
+      for bad in [Draft { ..draft, importance: 0 }, Draft { ..draft, latest_ms: -1 }] {
+        expect play.revise(id, bad).status() == 400
+      }
+
+      expect (play.get("/descriptions").body, play.get("/plan").body) == before
+    }
+
+    expect play.revise(id, Draft { ..relabeled, latest_ms: 500 }).status() == 400
+  })
+}
+
+test "null unties a moment, whose event may then be left out" with scenarios {
+  with_server(() => {
+    play = new_production("ann")
+    id = add_shot(play)
+    half_tied = Draft { label: "Shot", earliest_event: "shot", earliest_ms: 500, latest_ms: 90_000 }
+    for draft in [Draft { ..half_tied, latest_event: null }, half_tied] {
+      expect play.revise(id, draft).status() == 200
+      expect first_window(play) == `{"earliest_ms":61500,"latest_ms":90000}`
+    }
+
+    fixed = Draft { label: "Shot", earliest_ms: 500, latest_ms: 10_000 }
+    for draft in [Draft { ..fixed, earliest_event: null, latest_event: null }, fixed] {
+      expect play.revise(id, draft).status() == 200
+      expect cues(play.get("/plan")) == ["Shot 500 2500 null null"]
+    }
   })
 }
 
