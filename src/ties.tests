@@ -1,4 +1,5 @@
 // Scenes about descriptions that are tied to stage events.
+import tasks
 import server/scenarios { Reply, power_loss, start }
 import ./helpers { Draft, Production, new_production, sign_up }
 import ./main
@@ -230,6 +231,50 @@ test "null unties a moment, whose event may then be left out" with scenarios {
       expect play.revise(id, draft).status() == 200
       expect cues(play.get("/plan")) == ["Shot 500 2500 null null"]
     }
+  })
+}
+
+test "whatever is tied and whatever is sent, a moment becomes fixed only by a null" with scenarios {
+  with_server(() => {
+    play = new_production("ann")
+    fields = ["earliest_event", "latest_event"]
+    (ties, sendable): (List<Text??>, List<Text??>) = ([null, "shot"], [none, null, "shot", "bell"])
+    (was, sent) = ([each(ties), each(ties)], [each(sendable), each(sendable)])
+    added = play.describe(Draft { label: "Old", earliest_event: was[0], latest_event: was[1] })
+    revision = Draft { label: "New", earliest_event: sent[0], latest_event: sent[1] }
+    reply = play.revise(added.text_at("id"), revision)
+    stored = play.get("/descriptions")
+
+    is_needed = [0, 1].map(i => was[i] != null and sent[i] is none)
+    if is_needed.has(true) {
+      expect reply.status() == 409 and reply.text_at("error") == "events_needed"
+      expect fields.map(field => reply.text_at("message").contains(field)) == is_needed
+      expect stored.json_at("descriptions.0") == added.body
+    } else {
+      expect reply.status() == 200 and stored.text_at("descriptions.0.label") == "New"
+      for i, field in fields {
+        expected = if sent[i] is some(some(name)) { "\"{name}\"" } else { "null" }
+        expect stored.json_at("descriptions.0.{field}") == expected
+      }
+    }
+  })
+}
+
+test "a revision doesn't undo a tie that someone else makes at the same time" with scenarios {
+  with_server(() => {
+    play = new_production("ann")
+    describer = play.called_by(play.hire("bo", "describer"))
+    id = play.describe(Draft { label: "Shot" }).text_at("id")
+    (tie, relabeling) = simulate(
+      only: [],
+      () => tasks.all(
+        () => play.revise(id, tied("Shot", "shot", 500, 10_000)),
+        () => describer.revise(id, Draft { label: "He falls" }),
+      ),
+    )
+
+    expect tie.status() == 200 and relabeling.status() is 200 | 409
+    expect play.get("/descriptions").json_at("descriptions.0") == tie.body
   })
 }
 
