@@ -25,13 +25,15 @@
     play, moved by that amount, with the same advice.
 12. A correction changes that one duration and nothing else. The audio, its type, the other recording
     and the description's details stay as they were.
+13. A tied moment becomes fixed only when a revision sends null for its event.
 
 ## Other rules
 - A clip must have ended by its description's latest moment.
 - A moment that isn't tied to an event is a fixed time, which doesn't move with the pauses.
 - A tied moment counts from its event, which needn't have a time yet. Only a tied `latest_ms` may be
   negative. It has to be above `earliest_ms` only if both are fixed or both name the same event.
-- Revising a description replaces all of its details, so a moment whose event is left out is fixed.
+- Revising a description replaces all of its details. `events_needed` comes after every other
+  refusal, so one whose numbers would be wrong for a fixed moment gets 400 if it leaves out the event.
 - A window is shown, ordered and judged empty as it is, even outside the 24 hours. So one that's
   wholly past them is omitted as `no_room`, and not as `empty_window`.
 - A selection's value is the sum of its descriptions' importance, whichever recordings play. Long

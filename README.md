@@ -99,10 +99,14 @@ twice gets 400 `duplicate_event`. Leaving out `events` gets 409 `events_needed` 
 and `[]` clears them.
 
 A description's `earliest_ms` counts from its `earliest_event`, and its `latest_ms` from its
-`latest_event`. A moment whose event is left out or null is a fixed time. A tied `latest_ms` may be
+`latest_event`. A moment whose event is null is a fixed time. A tied `latest_ms` may be
 as low as -86,400,000, so that a clip ends before its event. Each description is shown with both
 event fields and a `window`, which is what's fitted. That has its `earliest_ms` and `latest_ms` as
 times in the performance by today's events, or is null if either event has no time.
+
+An event may be left out of a new description, or for a moment that's already fixed, and then counts
+as null. A revision that leaves it out for a tied moment gets 409 `events_needed`, whose message names
+the field, and changes nothing. Send the event's name to keep the tie, or null to untie it.
 
 An upload that's an uncompressed WAV (integer or floating-point samples) is measured, whatever its
 content type. Its length is the frames that it really has over its sample rate, rounded down to a

@@ -1,4 +1,5 @@
 // The routes for a play's descriptions.
+import error
 import format
 import json { Json }
 import server/http { Created, Reply, Request, Response, SignedIn }
@@ -64,18 +65,56 @@ fn create(caller: SignedIn<Text>, request: Request, play: Str, details: Details)
   })
 }
 
+// New details, and which of their two event fields were sent, as a name or as null.
+data Revision { details: Details, has_earliest_event: Bool, has_latest_event: Bool }
+
+fn Revision.apply_to(self, edit description: Description) {
+  spec was = (old description).details
+  claim fails
+    == ((was.earliest_event is not none and not @has_earliest_event)
+      or (was.latest_event is not none and not @has_latest_event))
+  claim if fails { identical(description, old description) }
+  claim if succeeds {
+    description == Description { ..old description, details: @details }
+  }
+
+  needs_earliest = description.details.earliest_event is not none and not @has_earliest_event
+  needs_latest = description.details.latest_event is not none and not @has_latest_event
+  if needs_earliest and needs_latest { fail events_needed("earliest_event and latest_event") }
+  if needs_earliest { fail events_needed("earliest_event") }
+  if needs_latest { fail events_needed("latest_event") }
+
+  description.details = @details
+}
+
+fn events_needed(fields: Literal) -> error.Error {
+  error.conflict(
+    "Send {fields}. A tied moment needs its event's name, or null to untie it.",
+    code: "events_needed",
+  )
+}
+
 fn revise(
   caller: SignedIn<Text>,
   request: Request,
   play: Str,
   id: Str,
+  body: http.Later<json.Doc>,
   details: Details,
 ) -> Response {
+  // In `details`, an event that was left out looks just like a null.
+  sent = body.read()
+  revision = Revision {
+    details,
+    has_earliest_event: sent.root().get("earliest_event") is not none,
+    has_latest_event: sent.root().get("latest_event") is not none,
+  }
+
   turns.wait_for_list(caller, play)
   database.write(request, caller, (state, tx) => {
     viewer = access.writer_for(state, tx, play, :describe)
     var description = viewer.description(state, id)
-    description.details = details
+    revision.apply_to(edit description)
     state.save_description(play, id, description)
     http.json_of(200, view_of(Entry(id, description, viewer.rehearsal(state).events)))
   })

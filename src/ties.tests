@@ -6,6 +6,8 @@ import ./main
 
 fn with_server(scenario: fn()) { scenarios.run(main.main, scenario) }
 
+const null: Text?? = some(none)
+
 fn tied(label: Str, event: Str, earliest_ms: Int, latest_ms: Int) -> Draft {
   Draft { label, earliest_ms, latest_ms, earliest_event: event, latest_event: event }
 }
@@ -133,13 +135,18 @@ test "one moment can be tied and the other fixed" with scenarios {
     expect added.json_at("window") == `{"earliest_ms":1500,"latest_ms":0}`
     expect added.text_at("earliest_event") == "door" and added.json_at("latest_event") == "null"
 
-    revised = play.revise(added.text_at("id"), Draft { ..draft, latest_event: "door" })
+    revised = play.revise(added.text_at("id"), Draft {
+      ..draft,
+      earliest_event: null,
+      latest_event: "door",
+    })
+
     expect revised.json_at("window") == `{"earliest_ms":500,"latest_ms":1000}`
     expect revised.json_at("earliest_event") == "null" and revised.text_at("latest_event") == "door"
   })
 }
 
-test "a tied description has to make sense, and is fixed again if it's revised without events"
+test "a tied description has to make sense, and is fixed again if it's revised with null events"
     with scenarios {
   with_server(() => {
     play = new_production("ann")
@@ -165,7 +172,7 @@ test "a tied description has to make sense, and is fixed again if it's revised w
     expect omitted(play.get("/plan")) == ["Door untimed_event null null"]
     expect play.get("/plan").json_at("untimed_events") == `["bell","door"]`
 
-    nulls = each("", `,"earliest_event":null,"latest_event":null`)
+    nulls = `,"earliest_event":null,"latest_event":null`
     body = `{"label":"Door","position":1,"importance":5,"earliest_ms":0,"latest_ms":10000` + nulls
     revised = play.client.put("{play.path}/descriptions/{id}", body + "}")
     for field in ["earliest_event", "latest_event"] { expect revised.json_at(field) == "null" }
@@ -174,8 +181,6 @@ test "a tied description has to make sense, and is fixed again if it's revised w
     expect play.get("/plan").json_at("untimed_events") == "[]"
   })
 }
-
-const null: Text?? = some(none)
 
 // Returns the id of a description that plays just after the shot.
 fn add_shot(play: Production) -> Text {
