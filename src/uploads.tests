@@ -1,5 +1,6 @@
 // Scenes about uploads that have an idempotency key.
-import server/scenarios { Reply }
+import random
+import server/scenarios { Reply, power_loss, set_disk_fault, start, wait }
 import ./helpers { Draft, Production, new_production }
 import ./main
 import ./wav_files { Wav }
@@ -45,5 +46,72 @@ test "wherever the server stops, a repeat saves an upload just if it wasn't save
     if was_saved { expect ghost.upload(3_000).status() == 204 }
     expect keyed.upload(2_000).status() == 204
     expect ghost.take_ms() == if was_saved { 3_000 } else { 2_000 }
+  })
+}
+
+// The disk fails after this many syncs, and then the power does.
+fn Ghost.upload_until_failure(self, length_ms: Size, syncs: Int) {
+  set_disk_fault(:error_after(syncs), optional: true)
+  _ = @upload(length_ms)
+  power_loss()
+  set_disk_fault(:ok)
+  start([])
+}
+
+type Step = repeat | failing_repeat | newer_take | other_key | other_audio | delay
+
+test "for a day, whatever fails or follows, an upload replaces a take just once for its key" (
+  seed: u64,
+) with scenarios {
+  set_time_limit(5m)
+  with_server(() => {
+    ghost = new_ghost()
+    keyed = ghost.with_key("take-2")
+    var rng = random.new(seed), is_saved = false, take_ms = 1_000
+    steps = List.filled_by(6, _ => Step.all[rng.below(Step.all.size)])
+    for i, step in [Step.failing_repeat] + steps + [Step.newer_take, Step.repeat] {
+      match step {
+        :repeat => {
+          expect keyed.upload(2_000).status() == 204
+          if not is_saved { (is_saved, take_ms) = (true, 2_000) }
+        }
+        :failing_repeat => {
+          keyed.upload_until_failure(2_000, syncs: rng.below(6))
+          if not is_saved and ghost.take_ms() == 2_000 { (is_saved, take_ms) = (true, 2_000) }
+        }
+        :newer_take => {
+          take_ms = 3_000 + i
+          expect ghost.upload(take_ms).status() == 204
+        }
+        :other_key => {
+          ghost.with_key("take-{3 + i}").upload_until_failure(4_000 + i, syncs: rng.below(6))
+          if ghost.take_ms() == 4_000 + i { take_ms = 4_000 + i }
+        }
+        :other_audio => if is_saved {
+          for (stated_ms, length_ms) in [(2_000, 1_999), (2_001, 2_000)] {
+            refused = keyed.play.upload(ghost.id, stated_ms, wav_of(length_ms), version: "short")
+            expect refused.status() == 409 and refused.text_at("error") == "key_reused"
+          }
+        }
+        :delay => wait(230m)  // Six of these are 23 hours.
+      }
+
+      expect ghost.take_ms() == take_ms
+    }
+  })
+}
+
+test "wherever an upload failed, its key lasts for a day and no longer" with scenarios {
+  with_server(() => {
+    ghost = new_ghost()
+    keyed = ghost.with_key("take-2")
+    keyed.upload_until_failure(2_000, syncs: each(0..6))
+    was_saved = ghost.take_ms() == 2_000
+    expect ghost.upload(3_000).status() == 204
+
+    has_expired = each(false, true)
+    wait(if has_expired { 24h + 1m } else { 24h - 1m })
+    expect keyed.upload(2_000).status() == 204
+    expect ghost.take_ms() == if was_saved and not has_expired { 3_000 } else { 2_000 }
   })
 }
