@@ -26,6 +26,7 @@
 12. A correction changes that one duration and nothing else. The audio, its type, the other recording
     and the description's details stay as they were.
 13. A tied moment becomes fixed only when a revision sends null for its event.
+14. An upload replaces a take at most once for its key, wherever the server stops.
 
 ## Other rules
 - A clip must have ended by its description's latest moment.
@@ -71,8 +72,9 @@
 - An issued list is never deleted, and so neither is a play that has one.
 - A write that's repeated with the same `Idempotency-Key` header isn't done twice. It gets the first
   reply, or 409 `already_done` if that was too large to keep or the caller has since left any crew.
-  An upload waits for an earlier one with its key to end. Its key is saved just after its audio, so
-  if the server fails between the two, the upload isn't acknowledged and a repeat saves it again.
+  A key is kept for a day. An upload waits for an earlier one with its key to end.
+- If the server stopped before it could answer an upload, a repeat gets 204, and saves it only if it
+  wasn't saved. The key's day may then begin again.
 - An owner appoints a member by id, without asking them, and the member may leave. Each has one role
   in a play. Accounts can't be deleted.
 - An owner can't leave or be replaced, and there's no password reset.

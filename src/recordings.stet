@@ -45,7 +45,7 @@ fn upload(
     (state, tx) => {
       _ = access.writer_for(state, tx, play, :describe).description(state, id)
     },
-    body => attachments.create(
+    (body, key) => attachments.create(
       caller,
       play,
       database.upload_folder(),
@@ -72,6 +72,7 @@ fn upload(
         })
 
         state.save_description(play, id, description)
+        if key is some(used) { used.save_receipt(edit state, tx.now, file.sha256) }
         file.sha256
       },
     ),

@@ -14,6 +14,7 @@ const max_crew = 200
 const max_descriptions_per_play = 1_000
 const max_lists_per_play = 2_000
 const plays_per_page = 100
+const key_lifetime = saved_state.Options {}.idempotency_key_ttl
 
 pub type Title = Text where 1 <= it.char_count() <= 200
 
@@ -64,15 +65,28 @@ pub ListIndexes is store.Indexes<(Text, Text), Private<IssuedList>> {
   fn add_keys(edit self, key: (Text, Text), _list: Private<IssuedList>) { @play.add(key.0) }
 }
 
-// Every key begins with a play's id, and that play is the owner of the `Private` row. A list's key
-// ends with its performance. Those rows are on disk, since one play's can take gigabytes, and
-// nobody can save anything once memory is full.
+// Says that an upload with an idempotency key was saved, until the library has that key. It has
+// just a hash of the request.
+pub data Receipt { request_hash: Text, expires_at: Moment }
+
+pub data ReceiptIndexes { expires_at: store.Index<Moment> }
+
+pub ReceiptIndexes is store.Indexes<(Text, Text), Receipt> {
+  fn add_keys(edit self, _id: (Text, Text), receipt: Receipt) {
+    @expires_at.add(receipt.expires_at)
+  }
+}
+
+// A `Private` row's key begins with a play's id, and that play is its owner. A list's key ends with
+// its performance. Those rows are on disk, since one play's can take gigabytes, and nobody can save
+// anything once memory is full. A receipt's key is a member's id and their idempotency key's hash.
 pub type State {
   plays: store.Table<Text, Play, store.InMemory, PlayIndexes> = store.Table(),
   pub pauses: store.Table<Text, Private<Rehearsal>, store.OnDisk> = store.Table(),
   pub descriptions: store.Table<(Text, Text), Private<Description>, store.OnDisk> = store.Table(),
   pub lists: store.Table<(Text, Text), Private<IssuedList>, store.OnDisk, ListIndexes> =
     store.Table(),
+  pub receipts: store.Table<(Text, Text), Receipt, store.OnDisk, ReceiptIndexes> = store.Table(),
 }
 
 pub State is store.Tables
@@ -134,6 +148,21 @@ pub fn State.save_description(edit self, play: Str, id: Str, description: Descri
   @descriptions.put((play, id), Private(play, description))
 }
 
+// Returns none once it has expired.
+pub fn State.receipt(self, id: (Text, Text), now: Moment) -> Receipt? {
+  receipt = try @receipts.get(id)
+  if now < receipt.expires_at { receipt } else { none }
+}
+
+pub fn State.add_receipt(edit self, id: (Text, Text), request_hash: Str, now: Moment) {
+  // Each upload can clear away more than it leaves behind, so nothing else has to.
+  for expired in @receipts.all_by(it => it.expires_at).through(now).limit(10).keys() {
+    @receipts.remove(expired)
+  }
+
+  @receipts.put(id, Receipt { request_hash, expires_at: now + key_lifetime })
+}
+
 // Only claims use this, so it opens nothing for the running server.
 pub spec fn contents<T: Copy>(row: Private<T>?, play: Str) -> T? {
   stored = try row
@@ -181,7 +210,7 @@ pub State is saved_state.Stored {
 
   fn rules(before: State, after: State, edit tx: Tx) {
     // A new table won't compile until it's listed here.
-    State { plays, pauses, descriptions, lists } = after
+    State { plays, pauses, descriptions, lists, receipts: _ } = after
 
     lists_are_fixed = lists.all_old_rows(before.lists, _ => false)
     kept_lists_are_fixed =

@@ -124,3 +124,15 @@ test "removing a play removes its rows, and no others" {
   expect state.pauses.all().keys() == ["hamlet"]
   expect state.descriptions.all().keys() == [("hamlet", "1")]
 }
+
+test "a receipt lasts for a day, and a later one then clears it away" {
+  var state = State {}
+  state.add_receipt(("ann", "a"), "hash", Moment.epoch())
+  state.add_receipt(("ann", "b"), "hash", Moment.epoch() + 1ms)
+  tomorrow = Moment.epoch() + 24h
+  expect state.receipt(("ann", "a"), tomorrow) is none
+  expect state.receipt(("ann", "b"), tomorrow) is not none
+
+  state.add_receipt(("bo", "a"), "hash", tomorrow)
+  expect state.receipts.all().keys() == [("ann", "b"), ("bo", "a")]
+}

@@ -5,6 +5,7 @@ import error
 import sha256
 import server/http { Request, Response, SignedIn }
 import server/marks
+import server/rules
 import server/saved_state { Tx }
 import ./state { database, roll_back, State, was_rolled_back }
 import ./turns
@@ -12,30 +13,70 @@ import ./turns
 type Authorize = pure fn(State, Tx) fails error.Error allowing marks.Rows
 
 // `authorize` fails if the caller may not upload, and runs before the body is read. `store` reads
-// the body, saves it and returns its `File.sha256`. Neither runs for a request whose idempotency
-// key has been used, which gets what `database.write` gives a repeat.
+// the body, saves it and returns its `File.sha256`. If it's given a key, it has to call
+// `Key.save_receipt` in the same change. Neither runs for a request whose key has been used.
 pub fn receive(
   request: Request,
   caller: SignedIn<Text>,
   edit out: http.Stream,
   authorize: Authorize,
-  store: fn(edit http.Stream) -> Text fails error.Error,
+  store: fn(edit http.Stream, Key?) -> Text fails error.Error,
 ) -> Response {
-  key = request.header("idempotency-key") else {
+  sent_key = request.header("idempotency-key") else {
     _ = admit(request, caller, authorize)
-    _ = store(edit out)
+    _ = store(edit out, none)
     return http.empty(204)
   }
 
-  // The key is saved just after the file, so requests that share one have to take turns.
-  turns.take_turn("key {caller.id} {key}", () => {
-    is_new = admit(request, caller, authorize) is :new
-    hash = if is_new { store(edit out) } else { hash_of_body(request, edit out) }
-    database.write(request.with_body(hash), caller, (_, _) => {
-      if not is_new { fail error.new(503, "The key expired during the upload.") }
-      http.empty(204)
+  // A key is looked up long before it's saved, so uploads that share one have to take turns.
+  key = Key { id: (caller.id, rules.hash_key(sent_key)), target: request.target() }
+  turns.take_turn("key {caller.id} {sent_key}", () => {
+    now = Clock.now()
+    if database.read(request, state => state.receipt(key.id, now)) is some(receipt) {
+      hash = hash_of_body(request, edit out)
+      if receipt.request_hash != key.request_hash(hash) { fail key_reused() }
+      return key.hand_over(request, caller, hash)
+    }
+
+    if admit(request, caller, authorize) is :new {
+      return key.hand_over(request, caller, store(edit out, key))
+    }
+
+    // The library answers a repeat, or refuses a different request.
+    database.write(request.with_body(hash_of_body(request, edit out)), caller, (_, _) => {
+      fail error.new(503, "The key expired during the upload.")
     })
   })
+}
+
+// An upload's idempotency key. The library can't save that in the change that `attachments.create`
+// makes, so that change saves a receipt, and the next one swaps it for the library's key. Wherever
+// the server stops, a saved upload then has one or the other.
+pub type Key { id: (Text, Text), target: Text }
+
+fn Key.request_hash(self, body_hash: Str) -> Text { rules.hash_key("{body_hash} {@target}") }
+
+pub fn Key.save_receipt(self, edit state: State, now: Moment, body_hash: Str) {
+  // An earlier request may have given up while its change was still being synced.
+  if state.receipt(@id, now) is not none {
+    fail error.new(503, "An earlier upload with this key was still being saved.")
+  }
+
+  state.add_receipt(@id, @request_hash(body_hash), now)
+}
+
+// Once the library has the key, other routes know that it's been used too.
+fn Key.hand_over(self, request: Request, caller: SignedIn<Text>, body_hash: Str) -> Response {
+  database.write(request.with_body(body_hash), caller, (state, _) => {
+    state.receipts.remove(@id)
+    http.empty(204)
+  })
+}
+
+// This is the library's own refusal.
+fn key_reused() -> error.Error {
+  reason: error.Sentence = "this key was already used for a different request"
+  error.new_with_cause(409, reason, :key_conflict, code: "key_reused")
 }
 
 type Admission = new | key_used

@@ -91,6 +91,7 @@ test "for a day, whatever fails or follows, an upload replaces a take just once 
           for (stated_ms, length_ms) in [(2_000, 1_999), (2_001, 2_000)] {
             refused = keyed.play.upload(ghost.id, stated_ms, wav_of(length_ms), version: "short")
             expect refused.status() == 409 and refused.text_at("error") == "key_reused"
+            expect refused.contains("x-key-conflict")
           }
         }
         :delay => wait(230m)  // Six of these are 23 hours.
@@ -113,5 +114,36 @@ test "wherever an upload failed, its key lasts for a day and no longer" with sce
     wait(if has_expired { 24h + 1m } else { 24h - 1m })
     expect keyed.upload(2_000).status() == 204
     expect ghost.take_ms() == if was_saved and not has_expired { 3_000 } else { 2_000 }
+  })
+}
+
+test "once an upload has been acknowledged, its key can't be used for the pauses" with scenarios {
+  with_server(() => {
+    keyed = new_ghost().with_key("take-2")
+    keyed.upload_until_failure(2_000, syncs: each(0..6))
+    expect keyed.upload(2_000).status() == 204
+    expect keyed.play.measure([(0, 9)]).text_at("error") == "key_reused"
+  })
+}
+
+test "wherever an upload failed, its repeat is answered though its description is gone"
+    with scenarios {
+  with_server(() => {
+    ghost = new_ghost()
+    keyed = ghost.with_key("take-2")
+    keyed.upload_until_failure(2_000, syncs: each(0..6))
+    was_saved = ghost.take_ms() == 2_000
+    expect ghost.play.delete("/descriptions/{ghost.id}").status() == 204
+    expect keyed.upload(2_000).status() == if was_saved { 204 } else { 404 }
+  })
+}
+
+test "one member's key says nothing of another's" with scenarios {
+  with_server(() => {
+    ghost = new_ghost()
+    bos = Ghost { ..ghost, play: ghost.play.called_by(ghost.play.hire("bo", "describer")) }
+    ghost.with_key("take-2").upload_until_failure(2_000, syncs: each(0..6))
+    expect ghost.upload(3_000).status() == 204
+    expect bos.with_key("take-2").upload(2_000).status() == 204 and ghost.take_ms() == 2_000
   })
 }
