@@ -1,6 +1,6 @@
 // Scenes about uploads that have an idempotency key.
 import random
-import server/scenarios { Reply, power_loss, set_disk_fault, start, wait }
+import server/scenarios { Reply, anonymous, power_loss, set_disk_fault, start, wait, write_bytes }
 import ./helpers { Draft, Production, new_production }
 import ./main
 import ./wav_files { Wav }
@@ -145,5 +145,35 @@ test "one member's key says nothing of another's" with scenarios {
     ghost.with_key("take-2").upload_until_failure(2_000, syncs: each(0..6))
     expect ghost.upload(3_000).status() == 204
     expect bos.with_key("take-2").upload(2_000).status() == 204 and ghost.take_ms() == 2_000
+  })
+}
+
+fn log_in_as_ann() -> Reply {
+  anonymous().post("/login", "name=ann&password=ann+password", :form)
+}
+
+test "an upload whose key is used for the pauses as it arrives is either saved or refused"
+    with scenarios {
+  with_server(() => {
+    ghost = new_ghost()
+    audio = wav_of(2_000)
+    head = [
+      "PUT {ghost.play.path}/descriptions/{ghost.id}/short?duration_ms=2000 HTTP/1.1",
+      "host: 127.0.0.1",
+      "authorization: Bearer {log_in_as_ann().text_at("token")}",
+      "idempotency-key: take-2",
+      "content-length: {audio.size}",
+    ].join("\r\n")
+
+    _ = write_bytes("audio", concat([head, "\r\n\r\n", audio[..audio.size - 1]]), 100ms)
+    pauses = ghost.with_key("take-2").play.measure([(0, 9)])
+    reply = write_bytes("audio", audio[audio.size - 1..], 5s).bytes()
+
+    is_saved = reply.starts_with("HTTP/1.1 204")
+    expect is_saved or reply.starts_with("HTTP/1.1 409")
+    expect ghost.take_ms() == if is_saved { 2_000 } else { 1_000 }
+    expect pauses.status() is 204 | 409
+    expect ghost.play.get("/pauses").int_at("pauses.size")
+      == if pauses.status() == 204 { 1 } else { 0 }
   })
 }
