@@ -36,6 +36,12 @@ fn upload(
   version: Version,
   timing: Timing,
 ) {
+  // An upload that has been saved is never refused.
+  claim if attachments.create returned _ { succeeds }
+  claim before http.Stream.send(_, reply) {
+    if attachments.create returned _ { reply.status == 204 }
+  }
+
   format = AudioFormat.of_content_type(request.header("content-type") else "")
   var meter = wav.Meter()
   reply = uploads.receive(

@@ -1,5 +1,6 @@
 // Scenes about uploads that have an idempotency key.
 import random
+import tasks
 import server/scenarios { Reply, anonymous, power_loss, set_disk_fault, start, wait, write_bytes }
 import ./helpers { Draft, Production, new_production }
 import ./main
@@ -175,5 +176,43 @@ test "an upload whose key is used for the pauses as it arrives is either saved o
     expect pauses.status() is 204 | 409
     expect ghost.play.get("/pauses").int_at("pauses.size")
       == if pauses.status() == 204 { 1 } else { 0 }
+  })
+}
+
+type Meddling = key_for_play | key_for_revision | log_out | dismiss | demote
+
+test "whatever happens during an upload, and whenever, it's saved just if it gets 204"
+    with scenarios {
+  set_time_limit(5m)
+  with_server(() => {
+    ghost = new_ghost()
+    bo = ghost.play.hire("bo", "describer")
+    keyed = Ghost { ..ghost, play: ghost.play.called_by(bo) }.with_key("take-2")
+    (meddling, delay) = (each(Meddling.all), 100ms * each(0..9))
+
+    // The body takes 200 ms, and each sync 100 ms, so the delays reach every step of the upload.
+    set_disk_fault(:slow(100ms))
+    (upload, _) = tasks.all(
+      () => Ghost { ..keyed, play: keyed.play.over_slow_link(200ms) }.upload(2_000),
+      () => {
+        wait(delay)
+        match meddling {
+          :key_for_play => keyed.play.client.post("/plays", `{"title":"Lear"}`)
+          :key_for_revision => keyed.play.revise(ghost.id, Draft { label: "The king" })
+          :log_out => bo.client.post("/logout", "")
+          :dismiss => ghost.play.delete("/crew/{bo.id}")
+          :demote => ghost.play.appoint(bo.id, "operator")
+        }
+      },
+    )
+
+    expect upload.status() is 204 | 400..=499
+    expect ghost.take_ms() == if upload.status() == 204 { 2_000 } else { 1_000 }
+
+    // If it was refused, its repeat is too.
+    expect ghost.upload(3_000).status() == 204
+    repeat = keyed.upload(2_000)
+    expect ghost.take_ms() == 3_000
+    if meddling is :key_for_play | :key_for_revision { expect repeat.status() == upload.status() }
   })
 }
