@@ -26,7 +26,8 @@
 12. A correction changes that one duration and nothing else. The audio, its type, the other recording
     and the description's details stay as they were.
 13. A tied moment becomes fixed only when a revision sends null for its event.
-14. An upload replaces a take at most once for its key, wherever the server stops.
+14. An upload replaces a take at most once for its key, wherever the server stops, and never if it
+    gets a 4xx.
 
 ## Other rules
 - A clip must have ended by its description's latest moment.
@@ -75,6 +76,8 @@
   A key is kept for a day. An upload waits for an earlier one with its key to end.
 - If the server stopped before it could answer an upload, a repeat gets 204, and saves it only if it
   wasn't saved. The key's day may then begin again.
+- If another kind of write takes an upload's key while its audio is arriving, neither is refused for
+  it, and each can be repeated without being done again.
 - An owner appoints a member by id, without asking them, and the member may leave. Each has one role
   in a play. Accounts can't be deleted.
 - An owner can't leave or be replaced, and there's no password reset.

@@ -65,12 +65,20 @@ pub fn Key.save_receipt(self, edit state: State, now: Moment, body_hash: Str) {
   state.add_receipt(@id, @request_hash(body_hash), now)
 }
 
-// Once the library has the key, other routes know that it's been used too.
+// Once the library has the key, other routes know that it's been used too. The upload is saved by
+// now, so it succeeds even if this is refused, as when another write has taken the key or the
+// caller has logged out. Its receipt then stays, and answers its repeats.
 fn Key.hand_over(self, request: Request, caller: SignedIn<Text>, body_hash: Str) -> Response {
-  database.write(request.with_body(body_hash), caller, (state, _) => {
+  claim succeeds and result.status == 204
+
+  _ = database.write(request.with_body(body_hash), caller, (state, _) => {
     state.receipts.remove(@id)
     http.empty(204)
-  })
+  }) catch e {
+    Log.line("an upload was saved, and its key is kept only as a receipt: {e}")
+  }
+
+  http.empty(204)
 }
 
 // This is the library's own refusal.
