@@ -1,5 +1,6 @@
 // The routes that upload and download a description's audio.
 import error
+import file_changes
 import server/attachments
 import server/http { Request, Response, SignedIn }
 import server/verbs { Verbs }
@@ -12,6 +13,7 @@ import ./uploads
 import ./wav
 
 const max_recording_bytes = 100 << 20
+const max_header_in_memory = 256 << 10
 
 pub const quota = attachments.Options { max_bytes_per_owner: 8 << 30 }  // The owner is a play.
 
@@ -43,7 +45,6 @@ fn upload(
   }
 
   format = AudioFormat.of_content_type(request.header("content-type") else "")
-  var meter = wav.Meter()
   reply = uploads.receive(
     request,
     caller,
@@ -51,40 +52,67 @@ fn upload(
     (state, tx) => {
       _ = access.writer_for(state, tx, play, :describe).description(state, id)
     },
-    (body, key) => attachments.create(
-      caller,
-      play,
-      database.upload_folder(),
-      max_recording_bytes,
-      () => {
-        chunk = body.next_chunk(request)
-        if chunk is some(bytes) {
-          meter.add(bytes)
-        } else {
-          refuse_if_longer(meter.length_ms(), timing.duration_ms)
-          turns.wait_for_list(caller, play)
-        }
+    (body, key) => with_header_read(
+      request,
+      edit body,
+      (meter, next_chunk) => attachments.create(
+        caller,
+        play,
+        database.upload_folder(),
+        max_recording_bytes,
+        () => {
+          chunk = next_chunk()
+          if chunk is none { turns.wait_for_list(caller, play) }
+          chunk
+        },
+        database,
+        (state, tx, file) => {
+          error.check(file.blob.size > 0, "Send the audio as the request's body.", code: "no_audio")
+          refuse_if_longer(meter.length_ms(file.blob.size), timing.duration_ms)
+          var description = access.writer_for(state, tx, play, :describe).description(state, id)
+          description.set_recording(version, Recording {
+            duration_ms: timing.duration_ms,
+            format,
+            file,
+          })
 
-        chunk
-      },
-      database,
-      (state, tx, file) => {
-        error.check(file.blob.size > 0, "Send the audio as the request's body.", code: "no_audio")
-        var description = access.writer_for(state, tx, play, :describe).description(state, id)
-        description.set_recording(version, Recording {
-          duration_ms: timing.duration_ms,
-          format,
-          file,
-        })
-
-        state.save_description(play, id, description)
-        if key is some(used) { used.save_receipt(edit state, tx.now, file.sha256) }
-        file.sha256
-      },
+          state.save_description(play, id, description)
+          if key is some(used) { used.save_receipt(edit state, tx.now, file.sha256) }
+          file.sha256
+        },
+      ),
     ),
   )
 
   out.send(reply)
+}
+
+type Source = fn() -> List<u8>? fails error.Error
+
+// A change can't see what was learned while its file was being stored. So this reads the body's
+// header first, and gives `store` a meter that has seen it, and the whole body from its start.
+fn with_header_read(
+  request: Request,
+  edit body: http.Stream,
+  store: fn(wav.Meter, Source) -> Text fails error.Error,
+) -> Text {
+  // A header may be nearly all of a file, so one that's long waits on disk.
+  file_changes.spool_with(database.upload_folder().path, max_header_in_memory, header => {
+    var meter = wav.Meter(), has_ended = false, at: Size = 0
+    while not meter.is_past_header() and not has_ended {
+      if body.next_chunk(request) is some(bytes) {
+        meter.add(bytes)
+        header.add(bytes) catch e { fail e.no_effect_error() }
+      } else {
+        has_ended = true
+      }
+    }
+
+    store(meter, () => {
+      chunk = header.next(edit at) catch e { fail e.no_effect_error() }
+      if chunk is not none or has_ended { chunk } else { body.next_chunk(request) }
+    })
+  })
 }
 
 // Audio that couldn't be measured is taken on trust.

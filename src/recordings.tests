@@ -1,5 +1,5 @@
 // Scenes about how an upload is measured.
-import server/scenarios
+import server/scenarios { set_disk_fault }
 import ./helpers { Draft, is_refused_as, new_production }
 import ./main
 import ./wav_files { Wav, filler }
@@ -39,5 +39,23 @@ test "what follows a WAV's audio counts just when the audio's size is 0" with sc
       expect is_refused_as(play.upload(id, 999, audio, version: "short"), 1_000)
       expect play.upload(id, 1_000, audio, version: "short").status() == 204
     }
+  })
+}
+
+test "a WAV whose header is too long for memory is measured and stored whole" with scenarios {
+  with_server(() => {
+    play = new_production("ann")
+    id = play.describe(Draft { label: "Ghost" }).text_at("id")
+    audio = each(
+      Wav { ..eight_bit(400_000), before: [filler("bext", max_header_in_memory)] },
+      Wav { ..eight_bit(400_000), has_format_last: true },
+    ).bytes()
+
+    set_disk_fault(:full)
+    expect play.upload(id, 50_000, audio).status() == 507
+    set_disk_fault(:ok)
+    expect is_refused_as(play.upload(id, 49_999, audio), 50_000)
+    expect play.upload(id, 50_000, audio).status() == 204
+    expect play.get("/descriptions/{id}/long").bytes() == audio
   })
 }

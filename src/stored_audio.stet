@@ -32,7 +32,7 @@ pub fn measure(folder: Path, file: File) -> Measured? {
     }
 
     if codec.hex(hash.digest()) == file.sha256 {
-      return Measured { file, length_ms: meter.length_ms() }
+      return Measured { file, length_ms: meter.length_ms(size) }
     }
   }
 

@@ -44,11 +44,14 @@ pub fn Meter.add(edit self, bytes: [u8]) {
   }
 }
 
-// How long the audio that has arrived plays for, rounded down. It's none unless this is an
-// uncompressed WAV whose header can be read.
-pub fn Meter.length_ms(self) -> Int? {
+// Once this is true, all that matters of the rest of the file is its size.
+pub fn Meter.is_past_header(self) -> Bool { @wanted is none }
+
+// How long the audio plays for, rounded down. It's none unless this is an uncompressed WAV whose
+// header can be read. The meter needs all of the file, or enough to be past its header.
+pub fn Meter.length_ms(self, file_size: Size) -> Int? {
   (format, audio) = (try @format, try @audio)
-  frames = min(audio.size, @size - audio.at) / format.frame_bytes
+  frames = min(audio.size, file_size - audio.at) / format.frame_bytes
   frames * 1_000 / format.frames_per_second
 }
 

@@ -2,13 +2,15 @@ import random
 import ./wav_files { Wav, filler }
 
 fn length_of(bytes: [u8], piece_size: Size = 1 << 20) -> Int? {
-  var meter = Meter()
+  var meter = Meter(), header_only = Meter()
   for piece in bytes.chunks(piece_size) {
     meter.add(piece)
     meter.add([])
+    if not header_only.is_past_header() { header_only.add(piece) }
   }
 
-  meter.length_ms()
+  expect header_only.length_ms(bytes.size) == meter.length_ms(bytes.size)
+  meter.length_ms(bytes.size)
 }
 
 // One second of audio, with the bytes at `at` replaced.
