@@ -23,8 +23,8 @@
     pauses that it's fitted to, and never if one of its events has no time.
 11. If every moment is tied, and every pause and event moves by the same amount, the same recordings
     play, moved by that amount, with the same advice.
-12. A correction changes that one duration and nothing else. The audio, its type, the other recording
-    and the description's details stay as they were.
+12. A correction changes that one duration and nothing else. The audio, its type, its measured
+    length, the other recording and the description's details stay as they were.
 13. A tied moment becomes fixed only when a revision sends null for its event.
 14. An upload replaces a take at most once for its key, wherever the server stops, and never if it
     gets a 4xx.

@@ -115,6 +115,12 @@ One at or above it is used as given. **Everything else is taken at the describer
 play over dialogue if that's wrong: other formats, a compressed WAV, a WAV whose header can't be
 read, and recordings that were stored before uploads were measured.
 
+**To tell which takes to time by hand,** look at `measured_ms`, which a description's `long` and
+`short` have beside their `duration_ms`, `bytes` and `sha256`. It's the length that was measured when
+that take was uploaded. It's null if the take was taken on trust, or was stored before there was such
+a field. A correction leaves it as it is, the fit goes by `duration_ms`, and plans and lists don't
+show it.
+
 A WAV is measured only as far as the audio's size in its header. What follows counts as metadata,
 though a player that ignores sizes would play it. The exception is a size of 0, as a recorder leaves
 when it crashes. All the rest of the file then counts as audio, whatever it looks like. So a WAV

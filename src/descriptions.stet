@@ -16,11 +16,12 @@ pub fn add_routes(edit router: http.Router<Text>) {
   router.write("DELETE /plays/:play/descriptions/:id", delete)
 }
 
-data RecordingView { duration_ms: Int, bytes: Int, sha256: Text }
+data RecordingView { duration_ms: Int, measured_ms: Int?, bytes: Int, sha256: Text }
+RecordingView is Json { writes_null = true }
 
 fn recording_view(recording: Recording) -> RecordingView {
-  Recording { duration_ms, file, .. } = recording
-  RecordingView { duration_ms, bytes: file.blob.size, sha256: file.sha256 }
+  Recording { duration_ms, measured_ms, file, .. } = recording
+  RecordingView { duration_ms, measured_ms, bytes: file.blob.size, sha256: file.sha256 }
 }
 
 data DescriptionView {

@@ -322,6 +322,7 @@ test "any uncompressed WAV is accepted at its length, and refused at 1 ms less" 
       }
 
       expect play.upload(id, max(length_ms, 1), bytes, media_type).status() == 204
+      expect play.get("/descriptions").int_at("descriptions.0.long.measured_ms") == length_ms
     }
   })
 }

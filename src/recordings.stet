@@ -68,12 +68,14 @@ fn upload(
         database,
         (state, tx, file) => {
           error.check(file.blob.size > 0, "Send the audio as the request's body.", code: "no_audio")
-          refuse_if_longer(meter.length_ms(file.blob.size), timing.duration_ms)
+          measured_ms = meter.length_ms(file.blob.size)
+          refuse_if_longer(measured_ms, timing.duration_ms)
           var description = access.writer_for(state, tx, play, :describe).description(state, id)
           description.set_recording(version, Recording {
             duration_ms: timing.duration_ms,
             format,
             file,
+            measured_ms,
           })
 
           state.save_description(play, id, description)

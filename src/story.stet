@@ -93,7 +93,14 @@ pub fn AudioFormat.of_content_type(header: Str) -> AudioFormat {
   }
 }
 
-pub data Recording { duration_ms: Length, format: AudioFormat, file: attachments.File }
+// `measured_ms` is the length that was measured when this take was uploaded, if it was. It's only
+// shown, and the fit goes by `duration_ms`.
+pub data Recording {
+  duration_ms: Length,
+  format: AudioFormat,
+  file: attachments.File,
+  measured_ms: Int? = none,
+}
 
 pub type Version = long | short
 pub Version is Json

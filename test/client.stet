@@ -95,6 +95,17 @@ pub fn correct(api: web.Client, play: Str, id: Str, version: Str, duration_ms: I
   put(api, path, "application/json", json.encode(Correction { duration_ms }))
 }
 
+// Sends a correction that has to be refused, since the audio is longer.
+pub fn check_too_short(api: web.Client, play: Str, id: Str, version: Str, duration_ms: Int) {
+  body = json.encode(Correction { duration_ms })
+  call = web.Request { method: "PUT", body: :bytes("application/json", body) }
+  :response(reply) = api.send("/plays/{play}/descriptions/{id}/{version}/duration", call)
+    else panic("a correction got no reply")
+  if reply.status != 400 or json.parse(reply.body).at("error").text() != "longer_than_stated" {
+    panic("a WAV that's longer than its correction wasn't refused for that")
+  }
+}
+
 pub fn measure(api: web.Client, play: Str, pauses: [Pause]) {
   put(api, "/plays/{play}/pauses", "application/json", json.encode(Rehearsal { pauses }))
 }

@@ -38,14 +38,7 @@ fn Ghost.download(self) -> (List<u8>, Text?, Text?) {
 
 fn Ghost.check_refused(self, duration_ms: Int) {
   before = @listing()
-  body = json.object().put("duration_ms", duration_ms).finish()
-  call = web.Request { method: "PUT", body: :bytes("application/json", body) }
-  :response(reply) = @api.send("/plays/{@play}/descriptions/{@id}/short/duration", call)
-    else panic("a correction got no reply")
-  if reply.status != 400 or json.parse(reply.body).at("error").text() != "longer_than_stated" {
-    panic("a WAV that's longer than its correction wasn't refused for that")
-  }
-
+  client.check_too_short(@api, @play, @id, "short", duration_ms)
   if @listing() != before { panic("a refused correction changed something") }
 }
 

@@ -1,0 +1,1 @@
+ÏtŽ JåX@6÷qK…\îÝ™eåOƒ£ÔæX:+?N¯
