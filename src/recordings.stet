@@ -1,6 +1,7 @@
 // The routes that upload and download a description's audio.
 import error
 import file_changes
+import tasks
 import server/attachments
 import server/http { Request, Response, SignedIn }
 import server/verbs { Verbs }
@@ -111,6 +112,7 @@ fn with_header_read(
     }
 
     store(meter, () => {
+      _ = tasks.yield_now()  // Reading the header back never waits, however long it is.
       chunk = header.next(edit at) catch e { fail e.no_effect_error() }
       if chunk is not none or has_ended { chunk } else { body.next_chunk(request) }
     })

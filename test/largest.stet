@@ -1,5 +1,6 @@
 // Runs the largest play that the limits allow through the built server, and kills it afterward.
 import exec
+import json
 import tasks
 import web
 import ./client { Event, Pause, Plan, max_descriptions, max_events, max_pauses, put, start_server }
@@ -55,6 +56,21 @@ fn issue_with_ties(api: web.Client, play: Str, ids: [Text]) {
   _ = issue_with_pauses(api, play, "tied-tight", spacing: 16, events: events)
 }
 
+// Its format comes last, so all of it has to be set aside before it can be measured.
+fn upload_longest_header(api: web.Client, play: Str, id: Str) {
+  frames = largest_recording - 44
+  var audio = concat(["RIFF", u32(frames + 36).le_bytes(), "WAVEdata", u32(frames).le_bytes()])
+  audio.grow_by(frames, 0x80)
+  audio.extend("fmt ")
+  for word in [16, 0x1_0001, 8_000, 8_000, 0x8_0001] { audio.put_le32(u32(word)) }  // 8-bit mono
+
+  put(api, "/plays/{play}/descriptions/{id}/long?duration_ms=86400000", "audio/wav", audio)
+  listed = json.parse(api.request("/plays/{play}/descriptions", web.Request {}).body)
+  if listed.at("descriptions").item(0).at("long").at("measured_ms").int() != frames / 8 {
+    panic("the largest WAV was measured wrongly")
+  }
+}
+
 // All of its audio is read back, to be measured.
 fn correct_largest(api: web.Client, play: Str, id: Str) {
   began = Clock.monotonic()
@@ -72,6 +88,7 @@ fn main() {
   api = client.sign_up("ann")
   play = client.add_play(api)
   ids = tasks.map_index(max_descriptions, position => describe(api, play, position))
+  upload_longest_header(api, play, ids[0])
   audio = List.filled(largest_recording, u8(7))
   put(api, "/plays/{play}/descriptions/{ids[0]}/long?duration_ms=1700", "audio/wav", audio)
 
