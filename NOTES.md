@@ -1,9 +1,7 @@
 # Notes
 
 ## Open questions
-- Should a correction ever take an uncompressed WAV below its measured length? The ticket gives 204
-  to any correction, up or down, but that would undo rule 9 and let the clip play over dialogue. So
-  it gets 400 `longer_than_stated`, as an upload does.
+None.
 
 ## What must always hold
 1. No clip plays over dialogue, or over another clip.
@@ -13,7 +11,8 @@
 5. If I cut an omitted description to the length that I was told, it gets in.
 6. An issued list is the best fit of the play as it really stood at one moment, and neither it nor
    its audio ever changes by a byte, even when an event moves, a duration is corrected or newer
-   lists have more fields.
+   lists have more fields. The one exception is that the first build's lists keep the nulls that
+   they've since gained.
 7. Only a play's crew can see it, and each of them can change only what their job calls for.
 8. With a join code set, nobody gets an account without it.
 9. No uncompressed WAV is accepted whose audio, as README.md measures it, runs a millisecond or more
@@ -60,6 +59,8 @@
 - RF64, BW64 and big-endian RIFX files are WAVs too. Only a WAV's first format and first `data` chunk
   count. If its block size disagrees with its channels and bits, those decide, except that 17 to 24
   bits may be stored in 4 bytes. A header with 0 for any of those, or for its rate, can't be read.
+- A correction never takes an uncompressed WAV below its measured length, even if that take shows
+  no `measured_ms`.
 - A correction applies to the take that's there when it's saved, and is measured against that one,
   even if it was uploaded a moment before.
 - A WAV that was stored before uploads were measured may be longer than stated. Sending its present

@@ -21,8 +21,13 @@ Wrong guesses aren't limited, so choose a long, random code, with no space at ei
 Pauses, events, descriptions, lists and audio stay on disk, where it also keeps up to 350 MB in
 reserve. Memory holds the accounts, the crews and about 400 bytes for each recording.
 
-Data from before there were stage events opens as it is, with fixed moments and no events. Back it
-up first, since going back to that older build takes the backup.
+**Give it 2 GB of memory if its plays may be near the limits.** That's the machine's, or `STET_MEMORY`.
+With 512 MB, 16 people reading the largest play's plan can get its lists refused with 500, and so they
+can with 1 GB. With 2 GB, on 4 cores, every one of those reads and lists succeeded. More readers at
+once may need more.
+
+An older build's data opens as it is. If it's from before there were stage events, it has fixed
+moments and no events. Back it up first, since going back to an older build takes the backup.
 
 This fits one description into one pause. It needs two recordings, long.wav of up to 6 s and
 short.wav of up to 2.5 s.
@@ -153,7 +158,9 @@ the plan as it was when it was issued. Both have:
 - `untimed_events`: each name that a description uses and that has no time, in byte order.
 
 A list that was issued before there were events has no `event`, `after_event_ms`, `reason` or
-`untimed_events`.
+`untimed_events`. The first build left out an omission's lengths where there were none, and its lists
+now have nulls there. They keep those, which is the one exception to a list staying the same byte for
+byte.
 
 A list is the plan as it stood at one moment between the request and the reply, whatever is being
 edited. While it's being issued:
