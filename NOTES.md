@@ -34,7 +34,8 @@ None.
 - A tied moment counts from its event, which needn't have a time yet. Only a tied `latest_ms` may be
   negative. It has to be above `earliest_ms` only if both are fixed or both name the same event.
 - Revising a description replaces all of its details. `events_needed` comes after every other
-  refusal, so one whose numbers would be wrong for a fixed moment gets 400 if it leaves out the event.
+  refusal, so one whose numbers would be wrong for a fixed moment gets 400 if it leaves out the
+  event.
 - A window is shown, ordered and judged empty as it is, even outside the 24 hours. So one that's
   wholly past them is omitted as `no_room`, and not as `empty_window`.
 - A selection's value is the sum of its descriptions' importance, whichever recordings play. Long
@@ -56,9 +57,10 @@ None.
   count the whole run. They're still stored and listed as they were sent.
 - One recording is enough, and the long one needn't be the longer. A description with none is
   omitted, and is still told how long it may be.
-- RF64, BW64 and big-endian RIFX files are WAVs too. Only a WAV's first format and first `data` chunk
-  count. If its block size disagrees with its channels and bits, those decide, except that 17 to 24
-  bits may be stored in 4 bytes. A header with 0 for any of those, or for its rate, can't be read.
+- RF64, BW64 and big-endian RIFX files are WAVs too. Only a WAV's first format and first `data`
+  chunk count. If its block size disagrees with its channels and bits, those decide, except that 17
+  to 24 bits may be stored in 4 bytes. A header with 0 for any of those, or for its rate, can't be
+  read.
 - A correction never takes an uncompressed WAV below its measured length, even if that take shows
   no `measured_ms`.
 - A correction applies to the take that's there when it's saved, and is measured against that one,

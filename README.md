@@ -21,10 +21,10 @@ Wrong guesses aren't limited, so choose a long, random code, with no space at ei
 Pauses, events, descriptions, lists and audio stay on disk, where it also keeps up to 350 MB in
 reserve. Memory holds the accounts, the crews and about 400 bytes for each recording.
 
-**Give it 2 GB of memory if its plays may be near the limits.** That's the machine's, or `STET_MEMORY`.
-With 512 MB, 16 people reading the largest play's plan can get its lists refused with 500, and so they
-can with 1 GB. With 2 GB, on 4 cores, every one of those reads and lists succeeded. More readers at
-once may need more.
+**Give it 2 GB of memory if its plays may be near the limits.** That's the machine's, or
+`STET_MEMORY`. With 512 MB, 16 people reading the largest play's plan can get its lists refused with
+500, and so they can with 1 GB. With 2 GB, on 4 cores, every one of those reads and lists succeeded.
+More readers at once may need more.
 
 An older build's data opens as it is. If it's from before there were stage events, it has fixed
 moments and no events. Back it up first, since going back to an older build takes the backup.
@@ -110,8 +110,8 @@ event fields and a `window`, which is what's fitted. That has its `earliest_ms` 
 times in the performance by today's events, or is null if either event has no time.
 
 An event may be left out of a new description, or for a moment that's already fixed, and then counts
-as null. A revision that leaves it out for a tied moment gets 409 `events_needed`, whose message names
-the field, and changes nothing. Send the event's name to keep the tie, or null to untie it.
+as null. A revision that leaves it out for a tied moment gets 409 `events_needed`, whose message
+names the field, and changes nothing. Send the event's name to keep the tie, or null to untie it.
 
 An upload that's an uncompressed WAV (integer or floating-point samples) is measured, whatever its
 content type. Its length is the frames that it really has over its sample rate, rounded down to a
@@ -121,10 +121,10 @@ play over dialogue if that's wrong: other formats, a compressed WAV, a WAV whose
 read, and recordings that were stored before uploads were measured.
 
 **To tell which takes to time by hand,** look at `measured_ms`, which a description's `long` and
-`short` have beside their `duration_ms`, `bytes` and `sha256`. It's the length that was measured when
-that take was uploaded. It's null if the take was taken on trust, or was stored before there was such
-a field. A correction leaves it as it is, the fit goes by `duration_ms`, and plans and lists don't
-show it.
+`short` have beside their `duration_ms`, `bytes` and `sha256`. It's the length that was measured
+when that take was uploaded. It's null if the take was taken on trust, or was stored before there
+was such a field. A correction leaves it as it is, the fit goes by `duration_ms`, and plans and
+lists don't show it.
 
 A WAV is measured only as far as the audio's size in its header. What follows counts as metadata,
 though a player that ignores sizes would play it. The exception is a size of 0, as a recorder leaves
@@ -158,9 +158,9 @@ the plan as it was when it was issued. Both have:
 - `untimed_events`: each name that a description uses and that has no time, in byte order.
 
 A list that was issued before there were events has no `event`, `after_event_ms`, `reason` or
-`untimed_events`. The first build left out an omission's lengths where there were none, and its lists
-now have nulls there. They keep those, which is the one exception to a list staying the same byte for
-byte.
+`untimed_events`. The first build left out an omission's lengths where there were none, and its
+lists now have nulls there. They keep those, which is the one exception to a list staying the same
+byte for byte.
 
 A list is the plan as it stood at one moment between the request and the reply, whatever is being
 edited. While it's being issued:
@@ -172,6 +172,10 @@ edited. While it's being issued:
   turn within the 30 s that any request has gets 503, and isn't issued.
 - Other plays' writes don't wait for the fit. They do wait while the list is saved, as for any
   write, which takes about 30 ms in the largest play.
+
+A write may have an `Idempotency-Key` header. For a day, a repeat with the same key isn't done
+again, even after a crash, and a different request gets 409 `key_reused`. An upload that gets any
+4xx leaves the earlier take in place.
 
 An error looks like `{"error":"already_issued","message":"…"}`.
 
@@ -208,12 +212,20 @@ stored descriptions once, in order of position, start of window (null ones last)
 pauses are sorted with none lost, and are refused as overlapping only if two do overlap. Uploaded
 events keep their times with none lost or added, and are refused as repeated just when a name is.
 
-**Proved of the change that saves a correction** (`save` in src/corrections.stet). If it answers 204,
-that recording has the new duration, and its audio and type, the other recording and the details are
-as they were. Otherwise it changes nothing. It never touches another description, the pauses, the
-events or a list. It never changes a duration to less than the length that was measured for that
-same take. A take that has no measured length, such as an MP3, may be given any duration. That a good
-correction is accepted is only tested.
+**Proved of the change that saves a correction** (`save` in src/corrections.stet). If it answers
+204, that recording has the new duration, and its audio, type and `measured_ms`, the other recording
+and the details are as they were. Otherwise it changes nothing. It never touches another
+description, the pauses, the events or a list. It never changes a duration to less than the length
+that it has just found for that same take's audio. A take that can't be measured, such as an MP3,
+may be given any duration. That a good correction is accepted is only tested.
+
+**Proved of a revision** (`Revision.apply_to` in src/descriptions.stet). That step refuses a
+revision just when it leaves out a tied moment's event, and then changes nothing. Otherwise it
+replaces the details and keeps the recordings. Telling which fields were sent, and that the route
+saves the result, are only tested.
+
+**Proved of an upload** (`upload` in src/recordings.stet). Once the library reports that its take is
+saved, it answers 204. That a take isn't saved when the library refuses it is only tested.
 
 **Proved of every route.** These trust the library's store and sign-in.
 
@@ -237,19 +249,22 @@ quota of audio. The gate fills a tiny quota, and slow/quota.sh fills the real 8 
 
 - That a route stores what it was sent, including a correction's duration, that ids rise with age,
   and that `/plan` sends the fit.
-- `events_needed`, the order in which events are listed, which moments are refused, and that a reply
-  shows the window that's fitted.
+- The pauses' `events_needed`, the order in which events are listed, which moments are refused, and
+  that a reply shows the window that's fitted.
 - That data from before there were events opens, and that its lists are sent byte for byte as they
   were. test/old_data.stet has such data.
 - That a performance's routes send the list that was stored for it, and the right cue's audio.
 - A plan's JSON, including that a cue's `bytes` and `sha256` match what its `url` downloads.
 - That no edit gets a list refused or is lost to one, and that other plays don't wait for a fit.
 - That an issued list's audio outlasts new recordings, deletions, races, crashes and a full disk.
-- Measuring a WAV, as it's uploaded or corrected, and refusing an upload that's longer than stated.
+- Measuring a WAV, as it's uploaded or corrected, whatever a crashed recorder's samples are, and
+  refusing an upload that's longer than stated.
+- That `measured_ms` is that length, and is null for older takes. test/old_takes.stet has such data.
 - Which corrections' bodies are refused, that a correction uses no quota, and that it works on
   recordings that older builds saved. test/old_recordings.stet has such data.
 - That the check of the join code passes just the right code, and never logs it or sends it back.
-- That an acknowledged upload isn't saved again when it's repeated with its idempotency key.
+- That for a day, an upload replaces a take at most once for its idempotency key, through crashes,
+  power losses and other uses of that key.
 - Logging in and out, the pages of `/plays`, and a download's type and name.
 - The largest play (1,000 descriptions, 10,000 pauses and 2,000 events), which is fitted in about a
   second, tied or not.
