@@ -1,14 +1,11 @@
 // Scenes about correcting a recording's duration.
 import random
 import tasks
-import server/scenarios { Reply, anonymous, power_loss, set_disk_fault, start, wait }
-import ./helpers { Draft, Production, new_production, sign_up }
-import ./main
-import ./wav_files { Sample, Wav }
-
-fn with_server(scenario: fn()) { scenarios.run(main.main, scenario) }
-
-fn wav_of(length_ms: Size) -> List<u8> { Wav { frames: length_ms * 8 }.bytes() }
+import server/scenarios { anonymous, power_loss, set_disk_fault, start, wait }
+import ./helpers {
+  Draft, Production, cues, is_refused_as, new_production, omitted, sign_up, with_server,
+}
+import ./wav_files { Sample, wav_of }
 
 // Its short recording is a WAV of 2,500 ms, and its pause has room for 4,000.
 fn add_ghost(play: Production, stated_ms: Int) -> Text {
@@ -16,26 +13,6 @@ fn add_ghost(play: Production, stated_ms: Int) -> Text {
   id = play.describe(Draft { label: "Ghost", earliest_ms: 61_000, latest_ms: 90_000 }).text_at("id")
   expect play.upload(id, stated_ms, wav_of(2_500), version: "short").status() == 204
   id
-}
-
-fn cues(plan: Reply) -> List<Text> {
-  List.filled_by(plan.int_at("cues.size"), i => {
-    ["label", "version", "start_ms", "end_ms"]
-      .map(field => plan.text_at("cues.{i}.{field}"))
-      .join(" ")
-  })
-}
-
-fn omitted(plan: Reply) -> List<Text> {
-  List.filled_by(plan.int_at("omitted.size"), i => {
-    ["label", "reason", "duration_ms", "to_fit.max_ms"]
-      .map(field => plan.text_at("omitted.{i}.{field}"))
-      .join(" ")
-  })
-}
-
-fn duration(play: Production, version: Str) -> Int {
-  play.get("/descriptions").int_at("descriptions.0.{version}.duration_ms")
 }
 
 fn download(play: Production, path: Str) -> (List<u8>, Text, Text) {
@@ -49,7 +26,7 @@ test "a corrected duration is stored and fitted, and nothing else changes" with 
     play = new_production("ann")
     describer = play.called_by(play.hire("bo", "describer"))
     id = add_ghost(play, stated_ms: 25_000)
-    expect omitted(play.get("/plan")) == ["Ghost no_room 25000 4000"]
+    expect omitted(play.get("/plan")) == ["Ghost no_room 25000 4000 4000"]
     listed = play.get("/descriptions").body
     audio = download(play, "/descriptions/{id}/short")
 
@@ -62,7 +39,7 @@ test "a corrected duration is stored and fitted, and nothing else changes" with 
           start([])
         }
 
-        expect cues(play.get("/plan")) == ["Ghost short 61000 63500"]
+        expect cues(play.get("/plan")) == ["Ghost short 61000 63500 null null"]
         expect play.get("/descriptions").body
           == listed.replace(`"duration_ms":25000`, `"duration_ms":2500`)
         expect download(play, "/descriptions/{id}/short") == audio
@@ -78,17 +55,17 @@ test "a correction changes the plan and later lists, and no list that's been iss
     id = add_ghost(play, stated_ms: 25_000)
     expect play.correct(id, "short", 2_500).status() == 204
     opening = play.issue("opening")
-    expect cues(opening) == ["Ghost short 61000 63500"]
+    expect cues(opening) == ["Ghost short 61000 63500 null null"]
 
     expect play.correct(id, "short", 4_000).status() == 204
-    expect cues(play.get("/plan")) == ["Ghost short 61000 65000"]
+    expect cues(play.get("/plan")) == ["Ghost short 61000 65000 null null"]
     expect play.correct(id, "short", 4_001).status() == 204
-    expect omitted(play.get("/plan")) == ["Ghost no_room 4001 4000"]
+    expect omitted(play.get("/plan")) == ["Ghost no_room 4001 4000 4000"]
     expect play.get("/performances/opening").body == opening.body
     expect play.get("/performances/opening/cues/1").bytes() == wav_of(2_500)
 
     expect play.correct(id, "short", 3_000).status() == 204
-    expect cues(play.issue("second")) == ["Ghost short 61000 64000"]
+    expect cues(play.issue("second")) == ["Ghost short 61000 64000 null null"]
   })
 }
 
@@ -99,10 +76,10 @@ test "each recording is corrected by itself, once it's there" with scenarios {
     expect play.correct(id, "long", 3_500).status() == 404
 
     expect play.upload(id, 35_000, wav_of(3_500)).status() == 204
-    expect cues(play.get("/plan")) == ["Ghost short 61000 64000"]
+    expect cues(play.get("/plan")) == ["Ghost short 61000 64000 null null"]
     expect play.correct(id, "long", 3_500).status() == 204
-    expect cues(play.get("/plan")) == ["Ghost long 61000 64500"]
-    expect duration(play, "short") == 3_000
+    expect cues(play.get("/plan")) == ["Ghost long 61000 64500 null null"]
+    expect play.duration_ms("short") == 3_000
   })
 }
 
@@ -149,7 +126,7 @@ test "a correction is one whole number of milliseconds, of up to 24 hours" with 
     }
 
     expect play.correct(id, "short", 86_400_000).status() == 204
-    expect duration(play, "short") == 86_400_000
+    expect play.duration_ms("short") == 86_400_000
   })
 }
 
@@ -164,13 +141,14 @@ test "an MP3 is taken on trust, and gets in once it's corrected as the plan says
       expect play.record(id, "short", 3_000, "ID3", "audio/mpeg").status() == 204
     }
 
-    expect omitted(play.get("/plan")) == ["B no_room 3000 2000"]
+    expect omitted(play.get("/plan")) == ["B no_room 3000 2000 2000"]
 
     expect play.correct(b, "short", 2_001).status() == 204
-    expect omitted(play.get("/plan")) == ["B no_room 2001 2000"]
+    expect omitted(play.get("/plan")) == ["B no_room 2001 2000 2000"]
     expect play.correct(b, "short", 2_000).status() == 204
     plan = play.get("/plan")
-    expect cues(plan) == ["A short 0 3000", "B short 3000 5000"] and plan.int_at("value") == 9
+    expect cues(plan) == ["A short 0 3000 null null", "B short 3000 5000 null null"]
+    expect plan.int_at("value") == 9
     expect play.get("/descriptions/{b}/short").header("content-type") == "audio/mpeg"
     expect play.correct(b, "short", 1).status() == 204
   })
@@ -188,14 +166,12 @@ test "any uncompressed WAV can be corrected to its length, and not to 1 ms less"
       version = ["long", "short"][rng.below(2)]
       expect play.upload(id, 86_400_000, bytes, media_type, version).status() == 204
       if length_ms > 1 {
-        refused = play.correct(id, version, length_ms - 1)
-        expect refused.status() == 400 and refused.text_at("error") == "longer_than_stated"
-        expect refused.text_at("message").contains(" {length_ms} ms")
-        expect duration(play, version) == 86_400_000
+        expect is_refused_as(play.correct(id, version, length_ms - 1), length_ms)
+        expect play.duration_ms(version) == 86_400_000
       }
 
       expect play.correct(id, version, max(length_ms, 1)).status() == 204
-      expect duration(play, version) == max(length_ms, 1)
+      expect play.duration_ms(version) == max(length_ms, 1)
     }
   })
 }
@@ -219,7 +195,7 @@ test "a correction is measured against a take that replaces the old one meanwhil
       )
 
       statuses.push_unique(correction.status())
-      expect upload.status() == 204 and duration(play, "short") == 3_600
+      expect upload.status() == 204 and play.duration_ms("short") == 3_600
       expect play.get("/descriptions/{id}/short").bytes() == wav_of(3_500)
     }
 
@@ -240,7 +216,7 @@ test "a correction isn't refused because its take is being replaced" with scenar
     )
 
     expect upload.status() == 204 and corrections == [204, 204, 204]
-    expect duration(play, "short") is 3_600 | 4_002
+    expect play.duration_ms("short") is 3_600 | 4_002
     expect play.get("/descriptions/{id}/short").bytes() == wav_of(3_500)
   })
 }
@@ -257,7 +233,7 @@ test "two corrections and a revision at once are all kept" with scenarios {
     }))
 
     expect replies.map(reply => reply.status()) == [204, 204, 200]
-    expect duration(play, "long") == 4_000 and duration(play, "short") == 2_000
+    expect play.duration_ms("long") == 4_000 and play.duration_ms("short") == 2_000
     expect play.get("/descriptions").text_at("descriptions.0.label") == "The king"
   })
 }
@@ -274,10 +250,10 @@ test "whatever fails, a correction can be retried with its key, and is then neve
       expect keyed.correct(id, "short", 2_500).status() == 204
     }
 
-    expect duration(play, "short") == 2_500
+    expect play.duration_ms("short") == 2_500
     expect play.upload(id, 3_500, wav_of(3_500), version: "short").status() == 204
     expect keyed.correct(id, "short", 2_500).status() == 204
-    expect duration(play, "short") == 3_500
+    expect play.duration_ms("short") == 3_500
 
     expect play.delete("/descriptions/{id}").status() == 204
     expect keyed.correct(id, "short", 2_500).status() == 204

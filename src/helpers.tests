@@ -1,12 +1,20 @@
-// What the scenes in main.tests share.
+// What all of the scenes share. A scene runs the real server on a simulated network, disk and
+// clock.
 import json { Json }
 import server/scenarios { Reply, TestClient, anonymous, as_user }
+import ./main
+
+pub fn with_server(scene: fn()) { scenarios.run(main.main, scene) }
 
 pub data Person { id: Text, client: TestClient }
 
 pub fn sign_up(name: Str) -> Person {
   joined = anonymous().post("/join", "name={name}&password={name}+password", :form)
   Person { id: joined.text_at("id"), client: as_user(name).with_login(joined) }
+}
+
+pub fn log_in(name: Str) -> Reply {
+  anonymous().post("/login", "name={name}&password={name}+password", :form)
 }
 
 // One play, as one client calls it.
@@ -133,4 +141,30 @@ pub fn Production.add_recorded(self, draft: Draft, long: Int, short: Int) -> Tex
 
 pub fn Production.issue(self, name: Str) -> Reply {
   @client.post("{@path}/performances", json.object().put("name", name).finish())
+}
+
+// These two are what's shown of a recording of the play's first description.
+pub fn Production.duration_ms(self, version: Str) -> Int {
+  @get("/descriptions").int_at("descriptions.0.{version}.duration_ms")
+}
+
+pub fn Production.measured_ms(self, version: Str) -> Int? {
+  (listed, field) = (@get("/descriptions"), "descriptions.0.{version}.measured_ms")
+  if listed.json_at(field) == "null" { none } else { listed.int_at(field) }
+}
+
+// Returns these fields of each item of a list in the reply, as JSON without its quotes.
+pub fn rows(reply: Reply, list: Str, fields: [Str]) -> List<Text> {
+  List.filled_by(reply.int_at("{list}.size"), i => {
+    fields.map(field => reply.json_at("{list}.{i}.{field}").replace("\"", "")).join(" ")
+  })
+}
+
+pub fn cues(plan: Reply) -> List<Text> {
+  rows(plan, "cues", ["label", "version", "start_ms", "end_ms", "event", "after_event_ms"])
+}
+
+pub fn omitted(plan: Reply) -> List<Text> {
+  fields = ["label", "reason", "duration_ms", "to_fit.max_ms", "to_fit.max_ms_keeping_others"]
+  rows(plan, "omitted", fields)
 }

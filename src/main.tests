@@ -10,10 +10,11 @@ import server/scenarios {
   set_disk_fault, start, wait,
 }
 import server/two_worlds
-import ./helpers { Draft, Production, is_refused_as, new_production, sign_up }
+import ./helpers {
+  Draft, Production, cues, is_refused_as, log_in, new_production, omitted, rows, sign_up,
+  with_server,
+}
 import ./wav_files { Sample, Wav, filler }
-
-fn with_server(scenario: fn()) { scenarios.run(main, scenario) }
 
 fn set_up_company(name: Str) -> Customer {
   play = new_production(name)
@@ -75,10 +76,6 @@ fn join(name: Str, code: Str? = none) -> Reply {
   client.post("/join", "name={name}&password={name}+password", :form)
 }
 
-fn log_in(name: Str) -> Reply {
-  anonymous().post("/login", "name={name}&password={name}+password", :form)
-}
-
 test "once there's a join code, joining needs exactly that, and logging in doesn't" with scenarios {
   with_server(() => {
     expect join("ann").status() == 200
@@ -123,12 +120,8 @@ test "a member's plays come 100 to a page, each once, and without anyone else's"
     first = ann.get("/plays")
     second = ann.get("/plays?from={first.text_at("next").percent_encode()}")
     expect first.int_at("plays.size") == 100 and second.json_at("next") == "null"
-    expect play_ids(first) + play_ids(second) == created
+    expect rows(first, "plays", ["id"]) + rows(second, "plays", ["id"]) == created
   })
-}
-
-fn play_ids(page: Reply) -> List<Text> {
-  List.filled_by(page.int_at("plays.size"), i => page.text_at("plays.{i}.id"))
 }
 
 test "whoever creates a play owns it" with scenarios {
@@ -241,7 +234,7 @@ test "recordings outlast a revision and a power loss, until they're replaced or 
     expect play.delete("/descriptions/{id}/short").status() == 204
     expect play.get("/descriptions/{id}/short").status() == 404
     expect play.get("/descriptions/{id}/long").body == "second take"
-    expect play.get("/descriptions").int_at("descriptions.0.long.duration_ms") == 3_000
+    expect play.duration_ms("long") == 3_000
   })
 }
 
@@ -272,7 +265,7 @@ test "a WAV that's longer than stated is refused, whatever its type, and the ear
     }
 
     expect play.get("/descriptions/{id}/long").body == "earlier take"
-    expect play.get("/descriptions").int_at("descriptions.0.long.duration_ms") == 500
+    expect play.duration_ms("long") == 500
 
     for stated in [6_000, 6_500] { expect play.upload(id, stated, audio).status() == 204 }
     plan = play.get("/plan")
@@ -322,7 +315,7 @@ test "any uncompressed WAV is accepted at its length, and refused at 1 ms less" 
       }
 
       expect play.upload(id, max(length_ms, 1), bytes, media_type).status() == 204
-      expect play.get("/descriptions").int_at("descriptions.0.long.measured_ms") == length_ms
+      expect play.measured_ms("long") == length_ms
     }
   })
 }
@@ -561,18 +554,11 @@ test "the plan and an issued list say which description each cue and omission is
     expect issued.text_at("name") == "opening" and issued.is_time_near("issued_at", 0s)
 
     for reply in [play.get("/plan"), issued] {
-      cues = List.filled_by(reply.int_at("cues.size"), i => {
-        ["number", "id", "label", "version", "start_ms", "end_ms"]
-          .map(field => reply.text_at("cues.{i}.{field}"))
-          .join(" ")
-      })
-
-      expect cues == ["1 {ghost} Ghost short 1000 2500", "2 {duel} Duel long 2500 6500"]
-      expect reply.int_at("value") == 13 and reply.int_at("omitted.size") == 1
-      omitted = ["id", "label", "importance", "duration_ms"].map(
-        field => reply.text_at("omitted.0.{field}")
-      )
-      expect omitted.join(" ") == "{storm} Storm 3 2600"
+      expect rows(reply, "cues", ["number", "id", "label", "version", "start_ms", "end_ms"])
+        == ["1 {ghost} Ghost short 1000 2500", "2 {duel} Duel long 2500 6500"]
+      expect reply.int_at("value") == 13
+      expect rows(reply, "omitted", ["id", "label", "importance", "duration_ms"])
+        == ["{storm} Storm 3 2600"]
       expect reply.json_at("omitted.0.to_fit") == `{"max_ms":2500,"max_ms_keeping_others":2500}`
     }
   })
@@ -888,13 +874,7 @@ fn make_edit(play: Production, ids: [Text], kind: Edit) {
 
 // What a plan says, apart from its ids and urls.
 fn outline(plan: Reply) -> List<Text> {
-  cues = List.filled_by(plan.int_at("cues.size"), i => {
-    ["label", "start_ms", "end_ms", "sha256"]
-      .map(field => plan.text_at("cues.{i}.{field}"))
-      .join(" ")
-  })
-
-  cues + List.filled_by(plan.int_at("omitted.size"), i => plan.text_at("omitted.{i}.label"))
+  cues(plan) + rows(plan, "cues", ["sha256"]) + omitted(plan)
 }
 
 test "whatever is edited meanwhile, a list is issued of the play as it stood, and no edit is lost" (

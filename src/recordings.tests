@@ -1,21 +1,7 @@
 // Scenes about how an upload is measured.
-import server/scenarios { Reply, power_loss, set_disk_fault, start }
-import ./helpers { Draft, Production, is_refused_as, new_production }
-import ./main
-import ./wav_files { Wav, filler }
-
-fn with_server(scenario: fn()) { scenarios.run(main.main, scenario) }
-
-fn eight_bit(frames: Size) -> Wav { Wav { frames, bits: 8 } }
-
-// The `duration_ms` and the `measured_ms` of the recording at this place in a reply.
-fn lengths(reply: Reply, at: Str) -> Text {
-  "{reply.json_at("{at}.duration_ms")} {reply.json_at("{at}.measured_ms")}"
-}
-
-fn short_lengths(play: Production) -> Text {
-  lengths(play.get("/descriptions"), "descriptions.0.short")
-}
+import server/scenarios { power_loss, set_disk_fault, start }
+import ./helpers { Draft, is_refused_as, new_production, with_server }
+import ./wav_files { Wav, eight_bit, filler }
 
 test "a crashed recorder's WAV is measured, though its first samples look like a chunk"
     with scenarios {
@@ -32,7 +18,7 @@ test "a crashed recorder's WAV is measured, though its first samples look like a
 
     expect play.upload(id, 10_000, audio, version: "short").status() == 204
     expect is_refused_as(play.correct(id, "short", 2_000), 10_000)
-    expect short_lengths(play) == "10000 10000"
+    expect play.duration_ms("short") == 10_000 and play.measured_ms("short") == 10_000
   })
 }
 
@@ -78,13 +64,15 @@ test "a take shows the length that was measured, which outlasts corrections but 
     id = play.describe(Draft { label: "Ghost" }).text_at("id")
     audio = eight_bit(20_000).bytes()
     expect play.upload(id, 25_000, audio, version: "short").status() == 204
-    expect short_lengths(play) == "25000 2500"
+    expect play.duration_ms("short") == 25_000 and play.measured_ms("short") == 2_500
 
     expect play.correct(id, "short", 3_000).status() == 204
-    expect lengths(play.revise(id, Draft { label: "The king" }), "short") == "3000 2500"
+    revised = play.revise(id, Draft { label: "The king" })
+    expect revised.int_at("short.duration_ms") == 3_000
+    expect revised.int_at("short.measured_ms") == 2_500
     power_loss()
     start([])
-    expect short_lengths(play) == "3000 2500"
+    expect play.duration_ms("short") == 3_000 and play.measured_ms("short") == 2_500
     for plan in [play.get("/plan"), play.issue("opening"), play.get("/performances/opening")] {
       expect plan.int_at("cues.0.end_ms") == 3_000 and not plan.contains("measured")
     }
@@ -95,7 +83,7 @@ test "a take shows the length that was measured, which outlasts corrections but 
       (concat([id3_tag, audio]), "audio/wav"),
     )
     expect play.upload(id, 2_000, trusted, media_type, "short").status() == 204
-    expect short_lengths(play) == "2000 null"
+    expect play.duration_ms("short") == 2_000 and play.measured_ms("short") is none
   })
 }
 
@@ -105,7 +93,7 @@ test "a WAV with no audio is measured too, and each recording shows its own leng
     id = play.describe(Draft { label: "Ghost" }).text_at("id")
     expect play.upload(id, 5, eight_bit(0).bytes(), version: "short").status() == 204
     expect play.upload(id, 9, eight_bit(63).bytes(), version: "long").status() == 204
-    expect short_lengths(play) == "5 0"
-    expect lengths(play.get("/descriptions"), "descriptions.0.long") == "9 7"
+    expect play.duration_ms("short") == 5 and play.measured_ms("short") == 0
+    expect play.duration_ms("long") == 9 and play.measured_ms("long") == 7
   })
 }

@@ -1,10 +1,7 @@
 // Scenes about timing stage events.
 import tasks
 import server/scenarios { Reply, power_loss, start }
-import ./helpers { new_production, sign_up }
-import ./main
-
-fn with_server(scenario: fn()) { scenarios.run(main.main, scenario) }
+import ./helpers { new_production, sign_up, with_server }
 
 fn refusal(reply: Reply) -> Text { "{reply.status()} {reply.text_at("error")}" }
 

@@ -1,10 +1,7 @@
 // Scenes about descriptions that are tied to stage events.
 import tasks
-import server/scenarios { Reply, power_loss, start }
-import ./helpers { Draft, Production, new_production, sign_up }
-import ./main
-
-fn with_server(scenario: fn()) { scenarios.run(main.main, scenario) }
+import server/scenarios { power_loss, start }
+import ./helpers { Draft, Production, cues, new_production, omitted, rows, sign_up, with_server }
 
 const null: Text?? = some(none)
 
@@ -15,21 +12,6 @@ fn tied(label: Str, event: Str, earliest_ms: Int, latest_ms: Int) -> Draft {
 fn add_short(play: Production, draft: Draft, duration_ms: Int) {
   id = play.describe(draft).text_at("id")
   expect play.record(id, "short", duration_ms, draft.label).status() == 204
-}
-
-// Returns these fields of each item of a list in the reply, as JSON without its quotes.
-fn rows(reply: Reply, list: Str, fields: [Str]) -> List<Text> {
-  List.filled_by(reply.int_at("{list}.size"), i => {
-    fields.map(field => reply.json_at("{list}.{i}.{field}").replace("\"", "")).join(" ")
-  })
-}
-
-fn cues(plan: Reply) -> List<Text> {
-  rows(plan, "cues", ["label", "start_ms", "end_ms", "event", "after_event_ms"])
-}
-
-fn omitted(plan: Reply) -> List<Text> {
-  rows(plan, "omitted", ["label", "reason", "to_fit.max_ms", "to_fit.max_ms_keeping_others"])
 }
 
 fn story_of(play: Production) -> List<Text> {
@@ -48,12 +30,12 @@ test "a tied description follows its event, and an issued list doesn't" with sce
     expect first_window(play) == `{"earliest_ms":61500,"latest_ms":71000}`
     opening = play.issue("opening")
     for plan in [play.get("/plan"), opening] {
-      expect cues(plan) == ["Ghost 61500 63500 ghost-enters 500"]
+      expect cues(plan) == ["Ghost short 61500 63500 ghost-enters 500"]
     }
 
     _ = play.rehearse([(60_000, 65_000), (93_000, 96_000)], [("ghost-enters", 91_000)])
     for _ in 0..2 {
-      expect cues(play.get("/plan")) == ["Ghost 93000 95000 ghost-enters 2000"]
+      expect cues(play.get("/plan")) == ["Ghost short 93000 95000 ghost-enters 2000"]
       expect play.get("/performances/opening").body == opening.body
       power_loss()
       start([])
@@ -67,13 +49,13 @@ test "a clip can be made to end before an event, and never plays if that has no 
     play = new_production("ann")
     add_short(play, Draft { ..tied("Gun", "gun-drawn", 0, -500), latest_event: "shot" }, 3_000)
     _ = play.rehearse([(0, 20_000)], [("gun-drawn", 10_000), ("shot", 13_500)])
-    expect cues(play.get("/plan")) == ["Gun 10000 13000 gun-drawn 0"]
+    expect cues(play.get("/plan")) == ["Gun short 10000 13000 gun-drawn 0"]
 
     for (shot, omission) in [
-      (13_499, "Gun no_room 2999 2999"),
-      (10_501, "Gun no_room 1 1"),
-      (10_500, "Gun empty_window null null"),
-      (200, "Gun empty_window null null"),
+      (13_499, "Gun no_room 3000 2999 2999"),
+      (10_501, "Gun no_room 3000 1 1"),
+      (10_500, "Gun empty_window 3000 null null"),
+      (200, "Gun empty_window 3000 null null"),
     ] {
       _ = play.rehearse([(0, 20_000)], [("gun-drawn", 10_000), ("shot", shot)])
       expect omitted(play.get("/plan")) == [omission]
@@ -85,7 +67,7 @@ test "a clip can be made to end before an event, and never plays if that has no 
     _ = play.rehearse([(0, 20_000)], [(timed, 10_000)])
     expect first_window(play) == "null"
     for plan in [play.get("/plan"), play.issue("opening"), play.get("/performances/opening")] {
-      expect omitted(plan) == ["Gun untimed_event null null"]
+      expect omitted(plan) == ["Gun untimed_event 3000 null null"]
       expect plan.json_at("untimed_events") == "[\"{untimed}\"]"
     }
   })
@@ -100,14 +82,14 @@ test "descriptions that share a position go by their windows, with null ones las
 
     _ = play.rehearse([(0, 20_000)], [("a", 1_000), ("b", 6_000)])
     expect cues(play.get("/plan"))
-      == ["A 1000 2000 a 0", "C 3000 4000 null null", "B 6000 7000 b 0"]
+      == ["A short 1000 2000 a 0", "C short 3000 4000 null null", "B short 6000 7000 b 0"]
     _ = play.rehearse([(0, 20_000)], [("a", 6_000), ("b", 1_000)])
     expect cues(play.get("/plan"))
-      == ["B 1000 2000 b 0", "C 3000 4000 null null", "A 6000 7000 a 0"]
+      == ["B short 1000 2000 b 0", "C short 3000 4000 null null", "A short 6000 7000 a 0"]
     _ = play.rehearse([(0, 20_000)], [("b", 6_000)])
     expect story_of(play) == ["C", "B", "A"]
     _ = play.rehearse([(0, 20_000)], [("a", 86_400_000), ("b", 6_000)])
-    expect omitted(play.get("/plan")) == ["A no_room null null"]
+    expect omitted(play.get("/plan")) == ["A no_room 1000 null null"]
 
     _ = play.rehearse([], [])
     _ = play.describe(Draft { ..tied("First", "cut", 0, 1), position: 0 })
@@ -169,7 +151,7 @@ test "a tied description has to make sense, and is fixed again if it's revised w
     }
 
     expect play.revise(id, Draft { ..good, latest_ms: -86_400_000 }).status() == 200
-    expect omitted(play.get("/plan")) == ["Door untimed_event null null"]
+    expect omitted(play.get("/plan")) == ["Door untimed_event null null null"]
     expect play.get("/plan").json_at("untimed_events") == `["bell","door"]`
 
     nulls = `,"earliest_event":null,"latest_event":null`
@@ -177,7 +159,7 @@ test "a tied description has to make sense, and is fixed again if it's revised w
     revised = play.client.put("{play.path}/descriptions/{id}", body + "}")
     for field in ["earliest_event", "latest_event"] { expect revised.json_at(field) == "null" }
     expect revised.json_at("window") == `{"earliest_ms":0,"latest_ms":10000}`
-    expect omitted(play.get("/plan")) == ["Door no_recording 4000 4000"]
+    expect omitted(play.get("/plan")) == ["Door no_recording null 4000 4000"]
     expect play.get("/plan").json_at("untimed_events") == "[]"
   })
 }
@@ -186,7 +168,7 @@ test "a tied description has to make sense, and is fixed again if it's revised w
 fn add_shot(play: Production) -> Text {
   _ = play.rehearse([(0, 5_000), (60_000, 65_000)], [("shot", 61_000)])
   add_short(play, tied("Shot", "shot", 500, 10_000), 2_000)
-  expect cues(play.get("/plan")) == ["Shot 61500 63500 shot 500"]
+  expect cues(play.get("/plan")) == ["Shot short 61500 63500 shot 500"]
   play.get("/descriptions").text_at("descriptions.0.id")
 }
 
@@ -234,7 +216,7 @@ test "null unties a moment, whose event may then be left out" with scenarios {
     fixed = Draft { label: "Shot", earliest_ms: 500, latest_ms: 10_000 }
     for draft in [Draft { ..fixed, earliest_event: null, latest_event: null }, fixed] {
       expect play.revise(id, draft).status() == 200
-      expect cues(play.get("/plan")) == ["Shot 500 2500 null null"]
+      expect cues(play.get("/plan")) == ["Shot short 500 2500 null null"]
     }
   })
 }
@@ -292,7 +274,8 @@ test "an untimed event is listed once, in byte order, and comes before any other
     _ = play.describe(Draft { label: "Late", latest_ms: 1_000, earliest_event: "door" })
     plan = play.get("/plan")
     expect plan.json_at("untimed_events") == `["a-z","a10","a9","b"]`
-    expect omitted(plan)[..2] == ["Late empty_window null null", "b untimed_event null null"]
+    expect omitted(plan)[..2]
+      == ["Late empty_window null null null", "b untimed_event null null null"]
   })
 }
 
@@ -304,7 +287,7 @@ test "a cue gives only its earliest event, and a list has the new fields though 
     _ = play.rehearse([(0, 9_000)], [("shot", 5_000)])
     add_short(play, Draft { label: "Gun", latest_ms: 0, latest_event: "shot" }, 1_000)
     for plan in [play.issue("opening"), play.get("/performances/opening")] {
-      expect cues(plan) == ["Gun 0 1000 null null"]
+      expect cues(plan) == ["Gun short 0 1000 null null"]
     }
   })
 }

@@ -1,14 +1,9 @@
 // Scenes about uploads that have an idempotency key.
 import random
 import tasks
-import server/scenarios { Reply, anonymous, power_loss, set_disk_fault, start, wait, write_bytes }
-import ./helpers { Draft, Production, new_production }
-import ./main
-import ./wav_files { Wav }
-
-fn with_server(scenario: fn()) { scenarios.run(main.main, scenario) }
-
-fn wav_of(length_ms: Size) -> List<u8> { Wav { frames: length_ms * 8, bits: 8 }.bytes() }
+import server/scenarios { Reply, power_loss, set_disk_fault, start, wait, write_bytes }
+import ./helpers { Draft, Production, log_in, new_production, with_server }
+import ./wav_files { wav_of }
 
 // A description with a short recording.
 data Ghost { play: Production, id: Text }
@@ -31,7 +26,7 @@ fn Ghost.upload(self, length_ms: Size) -> Reply {
 
 // How long its take is, having checked that this is what downloads.
 fn Ghost.take_ms(self) -> Int {
-  length_ms = @play.get("/descriptions").int_at("descriptions.0.short.duration_ms")
+  length_ms = @play.duration_ms("short")
   expect @play.get("/descriptions/{@id}/short").bytes() == wav_of(length_ms)
   length_ms
 }
@@ -149,10 +144,6 @@ test "one member's key says nothing of another's" with scenarios {
   })
 }
 
-fn log_in_as_ann() -> Reply {
-  anonymous().post("/login", "name=ann&password=ann+password", :form)
-}
-
 test "an upload whose key is used for the pauses as it arrives is either saved or refused"
     with scenarios {
   with_server(() => {
@@ -161,7 +152,7 @@ test "an upload whose key is used for the pauses as it arrives is either saved o
     head = [
       "PUT {ghost.play.path}/descriptions/{ghost.id}/short?duration_ms=2000 HTTP/1.1",
       "host: 127.0.0.1",
-      "authorization: Bearer {log_in_as_ann().text_at("token")}",
+      "authorization: Bearer {log_in("ann").text_at("token")}",
       "idempotency-key: take-2",
       "content-length: {audio.size}",
     ].join("\r\n")

@@ -26,6 +26,11 @@ pub data Chunk { name: Text, body: List<u8> }
 
 pub fn filler(name: Str, size: Size) -> Chunk { Chunk { name, body: List.filled(size, u8(7)) } }
 
+pub fn eight_bit(frames: Size) -> Wav { Wav { frames, bits: 8 } }
+
+// A plain WAV, for a test that cares only how long it is.
+pub fn wav_of(length_ms: Size) -> List<u8> { eight_bit(length_ms * 8).bytes() }
+
 pub fn Wav.frame_bytes(self) -> Size { @channels * @bits.ceil_div(8) }
 
 pub fn Wav.bytes(self) -> List<u8> {
