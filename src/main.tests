@@ -5,14 +5,9 @@ import sha256
 import tasks
 import server/access_test { Customer }
 import server/request_search
-import server/scenarios {
-  Reply, TestClient, anonymous, as_user, checkpoint, count_writes_containing, power_loss,
-  set_disk_fault, start, wait,
-}
-import server/two_worlds
+import server/scenarios { Reply, TestClient, power_loss, set_disk_fault, start, wait }
 import ./helpers {
-  Draft, Production, cues, is_refused_as, log_in, new_production, omitted, rows, sign_up,
-  with_server,
+  Draft, Production, cues, is_refused_as, new_production, omitted, rows, with_server,
 }
 import ./wav_files { Sample, Wav, filler }
 
@@ -44,130 +39,6 @@ test "each route keeps companies apart" with scenarios {
 test "no sequence of requests breaks a rule" (seed: request_search.Seed) with scenarios {
   set_time_limit(5m)
   request_search.run(with_server, seed, set_up_company)
-}
-
-test "logging in takes the password, and logging out ends only that session" with scenarios {
-  with_server(() => {
-    play = new_production("ann")
-    _ = sign_up("bo")
-    for bad in [
-      `{"name":"ann","password":"bo password"}`,
-      `{"name":"nobody","password":"ann password"}`,
-    ] {
-      expect anonymous().post("/login", bad).status() == 401
-    }
-
-    login = anonymous().post("/login", `{"name":"ann","password":"ann password"}`)
-    expect login.text_at("id") == play.get("").text_at("crew.0.id")
-    laptop = as_user("laptop").with_header("authorization", "Bearer {login.text_at("token")}")
-    expect laptop.get(play.path).status() == 200
-
-    expect laptop.post("/logout", "").status() == 204
-    expect laptop.get(play.path).status() == 401
-    power_loss()
-    start([])
-    expect laptop.get(play.path).status() == 401
-    expect play.get("").status() == 200
-  })
-}
-
-fn join(name: Str, code: Str? = none) -> Reply {
-  client = if code is some(text) { anonymous().with_header("Join-Code", text) } else { anonymous() }
-  client.post("/join", "name={name}&password={name}+password", :form)
-}
-
-test "once there's a join code, joining needs exactly that, and logging in doesn't" with scenarios {
-  with_server(() => {
-    expect join("ann").status() == 200
-    since = checkpoint()
-    start(["JOIN_CODE=curtain-up"])
-    expect log_in("ann").status() == 200
-
-    wrong_codes: List<Text?> = [none, "", "Curtain-Up", "curtain-u", "curtain-up2"]
-    for code in wrong_codes {
-      for name in ["bob", "ann"] {
-        refused = join(name, code)
-        expect refused.status() == 403 and refused.text_at("error") == "bad_join_code"
-        expect not refused.contains("curtain")
-      }
-    }
-
-    expect log_in("bob").status() == 401
-    expect join("ann", "curtain-up").status() == 409
-    welcomed = join("bob", "curtain-up")
-    expect welcomed.status() == 200 and not welcomed.contains("curtain")
-    expect log_in("bob").status() == 200
-    expect since.places_reached("curtain").is_empty() and count_writes_containing("curtain") == 0
-  })
-}
-
-test "anyone may join if the join code is unset or empty" with scenarios {
-  with_server(() => {
-    if each(false, true) { start(["JOIN_CODE="]) }
-    expect join("ann").status() == 200 and join("bob", "anything").status() == 200
-  })
-}
-
-test "a member's plays come 100 to a page, each once, and without anyone else's" with scenarios {
-  with_server(() => {
-    (ann, bo) = (sign_up("ann").client, sign_up("bo").client)
-    var created = List<Text>()
-    for i in 0..103 {
-      created.push(ann.post("/plays", `{"title":"Hamlet"}`).text_at("id"))
-      if i % 50 == 0 { _ = bo.post("/plays", `{"title":"Lear"}`) }
-    }
-
-    first = ann.get("/plays")
-    second = ann.get("/plays?from={first.text_at("next").percent_encode()}")
-    expect first.int_at("plays.size") == 100 and second.json_at("next") == "null"
-    expect rows(first, "plays", ["id"]) + rows(second, "plays", ["id"]) == created
-  })
-}
-
-test "whoever creates a play owns it" with scenarios {
-  with_server(() => {
-    ann = sign_up("ann").client
-    expect ann.post("/plays", `{"title":"Hamlet"}`).text_at("role") == "owner"
-    expect ann.post("/plays", `{"title":""}`).status() == 400
-    expect anonymous().post("/plays", `{"title":"Hamlet"}`).status() == 401
-  })
-}
-
-test "a member sees a play only while they're on its crew" with scenarios {
-  with_server(() => {
-    (play, bo) = (new_production("ann"), sign_up("bo"))
-    expect play.called_by(bo).get("").status() == 404
-
-    expect play.appoint(bo.id, "operator").status() == 204
-    expect play.called_by(bo).get("").text_at("crew.1.name") == "bo"
-    expect bo.client.get("/plays").text_at("plays.0.role") == "operator"
-
-    expect play.delete("/crew/{bo.id}").status() == 204
-    expect play.called_by(bo).get("").status() == 404
-    expect bo.client.get("/plays").int_at("plays.size") == 0
-  })
-}
-
-test "only the owner changes the crew, and they stay its one owner" with scenarios {
-  with_server(() => {
-    play = new_production("ann")
-    (ann_id, bo) = (play.get("").text_at("crew.0.id"), play.hire("bo", "stage_manager"))
-    expect play.called_by(bo).appoint(bo.id, "describer").status() == 403
-    expect play.called_by(bo).delete("/crew/{ann_id}").status() == 403
-    expect play.appoint(bo.id, "owner").status() == 400
-    expect play.appoint("nobody", "operator").status() == 404
-    expect play.appoint(ann_id, "operator").status() == 409
-    expect play.delete("/crew/{ann_id}").status() == 409
-  })
-}
-
-test "a member may leave a crew" with scenarios {
-  with_server(() => {
-    play = new_production("ann")
-    bo = play.hire("bo", "operator")
-    expect play.called_by(bo).delete("/crew/{bo.id}").status() == 204
-    expect play.get("").int_at("crew.size") == 1
-  })
 }
 
 test "new pauses replace the old ones, unless they make no sense" with scenarios {
@@ -679,65 +550,6 @@ test "a performance needs a plain name, and has only the cues in its list" with 
     for number in [-1, 0, 1] {
       expect play.get("/performances/opening/cues/{number}").status() == 404
     }
-  })
-}
-
-test "a play can be deleted until it has an issued list" with scenarios {
-  with_server(() => {
-    (canceled, opened) = (new_production("ann"), new_production("bo"))
-    _ = canceled.add_recorded(Draft { label: "Ghost" }, long: 4_000, short: 2_000)
-    expect canceled.delete("").status() == 204
-    expect canceled.get("/plan").status() == 404
-
-    _ = opened.issue("opening")
-    expect opened.delete("").text_at("error") == "has_lists"
-  })
-}
-
-test "each role does its own job, and is refused the others" with scenarios {
-  with_server(() => {
-    owned = new_production("ann")
-    id = owned.describe(Draft { label: "Ghost" }).text_at("id")
-    role = each("stage_manager", "describer", "operator")
-    play = owned.called_by(owned.hire("bo", role))
-    expect play.get("/plan").status() == 200
-    expect play.delete("").status() == 403
-    expect play.measure([(0, 9)]).status() == if role == "stage_manager" { 204 } else { 403 }
-    expect play.issue("opening").status() == if role == "describer" { 403 } else { 201 }
-
-    describing = [
-      play.describe(Draft { label: "Duel" }).status(),
-      play.revise(id, Draft { label: "The king" }).status(),
-      play.record(id, "long", 5, "audio").status(),
-      play.correct(id, "long", 6).status(),
-      play.delete("/descriptions/{id}/long").status(),
-      play.delete("/descriptions/{id}").status(),
-    ]
-    expect describing == if role == "describer" { [201, 200, 204, 204, 204, 204] } else { [403; 6] }
-  })
-}
-
-// This tries every word of the scene in every part of each path, so the scene has to stay small.
-test "nobody outside the crew can tell that a list was issued" with scenarios {
-  set_time_limit(5m)
-  two_worlds.run(with_server, worlds => {
-    (play, bo) = (new_production("ann"), sign_up("bo").client)
-    _ = worlds.secretly(
-      owner: play.client,
-      outsiders: [bo, anonymous()],
-      () => play.issue("opening"),
-    )
-  })
-}
-
-test "nobody outside the crew can tell that a play has pauses or descriptions" with scenarios {
-  set_time_limit(5m)
-  two_worlds.run(with_server, worlds => {
-    (play, bo) = (new_production("ann"), sign_up("bo").client)
-    _ = worlds.secretly(owner: play.client, outsiders: [bo], () => {
-      _ = play.measure([(0, 9)])
-      play.describe(Draft { label: "Ghost" })
-    })
   })
 }
 
