@@ -1,6 +1,8 @@
 // What all of the scenes share. A scene runs the real server on a simulated network, disk and
 // clock.
+import codec
 import json { Json }
+import sha256
 import server/scenarios { Reply, TestClient, anonymous, as_user }
 import ./main
 
@@ -167,4 +169,14 @@ pub fn cues(plan: Reply) -> List<Text> {
 pub fn omitted(plan: Reply) -> List<Text> {
   fields = ["label", "reason", "duration_ms", "to_fit.max_ms", "to_fit.max_ms_keeping_others"]
   rows(plan, "omitted", fields)
+}
+
+// Downloads each cue's audio, and checks it against the size and the hash that the list gives.
+pub fn checked_downloads(client: TestClient, list: Reply) -> List<Text> {
+  List.filled_by(list.int_at("cues.size"), i => {
+    download = client.get(list.text_at("cues.{i}.url"))
+    expect list.int_at("cues.{i}.bytes") == download.bytes().size
+    expect list.text_at("cues.{i}.sha256") == codec.hex(sha256.sha256(download.bytes()))
+    download.body
+  })
 }
