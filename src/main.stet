@@ -47,7 +47,7 @@ fn sign_in(request: http.SignInRequest) -> auth.SignIn<Text> {
 fn main() { serve(recordings.quota) }
 
 // A test can pass a quota that's small enough to fill.
-fn serve(quota: attachments.Options) {
+pub fn serve(quota: attachments.Options) {
   system.private_file_modes()  // so that this machine's other users can't read what it saves
   host = settings.host("HOST") else "127.0.0.1"
   port = settings.port("PORT") else 8080

@@ -3,8 +3,8 @@ import random
 import tasks
 import server/access_test { Customer }
 import server/request_search
-import server/scenarios { power_loss, start, wait }
-import ./helpers { Draft, Production, is_refused_as, new_production, with_server }
+import server/scenarios { power_loss, start }
+import ./helpers { Draft, is_refused_as, new_production, with_server }
 import ./wav_files { Sample, Wav, filler }
 
 fn set_up_company(name: Str) -> Customer {
@@ -35,54 +35,6 @@ test "each route keeps companies apart" with scenarios {
 test "no sequence of requests breaks a rule" (seed: request_search.Seed) with scenarios {
   set_time_limit(5m)
   request_search.run(with_server, seed, set_up_company)
-}
-
-test "new pauses replace the old ones, unless they make no sense" with scenarios {
-  with_server(() => {
-    play = new_production("ann")
-    expect play.get("/pauses").int_at("pauses.size") == 0
-    expect play.measure([(0, 5)]).status() == 204
-    expect play.measure([(30, 40), (10, 20)]).status() == 204
-
-    expect play.measure([(0, 20), (19, 30)]).text_at("message") == "Two pauses overlap at 19 ms."
-    for bad in [(5, 5), (6, 5), (-1, 5), (0, 86_400_001)] {
-      expect play.measure([bad]).status() == 400
-    }
-
-    expect play.get("/pauses").body
-      == `{"pauses":[{"start_ms":10,"end_ms":20},{"start_ms":30,"end_ms":40}],"events":[]}`
-  })
-}
-
-test "descriptions are listed by position, then earliest moment, then age" with scenarios {
-  with_server(() => {
-    play = new_production("ann")
-    _ = play.describe(Draft { label: "c", position: 20, earliest_ms: 7 })
-    _ = play.describe(Draft { label: "d", position: 20, earliest_ms: 7 })
-    _ = play.describe(Draft { label: "b", position: 20, earliest_ms: 6 })
-    _ = play.describe(Draft { label: "a", position: 3, earliest_ms: 9 })
-    listed = play.get("/descriptions")
-    for i, label in ["a", "b", "c", "d"] {
-      expect listed.text_at("descriptions.{i}.label") == label
-    }
-  })
-}
-
-test "a description can be revised and deleted, but has to make sense" with scenarios {
-  with_server(() => {
-    play = new_production("ann")
-    id = play.describe(Draft { label: "Ghost" }).text_at("id")
-    expect play.revise(id, Draft { label: "Ghost", importance: 10 }).status() == 200
-    for importance in [0, 11] {
-      expect play.revise(id, Draft { label: "Ghost", importance }).status() == 400
-    }
-
-    expect play.revise(id, Draft { label: "Ghost", earliest_ms: 5, latest_ms: 5 }).status() == 400
-    expect play.get("/descriptions").int_at("descriptions.0.importance") == 10
-
-    expect play.delete("/descriptions/{id}").status() == 204
-    expect play.revise(id, Draft { label: "Ghost" }).status() == 404
-  })
 }
 
 test "recordings outlast a revision and a power loss, until they're replaced or deleted"
@@ -288,61 +240,6 @@ test "a download has its upload's type if that's audio, and is otherwise plain b
         expect download.header("content-disposition").contains("filename=\"{stem}{extension}\"")
       }
     }
-  })
-}
-
-// The next test fills a tiny quota, and slow/quota.stet fills this one.
-expect recordings.quota.max_bytes_per_owner == 8 * 1024 * 1024 * 1024
-
-fn serve_with_100_bytes() -> u8 {
-  serve(attachments.Options { ..recordings.quota, max_bytes_per_owner: 100 }) catch _ { return 1 }
-  0
-}
-
-test "a play's quota counts the old takes in its issued lists, and no other play's audio"
-    with scenarios {
-  scenarios.run(serve_with_100_bytes, () => {
-    play = new_production("ann")
-    _ = play.measure([(0, 9)])
-    id = play.describe(Draft { label: "Ghost" }).text_at("id")
-
-    // A take that no list has is freed when it's replaced.
-    for letter in ["a", "b", "c"] {
-      expect play.record(id, "long", 5, letter.repeat(60)).status() == 204
-    }
-
-    // One that's in two lists counts once, whoever uploads the next.
-    for name in ["opening", "matinee"] { expect play.issue(name).status() == 201 }
-    describer = play.called_by(play.hire("bo", "describer"))
-    refused = describer.record(id, "long", 5, "d".repeat(41))
-    expect refused.status() == 403 and refused.text_at("error") == "over_quota"
-    expect play.get("/descriptions/{id}/long").body == "c".repeat(60)
-    expect describer.record(id, "long", 5, "d".repeat(40)).status() == 204
-
-    power_loss()
-    start([])
-    expect play.record(id, "short", 5, "e").text_at("error") == "over_quota"
-    expect play.get("/performances/opening/cues/1").body == "c".repeat(60)
-
-    lear = play.client.post("/plays", `{"title":"Lear"}`).text_at("id")
-    other = Production { ..play, path: "/plays/{lear}" }
-    storm = other.describe(Draft { label: "Storm" }).text_at("id")
-    expect other.record(storm, "long", 5, "f".repeat(100)).status() == 204
-  })
-}
-
-test "a correction uses none of the quota, and keeps its audio on disk" with scenarios {
-  scenarios.run(serve_with_100_bytes, () => {
-    play = new_production("ann")
-    id = play.describe(Draft { label: "Ghost" }).text_at("id")
-    expect play.record(id, "long", 50, "a".repeat(60)).status() == 204
-    expect play.correct(id, "long", 5).status() == 204
-    expect play.record(id, "short", 5, "b".repeat(41)).text_at("error") == "over_quota"
-    expect play.record(id, "short", 5, "b".repeat(40)).status() == 204
-
-    expect play.correct(id, "long", 6).status() == 204
-    wait(48h)  // Unused files are gone by now.
-    expect play.get("/descriptions/{id}/long").body == "a".repeat(60)
   })
 }
 

@@ -1,4 +1,4 @@
-// Scenes about timing stage events.
+// Scenes about uploading a rehearsal's pauses and events.
 import tasks
 import server/scenarios { Reply, power_loss, start }
 import ./helpers { new_production, sign_up, with_server }
@@ -6,6 +6,23 @@ import ./helpers { new_production, sign_up, with_server }
 fn refusal(reply: Reply) -> Text { "{reply.status()} {reply.text_at("error")}" }
 
 fn numbered_events(count: Int) -> List<(Text, Int)> { List.filled_by(count, i => ("{i}", i)) }
+
+test "new pauses replace the old ones, unless they make no sense" with scenarios {
+  with_server(() => {
+    play = new_production("ann")
+    expect play.get("/pauses").int_at("pauses.size") == 0
+    expect play.measure([(0, 5)]).status() == 204
+    expect play.measure([(30, 40), (10, 20)]).status() == 204
+
+    expect play.measure([(0, 20), (19, 30)]).text_at("message") == "Two pauses overlap at 19 ms."
+    for bad in [(5, 5), (6, 5), (-1, 5), (0, 86_400_001)] {
+      expect play.measure([bad]).status() == 400
+    }
+
+    expect play.get("/pauses").body
+      == `{"pauses":[{"start_ms":10,"end_ms":20},{"start_ms":30,"end_ms":40}],"events":[]}`
+  })
+}
 
 test "events are listed by time and then name, and are replaced with the pauses" with scenarios {
   with_server(() => {
