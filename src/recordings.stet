@@ -14,7 +14,7 @@ import ./uploads
 import ./wav
 
 const max_recording_bytes = 100 << 20
-const max_header_in_memory = 256 << 10
+pub const max_header_in_memory = 256 << 10
 
 pub const quota = attachments.Options { max_bytes_per_owner: 8 << 30 }  // The owner is a play.
 

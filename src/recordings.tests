@@ -1,99 +1,102 @@
-// Scenes about how an upload is measured.
-import server/scenarios { power_loss, set_disk_fault, start }
-import ./helpers { Draft, is_refused_as, new_production, with_server }
-import ./wav_files { Wav, eight_bit, filler }
+// Scenes about uploading, downloading and deleting a recording. See also measuring.tests,
+// uploads.tests and quota.tests.
+import tasks
+import server/scenarios { power_loss, start }
+import ./helpers { Draft, new_production, with_server }
 
-test "a crashed recorder's WAV is measured, though its first samples look like a chunk"
+test "recordings outlast a revision and a power loss, until they're replaced or deleted"
     with scenarios {
   with_server(() => {
     play = new_production("ann")
-    id = play.describe(Draft { label: "Ghost" }).text_at("id")
-    _ = play.record(id, "short", 500, "earlier take")
-    opening = each(List.filled(4, u8(0x7e)), concat(["LIST", u32(79_992).le_bytes()]))
-    audio = eight_bit(0).crashed(opening + List.filled(80_000 - opening.size, u8(0x80)))
-    for stated in [2_000, 9_999] {
-      expect is_refused_as(play.upload(id, stated, audio, version: "short"), 10_000)
-      expect play.get("/descriptions/{id}/short").body == "earlier take"
-    }
-
-    expect play.upload(id, 10_000, audio, version: "short").status() == 204
-    expect is_refused_as(play.correct(id, "short", 2_000), 10_000)
-    expect play.duration_ms("short") == 10_000 and play.measured_ms("short") == 10_000
-  })
-}
-
-test "what follows a WAV's audio counts just when the audio's size is 0" with scenarios {
-  with_server(() => {
-    play = new_production("ann")
-    id = play.describe(Draft { label: "Ghost" }).text_at("id")
-    samples = concat([u16(9_000).le_bytes(), u16(9_050).le_bytes(), List.filled(95_996, u8(0))])
-    for audio in [
-      Wav { frames: 0, rate: 48_000 }.crashed(samples),
-      Wav { ..eight_bit(0), after: [filler("LIST", 7_992)] }.bytes(),
-      Wav { ..eight_bit(8_000), after: [filler("LIST", 30_001)] }.bytes(),
-    ] {
-      expect is_refused_as(play.upload(id, 999, audio, version: "short"), 1_000)
-      expect play.upload(id, 1_000, audio, version: "short").status() == 204
-    }
-  })
-}
-
-test "a WAV whose header is too long for memory is measured and stored whole" with scenarios {
-  with_server(() => {
-    play = new_production("ann")
-    id = play.describe(Draft { label: "Ghost" }).text_at("id")
-    audio = each(
-      Wav { ..eight_bit(400_000), before: [filler("bext", max_header_in_memory)] },
-      Wav { ..eight_bit(400_000), has_format_last: true },
-    ).bytes()
-
-    set_disk_fault(:full)
-    expect play.upload(id, 50_000, audio).status() == 507
-    set_disk_fault(:ok)
-    expect is_refused_as(play.upload(id, 49_999, audio), 50_000)
-    expect play.upload(id, 50_000, audio).status() == 204
-    expect play.get("/descriptions/{id}/long").bytes() == audio
-  })
-}
-
-test "a take shows the length that was measured, which outlasts corrections but not a new take"
-    with scenarios {
-  with_server(() => {
-    play = new_production("ann")
-    _ = play.measure([(0, 9_000)])
-    id = play.describe(Draft { label: "Ghost" }).text_at("id")
-    audio = eight_bit(20_000).bytes()
-    expect play.upload(id, 25_000, audio, version: "short").status() == 204
-    expect play.duration_ms("short") == 25_000 and play.measured_ms("short") == 2_500
-
-    expect play.correct(id, "short", 3_000).status() == 204
-    revised = play.revise(id, Draft { label: "The king" })
-    expect revised.int_at("short.duration_ms") == 3_000
-    expect revised.int_at("short.measured_ms") == 2_500
+    id = play.add_recorded(Draft { label: "Ghost" }, long: 4_000, short: 2_000)
+    expect play.revise(id, Draft { label: "The king" }).int_at("long.duration_ms") == 4_000
     power_loss()
     start([])
-    expect play.duration_ms("short") == 3_000 and play.measured_ms("short") == 2_500
-    for plan in [play.get("/plan"), play.issue("opening"), play.get("/performances/opening")] {
-      expect plan.int_at("cues.0.end_ms") == 3_000 and not plan.contains("measured")
-    }
 
-    id3_tag: [u8; 10] = ['I', 'D', '3', 4, 0, 0, 0, 0, 0, 0]
-    (trusted, media_type) = each(
-      (concat([id3_tag, [0xFF, 0xFB, 0x90, 0]]), "audio/mpeg"),
-      (concat([id3_tag, audio]), "audio/wav"),
-    )
-    expect play.upload(id, 2_000, trusted, media_type, "short").status() == 204
-    expect play.duration_ms("short") == 2_000 and play.measured_ms("short") is none
+    audio = play.get("/descriptions/{id}/short")
+    expect audio.body == "Ghost, short" and audio.header("content-type") == "audio/wav"
+
+    expect play.record(id, "long", 3_000, "second take").status() == 204
+    expect play.delete("/descriptions/{id}/short").status() == 204
+    expect play.get("/descriptions/{id}/short").status() == 404
+    expect play.get("/descriptions/{id}/long").body == "second take"
+    expect play.duration_ms("long") == 3_000
   })
 }
 
-test "a WAV with no audio is measured too, and each recording shows its own length" with scenarios {
+test "a recording needs a description, a version, a duration and some audio" with scenarios {
   with_server(() => {
     play = new_production("ann")
     id = play.describe(Draft { label: "Ghost" }).text_at("id")
-    expect play.upload(id, 5, eight_bit(0).bytes(), version: "short").status() == 204
-    expect play.upload(id, 9, eight_bit(63).bytes(), version: "long").status() == 204
-    expect play.duration_ms("short") == 5 and play.measured_ms("short") == 0
-    expect play.duration_ms("long") == 9 and play.measured_ms("long") == 7
+    expect play.record("nothing", "long", 1, "audio").status() == 404
+    expect play.record(id, "medium", 1, "audio").status() == 404
+    expect play.record(id, "long", 0, "audio").status() == 400
+    expect play.record(id, "long", 1, "").text_at("error") == "no_audio"
+    expect play.get("/descriptions/{id}/long").status() == 404
+  })
+}
+
+test "an upload has to be the whole file, as it is" with scenarios {
+  with_server(() => {
+    play = new_production("ann")
+    id = play.describe(Draft { label: "Ghost" }).text_at("id")
+    expect play.with_header("content-encoding", "gzip").record(id, "long", 5, "a").status() == 415
+    expect play.with_header("content-range", "bytes 0-0/2").record(id, "long", 5, "a").status()
+      == 400
+    expect play.record(id, "long", 5, "a", "multipart/form-data; boundary=x").status() == 415
+    expect play.get("/descriptions/{id}/long").status() == 404
+    expect play.with_header("content-encoding", "identity").record(id, "long", 5, "a").status()
+      == 204
+  })
+}
+
+test "two describers can upload a description's recordings at once" with scenarios {
+  with_server(() => {
+    play = new_production("ann")
+    describers = [play, play.called_by(play.hire("bo", "describer"))]
+    id = play.describe(Draft { label: "Ghost" }).text_at("id")
+    versions = ["long", "short"]
+    _ = simulate(
+      only: [],
+      () => tasks.map_index(2, i => describers[i].record(id, versions[i], 5, versions[i])),
+    )
+    for version in versions {
+      expect play.get("/descriptions/{id}/{version}").body == version
+    }
+  })
+}
+
+test "a download has its upload's type if that's audio, and is otherwise plain bytes"
+    with scenarios {
+  with_server(() => {
+    play = new_production("ann")
+    _ = play.measure([(0, 9)])
+    id = play.describe(Draft { label: "Ghost" }).text_at("id")
+    for i, (sent, media_type, extension) in [
+      ("audio/wav", "audio/wav", ".wav"),
+      ("audio/x-wav", "audio/wav", ".wav"),
+      ("audio/wave", "audio/wav", ".wav"),
+      ("audio/vnd.wave", "audio/wav", ".wav"),
+      ("audio/aiff", "audio/aiff", ".aiff"),
+      ("audio/x-aiff", "audio/aiff", ".aiff"),
+      ("audio/flac", "audio/flac", ".flac"),
+      ("audio/x-flac", "audio/flac", ".flac"),
+      ("audio/mpeg", "audio/mpeg", ".mp3"),
+      ("audio/mp3", "audio/mpeg", ".mp3"),
+      ("audio/mp4", "audio/mp4", ".m4a"),
+      ("audio/x-m4a", "audio/mp4", ".m4a"),
+      ("audio/ogg", "audio/ogg", ".ogg"),
+      ("Audio/OGG ; codecs=opus", "audio/ogg", ".ogg"),
+      ("audio/webm", "application/octet-stream", ""),
+      ("text/html", "application/octet-stream", ""),
+    ] {
+      expect play.record(id, "long", 5, "audio", media_type: sent).status() == 204
+      working = play.get("/descriptions/{id}/long")
+      issued = play.client.get(play.issue("night-{i}").text_at("cues.0.url"))
+      for (download, stem) in [(working, "{id}-long"), (issued, "night-{i}-0001")] {
+        expect download.header("content-type") == media_type
+        expect download.header("content-disposition").contains("filename=\"{stem}{extension}\"")
+      }
+    }
   })
 }

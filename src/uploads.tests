@@ -31,6 +31,61 @@ fn Ghost.take_ms(self) -> Int {
   length_ms
 }
 
+test "an upload that's repeated with its key isn't done again" with scenarios {
+  with_server(() => {
+    play = new_production("ann")
+    id = play.describe(Draft { label: "Ghost" }).text_at("id")
+    keyed = play.with_header("idempotency-key", "take-1")
+    expect keyed.record(id, "long", 5, "").status() == 400  // A refusal leaves the key unused.
+    expect keyed.record(id, "long", 5, "first").status() == 204
+    expect play.record(id, "long", 5, "second").status() == 204
+    power_loss()
+    start([])
+
+    expect keyed.record(id, "long", 5, "first").status() == 204
+    expect keyed.record(id, "long", 5, "third").text_at("error") == "key_reused"
+    expect keyed.record(id, "long", 6, "first").text_at("error") == "key_reused"
+    expect play.get("/descriptions/{id}/long").body == "second"
+
+    _ = play.delete("/descriptions/{id}")
+    expect keyed.record(id, "long", 5, "first").status() == 204
+  })
+}
+
+test "of two uploads with one key at once, only one is saved" with scenarios {
+  with_server(() => {
+    play = new_production("ann")
+    id = play.describe(Draft { label: "Ghost" }).text_at("id")
+    keyed = play.with_header("idempotency-key", "take-1").over_slow_link(1s)
+    takes = ["first", "second"]
+    statuses = simulate(
+      only: [],
+      () => tasks.map_index(2, i => keyed.record(id, "long", 5, takes[i]).status()),
+    )
+    expect statuses.sorted() == [204, 409]
+    expect statuses.find(204) is some(i) and play.get("/descriptions/{id}/long").body == takes[i]
+  })
+}
+
+test "whatever fails, an upload can be retried with its key, and is then never done again"
+    with scenarios {
+  set_time_limit(5m)
+  with_server(() => {
+    play = new_production("ann")
+    id = play.describe(Draft { label: "Ghost" }).text_at("id")
+    keyed = play.with_header("idempotency-key", "take-1")
+    first_try = simulate(() => keyed.record(id, "long", 5, "first"))
+    if first_try.end is not :status(204) {
+      expect keyed.record(id, "long", 5, "first").status() == 204
+    }
+
+    expect play.get("/descriptions/{id}/long").body == "first"
+    expect play.record(id, "long", 5, "second").status() == 204
+    expect keyed.record(id, "long", 5, "first").status() == 204
+    expect play.get("/descriptions/{id}/long").body == "second"
+  })
+}
+
 test "wherever the server stops, a repeat saves an upload just if it wasn't saved" with scenarios {
   set_time_limit(5m)
   with_server(() => {
