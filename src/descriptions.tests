@@ -1,7 +1,7 @@
 // Scenes about adding, revising and deleting descriptions. ties.tests has those that are tied to
 // stage events.
 import server/scenarios
-import ./helpers { Draft, new_production, with_server }
+import ./helpers { Draft, new_production, rows, with_server }
 
 test "descriptions are listed by position, then earliest moment, then age" with scenarios {
   with_server(() => {
@@ -10,9 +10,24 @@ test "descriptions are listed by position, then earliest moment, then age" with 
     _ = play.describe(Draft { label: "d", position: 20, earliest_ms: 7 })
     _ = play.describe(Draft { label: "b", position: 20, earliest_ms: 6 })
     _ = play.describe(Draft { label: "a", position: 3, earliest_ms: 9 })
-    listed = play.get("/descriptions")
-    for i, label in ["a", "b", "c", "d"] {
-      expect listed.text_at("descriptions.{i}.label") == label
+    expect rows(play.get("/descriptions"), "descriptions", ["label"]) == ["a", "b", "c", "d"]
+  })
+}
+
+test "a position may be negative" with scenarios {
+  with_server(() => {
+    play = new_production("ann")
+    _ = play.describe(Draft { label: "Older", position: 1 })
+    _ = play.describe(Draft { label: "Newer", position: -5 })
+    expect rows(play.get("/descriptions"), "descriptions", ["label"]) == ["Newer", "Older"]
+  })
+}
+
+test "a label has 1 to 200 characters, however many bytes they take" with scenarios {
+  with_server(() => {
+    play = new_production("ann")
+    for (length, status) in [(200, 201), (201, 400), (0, 400)] {
+      expect play.describe(Draft { label: "é".repeat(length) }).status() == status
     }
   })
 }

@@ -121,9 +121,10 @@ pub fn Production.upload(
   @client.with_header("content-type", media_type).call_with_bytes("PUT", path, audio)
 }
 
+pub fn refusal(reply: Reply) -> Text { "{reply.status()} {reply.text_at("error")}" }
+
 pub fn is_refused_as(reply: Reply, length_ms: Int) -> Bool {
-  reply.status() == 400
-    and reply.text_at("error") == "longer_than_stated"
+  refusal(reply) == "400 longer_than_stated"
     and reply.text_at("message").contains(" {length_ms} ms")
 }
 

@@ -2,8 +2,9 @@
 // which a list races an edit.
 import codec
 import sha256
-import server/scenarios { power_loss, start, wait }
-import ./helpers { Draft, checked_downloads, new_production, rows, with_server }
+import server/scenarios { kill, power_loss, start, wait }
+import ./helpers { Draft, checked_downloads, new_production, refusal, rows, with_server }
+import ./wav_files { wav_of }
 
 test "the plan is refitted whenever the pauses change" with scenarios {
   with_server(() => {
@@ -195,6 +196,27 @@ test "an issued list and its audio outlast every change to the play" with scenar
     expect matinee.int_at("cues.0.start_ms") == 20_000
     expect play.client.get(matinee.text_at("cues.0.url")).body == "second take"
     expect play.get("/performances").json_at("performances") == `["matinee","opening"]`
+  })
+}
+
+test "a list that's asked for again with its key gets the first reply" with scenarios {
+  with_server(() => {
+    play = new_production("ann")
+    _ = play.measure([(0, 5_000)])
+    id = play.describe(Draft { label: "Ghost" }).text_at("id")
+    _ = play.upload(id, 2_000, wav_of(2_000), version: "short")
+    keyed = play.with_header("idempotency-key", "night-1")
+    opening = keyed.issue("opening")
+    expect opening.status() == 201
+
+    expect play.measure([(1_000, 5_000)]).status() == 204
+    kill()
+    start([])
+    repeat = keyed.issue("opening")
+    expect repeat.status() == 201 and repeat.body == opening.body
+    expect refusal(keyed.issue("matinee")) == "409 key_reused"
+    expect refusal(play.issue("opening")) == "409 already_issued"
+    expect play.get("/performances").json_at("performances") == `["opening"]`
   })
 }
 

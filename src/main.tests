@@ -1,7 +1,7 @@
 // Scenes that try every route. A scene about one feature is in the file that's named for it.
 import server/access_test { Customer }
 import server/request_search
-import server/scenarios
+import server/scenarios { anonymous }
 import ./helpers { Draft, new_production, with_server }
 
 fn set_up_company(name: Str) -> Customer {
@@ -32,4 +32,8 @@ test "each route keeps companies apart" with scenarios {
 test "no sequence of requests breaks a rule" (seed: request_search.Seed) with scenarios {
   set_time_limit(5m)
   request_search.run(with_server, seed, set_up_company)
+}
+
+test "the health check needs no token" with scenarios {
+  with_server(() => { expect anonymous().get("/healthz").status() == 200 })
 }

@@ -3,7 +3,7 @@ import random
 import server/scenarios { power_loss, set_disk_fault, start }
 import ./helpers { Draft, is_refused_as, new_production, with_server }
 import ./recordings
-import ./wav_files { Sample, Wav, eight_bit, filler }
+import ./wav_files { Chunk, Sample, Wav, eight_bit, filler, wav_of }
 
 test "a WAV that's longer than stated is refused, whatever its type, and the earlier take stays"
     with scenarios {
@@ -107,6 +107,44 @@ test "what follows a WAV's audio counts just when the audio's size is 0" with sc
       expect is_refused_as(play.upload(id, 999, audio, version: "short"), 1_000)
       expect play.upload(id, 1_000, audio, version: "short").status() == 204
     }
+  })
+}
+
+test "only a WAV's first format and first audio count, as far as that audio's size" with scenarios {
+  with_server(() => {
+    play = new_production("ann")
+    id = play.describe(Draft { label: "Ghost" }).text_at("id")
+    one_second = eight_bit(8_000)
+    format = Chunk { name: "fmt ", body: one_second.format() }
+    faster_format = Wav { ..one_second, rate: 16_000 }
+    ten_seconds = wav_of(10_000)
+    audio = each(
+      Wav { ..faster_format, before: [format] }.bytes(),
+      Wav { ..one_second, after: [filler("data", 80_000)] }.bytes(),
+      Wav { ..eight_bit(80_000), before: [filler("data", 8_000)], has_format_last: true }.bytes(),
+      concat([ten_seconds[..40], u32(8_000).le_bytes(), ten_seconds[44..]]),
+    )
+
+    expect is_refused_as(play.upload(id, 999, audio, version: "short"), 1_000)
+    expect play.upload(id, 1_000, audio, version: "short").status() == 204
+    expect play.measured_ms("short") == 1_000
+  })
+}
+
+test "a WAV with an unpadded chunk or the ambisonic format is taken on trust" with scenarios {
+  with_server(() => {
+    play = new_production("ann")
+    id = play.describe(Draft { label: "Ghost" }).text_at("id")
+    plain = wav_of(10_000)
+    unpadded = concat([plain[..36], "note", u32(3).le_bytes(), "abc", plain[36..]])
+
+    // This is the GUID 00000001-0721-11d3-8644-c8c1ca000000, as a WAV stores it.
+    guid: List<u8> = [1, 0, 0, 0, 0x21, 7, 0xD3, 0x11, 0x86, 0x44, 0xC8, 0xC1, 0xCA, 0, 0, 0]
+    extensible = Wav { ..eight_bit(80_000), is_extensible: true }.bytes()
+    ambisonic = concat([extensible[..44], guid, extensible[60..]])
+
+    expect play.upload(id, 2_000, each(unpadded, ambisonic), version: "short").status() == 204
+    expect play.measured_ms("short") is none
   })
 }
 

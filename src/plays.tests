@@ -1,6 +1,7 @@
 // Scenes about plays and their crews.
+import json
 import server/scenarios { anonymous }
-import ./helpers { Draft, new_production, rows, sign_up, with_server }
+import ./helpers { Draft, new_production, refusal, rows, sign_up, with_server }
 
 test "whoever creates a play owns it" with scenarios {
   with_server(() => {
@@ -8,6 +9,16 @@ test "whoever creates a play owns it" with scenarios {
     expect ann.post("/plays", `{"title":"Hamlet"}`).text_at("role") == "owner"
     expect ann.post("/plays", `{"title":""}`).status() == 400
     expect anonymous().post("/plays", `{"title":"Hamlet"}`).status() == 401
+  })
+}
+
+test "a title has at most 200 characters, however many bytes they take" with scenarios {
+  with_server(() => {
+    ann = sign_up("ann").client
+    for (length, status) in [(200, 201), (201, 400)] {
+      body = json.object().put("title", "é".repeat(length)).finish()
+      expect ann.post("/plays", body).status() == status
+    }
   })
 }
 
@@ -48,10 +59,11 @@ test "only the owner changes the crew, and they stay its one owner" with scenari
     (ann_id, bo) = (play.get("").text_at("crew.0.id"), play.hire("bo", "stage_manager"))
     expect play.called_by(bo).appoint(bo.id, "describer").status() == 403
     expect play.called_by(bo).delete("/crew/{ann_id}").status() == 403
-    expect play.appoint(bo.id, "owner").status() == 400
+    expect refusal(play.appoint(bo.id, "owner")) == "400 one_owner"
     expect play.appoint("nobody", "operator").status() == 404
     expect play.appoint(ann_id, "operator").status() == 409
-    expect play.delete("/crew/{ann_id}").status() == 409
+    expect refusal(play.delete("/crew/{ann_id}")) == "409 is_owner"
+    expect play.delete("/crew/{sign_up("cy").id}").status() == 404
   })
 }
 

@@ -33,6 +33,7 @@ test "a recording needs a description, a version, a duration and some audio" wit
     expect play.record(id, "long", 0, "audio").status() == 400
     expect play.record(id, "long", 1, "").text_at("error") == "no_audio"
     expect play.get("/descriptions/{id}/long").status() == 404
+    expect play.delete("/descriptions/{id}/long").status() == 404
   })
 }
 

@@ -1,9 +1,8 @@
 // Scenes about uploading a rehearsal's pauses and events.
 import tasks
-import server/scenarios { Reply, power_loss, start }
-import ./helpers { new_production, sign_up, with_server }
-
-fn refusal(reply: Reply) -> Text { "{reply.status()} {reply.text_at("error")}" }
+import server/scenarios { power_loss, start }
+import ./helpers { Draft, cues, new_production, refusal, sign_up, with_server }
+import ./wav_files { wav_of }
 
 fn numbered_events(count: Int) -> List<(Text, Int)> { List.filled_by(count, i => ("{i}", i)) }
 
@@ -21,6 +20,20 @@ test "new pauses replace the old ones, unless they make no sense" with scenarios
 
     expect play.get("/pauses").body
       == `{"pauses":[{"start_ms":10,"end_ms":20},{"start_ms":30,"end_ms":40}],"events":[]}`
+  })
+}
+
+test "a play may have 10,000 pauses, and no more" with scenarios {
+  with_server(() => {
+    play = new_production("ann")
+    id = play.describe(Draft { label: "Ghost", latest_ms: 20_000 }).text_at("id")
+    expect play.upload(id, 10_000, wav_of(10_000), version: "short").status() == 204
+    expect play.measure(List.filled_by(10_000, i => (i, i + 1))).status() == 204
+    (pauses, plan) = (play.get("/pauses"), play.get("/plan"))
+    expect cues(plan) == ["Ghost short 0 10000 null null"]
+
+    expect play.measure(List.filled_by(10_001, i => (i, i + 1))).status() == 400
+    expect play.get("/pauses").body == pauses.body and play.get("/plan").body == plan.body
   })
 }
 

@@ -2,7 +2,7 @@
 import random
 import tasks
 import server/scenarios { Reply, power_loss, set_disk_fault, start, wait, write_bytes }
-import ./helpers { Draft, Production, log_in, new_production, with_server }
+import ./helpers { Draft, Production, log_in, new_production, refusal, with_server }
 import ./wav_files { wav_of }
 
 // A description with a short recording.
@@ -186,6 +186,21 @@ test "wherever an upload failed, its repeat is answered though its description i
     was_saved = ghost.take_ms() == 2_000
     expect ghost.play.delete("/descriptions/{ghost.id}").status() == 204
     expect keyed.upload(2_000).status() == if was_saved { 204 } else { 404 }
+  })
+}
+
+test "a repeat gets already_done once its sender has left any crew" with scenarios {
+  with_server(() => {
+    (ghost, other_play) = (new_ghost(), new_production("cy"))
+    bo = ghost.play.hire("bo", "describer")
+    expect other_play.appoint(bo.id, "describer").status() == 204
+    keyed = Ghost { ..ghost, play: ghost.play.called_by(bo) }.with_key("take-2")
+    expect keyed.upload(2_000).status() == 204 and ghost.upload(3_000).status() == 204
+    expect keyed.upload(2_000).status() == 204
+
+    expect other_play.called_by(bo).delete("/crew/{bo.id}").status() == 204
+    expect refusal(keyed.upload(2_000)) == "409 already_done"
+    expect ghost.take_ms() == 3_000
   })
 }
 

@@ -62,7 +62,7 @@ pub fn Wav.crashed(self, samples: [u8]) -> List<u8> {
   concat([Wav { ..self, frames: 0, after: [] }.bytes(), samples])
 }
 
-fn Wav.format(self) -> List<u8> {
+pub fn Wav.format(self) -> List<u8> {
   plain = concat([
     @number(if @is_extensible { 0xFFFE } else { @encoding }, 2),
     @number(@channels, 2),
