@@ -75,7 +75,7 @@ fn refusal(admit: fn() -> Viewer fails error.Error) -> error.Error? {
   none
 }
 
-// A play has no pauses or events until they've been measured.
+// A play has no pauses or events until a rehearsal has been uploaded.
 pub fn Viewer.rehearsal(self, state: State) -> Rehearsal {
   claim state.has_rehearsal(@reader.owner, result)
 

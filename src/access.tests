@@ -11,7 +11,7 @@ test "each role does its own job, and is refused the others" with scenarios {
     play = owned.called_by(owned.hire("bo", role))
     expect play.get("/plan").status() == 200
     expect play.delete("").status() == 403
-    expect play.measure([(0, 9)]).status() == if role == "stage_manager" { 204 } else { 403 }
+    expect play.set_pauses([(0, 9)]).status() == if role == "stage_manager" { 204 } else { 403 }
     expect play.issue("opening").status() == if role == "describer" { 403 } else { 201 }
 
     describing = [
@@ -44,7 +44,7 @@ test "nobody outside the crew can tell that a play has pauses or descriptions" w
   two_worlds.run(with_server, worlds => {
     (play, bo) = (new_production("ann"), sign_up("bo").client)
     _ = worlds.secretly(owner: play.client, outsiders: [bo], () => {
-      _ = play.measure([(0, 9)])
+      _ = play.set_pauses([(0, 9)])
       play.describe(Draft { label: "Ghost" })
     })
   })

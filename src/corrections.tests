@@ -9,7 +9,7 @@ import ./wav_files { Sample, wav_of }
 
 // Its short recording is a WAV of 2,500 ms, and its pause has room for 4,000.
 fn add_ghost(play: Production, stated_ms: Int) -> Text {
-  expect play.measure([(60_000, 65_000)]).status() == 204
+  expect play.set_pauses([(60_000, 65_000)]).status() == 204
   id = play.describe(Draft { label: "Ghost", earliest_ms: 61_000, latest_ms: 90_000 }).text_at("id")
   expect play.upload(id, stated_ms, wav_of(2_500), version: "short").status() == 204
   id
@@ -133,7 +133,7 @@ test "a correction is one whole number of milliseconds, of up to 24 hours" with 
 test "an MP3 is taken on trust, and gets in once it's corrected as the plan says" with scenarios {
   with_server(() => {
     play = new_production("ann")
-    _ = play.measure([(0, 5_000)])
+    _ = play.set_pauses([(0, 5_000)])
     a = play.describe(Draft { label: "A", latest_ms: 10_000 }).text_at("id")
     b = play.describe(Draft { label: "B", position: 2, importance: 4, latest_ms: 10_000 })
       .text_at("id")

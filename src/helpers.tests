@@ -77,7 +77,7 @@ fn sent_pauses(spans: [(Int, Int)]) -> List<SentPause> {
 }
 
 // Leaves out `events`.
-pub fn Production.measure(self, spans: [(Int, Int)]) -> Reply {
+pub fn Production.set_pauses(self, spans: [(Int, Int)]) -> Reply {
   @client.put("{@path}/pauses", json.encode(SentRehearsal { pauses: sent_pauses(spans) }))
 }
 

@@ -21,14 +21,14 @@ test "the plan is refitted whenever the pauses change" with scenarios {
     )
     expect play.get("/plan").int_at("omitted.size") == 2
 
-    _ = play.measure([(1_000, 9_000)])
+    _ = play.set_pauses([(1_000, 9_000)])
     roomy = play.get("/plan")
     expect roomy.int_at("value") == 14
     expect (roomy.int_at("cues.0.start_ms"), roomy.int_at("cues.0.end_ms")) == (1_500, 4_500)
     expect (roomy.int_at("cues.1.start_ms"), roomy.int_at("cues.1.end_ms")) == (4_500, 8_500)
     expect play.client.get(roomy.text_at("cues.0.url")).body == "Ghost, long"
 
-    _ = play.measure([(1_000, 3_500)])
+    _ = play.set_pauses([(1_000, 3_500)])
     tight = play.get("/plan")
     expect tight.int_at("cues.size") == 1 and tight.text_at("omitted.0.label") == "Ghost"
     expect play.client.get(tight.text_at("cues.0.url")).body == "Duel, short"
@@ -41,7 +41,7 @@ test "a clip plays across pauses that touch, which are still listed apart" with 
     id = play.describe(Draft { label: "Ghost", latest_ms: 10_000 }).text_at("id")
     _ = play.record(id, "short", 1_500, "audio")
 
-    _ = play.measure([(1_000, 2_000), (0, 1_000)])
+    _ = play.set_pauses([(1_000, 2_000), (0, 1_000)])
     for reply in [play.get("/plan"), play.issue("opening")] {
       expect (reply.int_at("cues.0.start_ms"), reply.int_at("cues.0.end_ms")) == (0, 1_500)
     }
@@ -49,7 +49,7 @@ test "a clip plays across pauses that touch, which are still listed apart" with 
     expect play.get("/pauses").json_at("pauses")
       == `[{"start_ms":0,"end_ms":1000},{"start_ms":1000,"end_ms":2000}]`
 
-    _ = play.measure([(0, 1_000), (1_001, 2_000)])
+    _ = play.set_pauses([(0, 1_000), (1_001, 2_000)])
     expect play.get("/plan").int_at("omitted.0.to_fit.max_ms") == 1_000
   })
 }
@@ -59,7 +59,7 @@ test "the advice counts a whole run of pauses that touch" with scenarios {
     play = new_production("ann")
     id = play.describe(Draft { label: "Ghost", latest_ms: 10_000 }).text_at("id")
     _ = play.record(id, "short", 3_000, "audio")
-    _ = play.measure([(0, 1_000), (1_000, 2_000), (2_000, 2_500)])
+    _ = play.set_pauses([(0, 1_000), (1_000, 2_000), (2_000, 2_500)])
     expect play.get("/plan").json_at("omitted.0.to_fit")
       == `{"max_ms":2500,"max_ms_keeping_others":2500}`
   })
@@ -68,7 +68,7 @@ test "the advice counts a whole run of pauses that touch" with scenarios {
 test "an omitted description gets in once it's cut as the plan says" with scenarios {
   with_server(() => {
     play = new_production("ann")
-    _ = play.measure([(1_000, 6_000)])
+    _ = play.set_pauses([(1_000, 6_000)])
     _ = play.add_recorded(Draft { label: "Ghost", importance: 9 }, long: 4_000, short: 3_500)
     duel = play.add_recorded(Draft { label: "Duel", position: 2 }, long: 4_000, short: 2_000)
     expect play.get("/plan").json_at("omitted.0.to_fit")
@@ -84,7 +84,7 @@ test "an omitted description gets in once it's cut as the plan says" with scenar
 test "the plan and an issued list say which description each cue and omission is" with scenarios {
   with_server(() => {
     play = new_production("ann")
-    _ = play.measure([(1_000, 7_000)])
+    _ = play.set_pauses([(1_000, 7_000)])
     duel = play.add_recorded(
       Draft { label: "Duel", position: 3, importance: 9 },
       long: 4_000,
@@ -117,7 +117,7 @@ test "the plan and an issued list say which description each cue and omission is
 test "a length that doesn't exist is null, in the plan and in an issued list" with scenarios {
   with_server(() => {
     play = new_production("ann")
-    _ = play.measure([(0, 5_000)])
+    _ = play.set_pauses([(0, 5_000)])
     talked_over = Draft { label: "Ghost", position: 1, earliest_ms: 6_000, latest_ms: 9_000 }
     _ = play.add_recorded(talked_over, long: 2_000, short: 1_000)
     _ = play.add_recorded(Draft { label: "Duel", position: 2 }, long: 6_000, short: 5_000)
@@ -135,7 +135,7 @@ test "a length that doesn't exist is null, in the plan and in an issued list" wi
 test "a cue's size and hash are those of what its url downloads" with scenarios {
   with_server(() => {
     play = new_production("ann")
-    _ = play.measure([(0, 6_000)])
+    _ = play.set_pauses([(0, 6_000)])
     _ = play.describe(Draft { label: "Unrecorded" })
     ghost = play.add_recorded(Draft { label: "Ghost", position: 2 }, long: 4_000, short: 2_000)
     _ = play.add_recorded(Draft { label: "Épée", position: 3 }, long: 4_000, short: 2_000)
@@ -172,7 +172,7 @@ test "a performance needs a plain name, and has only the cues in its list" with 
 test "an issued list and its audio outlast every change to the play" with scenarios {
   with_server(() => {
     play = new_production("ann")
-    _ = play.measure([(1_000, 9_000)])
+    _ = play.set_pauses([(1_000, 9_000)])
     ghost = play.add_recorded(Draft { label: "Ghost" }, long: 4_000, short: 2_000)
     duel = play.add_recorded(Draft { label: "Duel", position: 2 }, long: 5_000, short: 2_000)
     opening = play.issue("opening")
@@ -181,7 +181,7 @@ test "an issued list and its audio outlast every change to the play" with scenar
     expect play.record(ghost, "long", 3_000, "second take").status() == 204
     expect play.revise(ghost, Draft { label: "The king" }).status() == 200
     expect play.delete("/descriptions/{duel}").status() == 204
-    expect play.measure([(20_000, 30_000)]).status() == 204
+    expect play.set_pauses([(20_000, 30_000)]).status() == 204
     expect play.issue("opening").text_at("error") == "already_issued"
     wait(48h)  // Unused files are gone by now.
     power_loss()
@@ -202,14 +202,14 @@ test "an issued list and its audio outlast every change to the play" with scenar
 test "a list that's asked for again with its key gets the first reply" with scenarios {
   with_server(() => {
     play = new_production("ann")
-    _ = play.measure([(0, 5_000)])
+    _ = play.set_pauses([(0, 5_000)])
     id = play.describe(Draft { label: "Ghost" }).text_at("id")
     _ = play.upload(id, 2_000, wav_of(2_000), version: "short")
     keyed = play.with_header("idempotency-key", "night-1")
     opening = keyed.issue("opening")
     expect opening.status() == 201
 
-    expect play.measure([(1_000, 5_000)]).status() == 204
+    expect play.set_pauses([(1_000, 5_000)]).status() == 204
     kill()
     start([])
     repeat = keyed.issue("opening")
@@ -224,7 +224,7 @@ test "whatever fails, a list that was acknowledged is kept with its audio" with 
   set_time_limit(5m)
   with_server(() => {
     play = new_production("ann")
-    _ = play.measure([(1_000, 9_000)])
+    _ = play.set_pauses([(1_000, 9_000)])
     id = play.add_recorded(Draft { label: "Ghost" }, long: 4_000, short: 2_000)
     issued = simulate(() => {
       reply = play.issue("opening")

@@ -9,7 +9,7 @@ test "a WAV that's longer than stated is refused, whatever its type, and the ear
     with scenarios {
   with_server(() => {
     play = new_production("ann")
-    _ = play.measure([(0, 7_000)])
+    _ = play.set_pauses([(0, 7_000)])
     id = play.describe(Draft { label: "Ghost", latest_ms: 10_000 }).text_at("id")
     _ = play.record(id, "long", 500, "earlier take")
     audio = Wav { frames: 48_000 }.bytes()
@@ -170,7 +170,7 @@ test "a take shows the length that was measured, which outlasts corrections but 
     with scenarios {
   with_server(() => {
     play = new_production("ann")
-    _ = play.measure([(0, 9_000)])
+    _ = play.set_pauses([(0, 9_000)])
     id = play.describe(Draft { label: "Ghost" }).text_at("id")
     audio = eight_bit(20_000).bytes()
     expect play.upload(id, 25_000, audio, version: "short").status() == 204

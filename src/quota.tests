@@ -18,7 +18,7 @@ test "a play's quota counts the old takes in its issued lists, and no other play
     with scenarios {
   scenarios.run(serve_with_100_bytes, () => {
     play = new_production("ann")
-    _ = play.measure([(0, 9)])
+    _ = play.set_pauses([(0, 9)])
     id = play.describe(Draft { label: "Ghost" }).text_at("id")
 
     // A take that no list has is freed when it's replaced.

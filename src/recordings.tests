@@ -71,7 +71,7 @@ test "a download has its upload's type if that's audio, and is otherwise plain b
     with scenarios {
   with_server(() => {
     play = new_production("ann")
-    _ = play.measure([(0, 9)])
+    _ = play.set_pauses([(0, 9)])
     id = play.describe(Draft { label: "Ghost" }).text_at("id")
     for i, (sent, media_type, extension) in [
       ("audio/wav", "audio/wav", ".wav"),

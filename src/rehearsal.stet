@@ -1,4 +1,4 @@
-// The routes for the pauses and the events that were measured at rehearsal.
+// The routes for the pauses and the events that were timed at rehearsal.
 import error
 import json { Json }
 import server/http { Request, Response, SignedIn }
@@ -47,7 +47,7 @@ fn replace_pauses(caller: SignedIn<Text>, request: Request, play: Str, upload: U
 
   turns.wait_for_list(caller, play)
   database.write(request, caller, (state, tx) => {
-    viewer = access.writer_for(state, tx, play, :measure)
+    viewer = access.writer_for(state, tx, play, :rehearse)
     if upload.events is none and not viewer.rehearsal(state).events.is_empty() {
       fail error.conflict(
         "This play has events. Send their times with these pauses, or [] to clear them.",

@@ -10,12 +10,12 @@ test "new pauses replace the old ones, unless they make no sense" with scenarios
   with_server(() => {
     play = new_production("ann")
     expect play.get("/pauses").int_at("pauses.size") == 0
-    expect play.measure([(0, 5)]).status() == 204
-    expect play.measure([(30, 40), (10, 20)]).status() == 204
+    expect play.set_pauses([(0, 5)]).status() == 204
+    expect play.set_pauses([(30, 40), (10, 20)]).status() == 204
 
-    expect play.measure([(0, 20), (19, 30)]).text_at("message") == "Two pauses overlap at 19 ms."
+    expect play.set_pauses([(0, 20), (19, 30)]).text_at("message") == "Two pauses overlap at 19 ms."
     for bad in [(5, 5), (6, 5), (-1, 5), (0, 86_400_001)] {
-      expect play.measure([bad]).status() == 400
+      expect play.set_pauses([bad]).status() == 400
     }
 
     expect play.get("/pauses").body
@@ -28,11 +28,11 @@ test "a play may have 10,000 pauses, and no more" with scenarios {
     play = new_production("ann")
     id = play.describe(Draft { label: "Ghost", latest_ms: 20_000 }).text_at("id")
     expect play.upload(id, 10_000, wav_of(10_000), version: "short").status() == 204
-    expect play.measure(List.filled_by(10_000, i => (i, i + 1))).status() == 204
+    expect play.set_pauses(List.filled_by(10_000, i => (i, i + 1))).status() == 204
     (pauses, plan) = (play.get("/pauses"), play.get("/plan"))
     expect cues(plan) == ["Ghost short 0 10000 null null"]
 
-    expect play.measure(List.filled_by(10_001, i => (i, i + 1))).status() == 400
+    expect play.set_pauses(List.filled_by(10_001, i => (i, i + 1))).status() == 400
     expect play.get("/pauses").body == pauses.body and play.get("/plan").body == plan.body
   })
 }
@@ -59,7 +59,7 @@ test "an upload that's refused changes neither the pauses nor the events" with s
     _ = play.rehearse([(60_000, 65_000)], [("ghost-enters", 61_000)])
     before = play.get("/pauses").body
 
-    expect refusal(play.measure([(0, 9)])) == "409 events_needed"
+    expect refusal(play.set_pauses([(0, 9)])) == "409 events_needed"
     expect refusal(play.client.put("{play.path}/pauses", `{"pauses":[],"events":null}`))
       == "409 events_needed"
     for again in [5, 6] {
@@ -78,7 +78,7 @@ test "an upload that's refused changes neither the pauses nor the events" with s
     expect play.rehearse([(0, 9)], numbered_events(2_001)).status() == 400
     expect refusal(play.rehearse([(0, 9), (8, 20)], [("bell", 5)])) == "400 pauses_overlap"
     for (person, status) in [(play.hire("bo", "describer"), 403), (sign_up("cy"), 404)] {
-      expect play.called_by(person).measure([(0, 9)]).status() == status
+      expect play.called_by(person).set_pauses([(0, 9)]).status() == status
       expect play.called_by(person).rehearse([(0, 9)], [("bell", 5)]).status() == status
     }
 
@@ -91,7 +91,7 @@ test "an upload may leave out the events once they've been cleared" with scenari
     play = new_production("ann")
     _ = play.rehearse([(60_000, 65_000)], [("ghost-enters", 61_000)])
     expect play.rehearse([(0, 5)], []).status() == 204
-    expect play.measure([(0, 9)]).status() == 204
+    expect play.set_pauses([(0, 9)]).status() == 204
     expect play.get("/pauses").body == `{"pauses":[{"start_ms":0,"end_ms":9}],"events":[]}`
   })
 }
@@ -104,7 +104,7 @@ test "an upload without events can't wipe those that are sent at the same time" 
       only: [],
       () => tasks.all(
         () => manager.rehearse([(0, 5)], [("bell", 1)]),
-        () => play.measure([(0, 9)]),
+        () => play.set_pauses([(0, 9)]),
       ),
     )
 

@@ -21,15 +21,15 @@ pub type Title = Text where 1 <= it.char_count() <= 200
 pub type Role = owner | stage_manager | describer | operator
 pub Role is Json
 
-pub type Action = manage | describe | measure | issue | leave
+pub type Action = manage | describe | rehearse | issue | leave
 
 table may(role: Role, action: Action) -> Bool {
-  :owner         | _                  => true
-  :stage_manager | :measure or :issue => true
-  :describer     | :describe          => true
-  :operator      | :issue             => true
-  _              | :leave             => true
-  _              | _                  => false
+  :owner         | _                   => true
+  :stage_manager | :rehearse or :issue => true
+  :describer     | :describe           => true
+  :operator      | :issue              => true
+  _              | :leave              => true
+  _              | _                   => false
 }
 
 // `crew` has each person's role, by their member id.
@@ -234,7 +234,7 @@ pub State is saved_state.Stored {
     proved require kept_by_owner
 
     by_stage_manager = pauses.all_changes(before.pauses, (play, _, _) => {
-      before.allows(tx.user_id, play, :measure)
+      before.allows(tx.user_id, play, :rehearse)
     })
 
     kept_by_stage_manager =

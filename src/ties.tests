@@ -132,7 +132,7 @@ test "a tied description has to make sense, and is fixed again if it's revised w
     with scenarios {
   with_server(() => {
     play = new_production("ann")
-    _ = play.measure([(0, 4_000)])
+    _ = play.set_pauses([(0, 4_000)])
     good = Draft { ..tied("Door", "door", 500, 0), latest_event: "bell" }
     added = play.describe(good)
     expect added.status() == 201 and added.json_at("window") == "null"

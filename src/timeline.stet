@@ -23,19 +23,19 @@ pub Pauses is Equal
 
 pub fn Pauses.empty() -> Pauses { Pauses {} }
 
-// Two pauses both include this time, so at least one of them was measured wrongly.
+// Two pauses both include this time, so at least one of them was timed wrongly.
 pub data Overlap { at_ms: Time }
 
 // Takes the spans in any order.
-pub fn Pauses.new(measured: [Span]) -> Pauses {
-  claim if succeeds { is_permutation(result.spans, measured) }
-  claim succeeds == every j, span in measured {
+pub fn Pauses.new(given: [Span]) -> Pauses {
+  claim if succeeds { is_permutation(result.spans, given) }
+  claim succeeds == every j, span in given {
     every i in 0..j {
-      measured[i].end_ms <= span.start_ms or span.end_ms <= measured[i].start_ms
+      given[i].end_ms <= span.start_ms or span.end_ms <= given[i].start_ms
     }
   }
 
-  spans = measured.sorted_by(span => span.start_ms)
+  spans = given.sorted_by(span => span.start_ms)
   for i in 1..spans.size {
     if spans[i].start_ms < spans[i - 1].end_ms { fail Overlap { at_ms: spans[i].start_ms } }
   }

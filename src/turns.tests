@@ -10,12 +10,12 @@ test "a performance gets one list, though two people issue it as the play change
   with_server(() => {
     play = new_production("ann")
     operator = play.called_by(play.hire("bo", "operator"))
-    _ = play.measure([(1_000, 9_000)])
+    _ = play.set_pauses([(1_000, 9_000)])
     id = play.add_recorded(Draft { label: "Ghost" }, long: 4_000, short: 2_000)
     replies = simulate(only: [], () => tasks.map_index(4, i => match i {
       0 => play.issue("opening")
       1 => operator.issue("opening")
-      2 => play.measure([(2_000, 9_000)])
+      2 => play.set_pauses([(2_000, 9_000)])
       else => play.record(id, "long", 3_000, "second take")
     }))
 
@@ -39,14 +39,14 @@ test "a performance gets one list, though two people issue it as the play change
 test "a list is issued though the pauses were replaced while it was being fitted" with scenarios {
   with_server(() => {
     play = new_production("ann")
-    _ = play.measure([(1_000, 9_000)])
+    _ = play.set_pauses([(1_000, 9_000)])
     _ = play.add_recorded(Draft { label: "Ghost" }, long: 4_000, short: 2_000)
 
     // The list is fitted while the new pauses are still being synced, and its change follows
     // theirs.
     set_disk_fault(:slow(2s))
     replies = tasks.map_index(2, i => if i == 0 {
-      play.measure([(2_000, 9_000)])
+      play.set_pauses([(2_000, 9_000)])
     } else {
       play.issue("opening")
     })
@@ -80,7 +80,7 @@ test "a list follows an event that moved while it was being fitted" with scenari
 test "a list doesn't wait for an upload that's still arriving" with scenarios {
   with_server(() => {
     play = new_production("ann")
-    _ = play.measure([(1_000, 9_000)])
+    _ = play.set_pauses([(1_000, 9_000)])
     id = play.add_recorded(Draft { label: "Ghost" }, long: 4_000, short: 2_000)
     (upload, list) = tasks.all(
       () => play.over_slow_link(20s).record(id, "long", 3_000, "second take"),
@@ -95,11 +95,11 @@ test "a list doesn't wait for an upload that's still arriving" with scenarios {
   })
 }
 
-type Edit = retake | correct | delete_take | revise | delete_description | describe | measure
+type Edit = retake | correct | delete_take | revise | delete_description | describe | set_pauses
 
 // Returns the ids of the five descriptions that `make_edit` changes.
 fn set_up_for_edits(play: Production) -> List<Text> {
-  _ = play.measure([(0, 30_000)])
+  _ = play.set_pauses([(0, 30_000)])
   List.filled_by(
     5,
     i => play.add_recorded(Draft { label: "{i}", position: i }, long: 4_000, short: 2_000),
@@ -115,7 +115,7 @@ fn make_edit(play: Production, ids: [Text], kind: Edit) {
     :revise => play.revise(ids[2], Draft { label: "Revised", position: 2 })
     :delete_description => play.delete("/descriptions/{ids[3]}")
     :describe => play.describe(Draft { label: "Unrecorded" })
-    :measure => play.measure([(500, 30_000)])
+    :set_pauses => play.set_pauses([(500, 30_000)])
   }
 
   expect reply.status() is 200..=204

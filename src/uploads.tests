@@ -173,7 +173,7 @@ test "once an upload has been acknowledged, its key can't be used for the pauses
     keyed = new_ghost().with_key("take-2")
     keyed.upload_until_failure(2_000, syncs: each(0..6))
     expect keyed.upload(2_000).status() == 204
-    expect keyed.play.measure([(0, 9)]).text_at("error") == "key_reused"
+    expect keyed.play.set_pauses([(0, 9)]).text_at("error") == "key_reused"
   })
 }
 
@@ -228,7 +228,7 @@ test "an upload whose key is used for the pauses as it arrives is either saved o
     ].join("\r\n")
 
     _ = write_bytes("audio", concat([head, "\r\n\r\n", audio[..audio.size - 1]]), 100ms)
-    pauses = ghost.with_key("take-2").play.measure([(0, 9)])
+    pauses = ghost.with_key("take-2").play.set_pauses([(0, 9)])
     reply = write_bytes("audio", audio[audio.size - 1..], 5s).bytes()
 
     is_saved = reply.starts_with("HTTP/1.1 204")

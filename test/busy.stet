@@ -29,7 +29,7 @@ fn add_play(api: web.Client, description_count: Int, pause_count: Int) -> Play {
     play.record(descriptions[i], "long", 1_999, "long {i}")
   })
 
-  client.measure(api, id, pauses(pause_count))
+  client.set_pauses(api, id, pauses(pause_count))
   play
 }
 
@@ -92,7 +92,7 @@ fn Play.lets_others_by(self, name: Str, other: Play, outsider: web.Client) -> Bo
     () => {
       _ = tasks.sleep(100ms)
       other.replace_take(0)
-      client.measure(outsider, @id, []) catch e {
+      client.set_pauses(outsider, @id, []) catch e {
         if e.cause is not :missing { fail e }
       }
 
@@ -115,7 +115,11 @@ fn main() {
     _ = client.add_description(api, usual.id, turn)
   })
 
-  usual.issue_during_edits(3, "pauses", turn => client.measure(api, usual.id, pauses(370 + turn)))
+  usual.issue_during_edits(
+    3,
+    "pauses",
+    turn => client.set_pauses(api, usual.id, pauses(370 + turn)),
+  )
 
   largest = add_play(api, max_descriptions, max_pauses)
   largest.issue_during_edits(3, "takes", turn => largest.replace_take(turn))

@@ -106,7 +106,7 @@ pub fn check_too_short(api: web.Client, play: Str, id: Str, version: Str, durati
   }
 }
 
-pub fn measure(api: web.Client, play: Str, pauses: [Pause]) {
+pub fn set_pauses(api: web.Client, play: Str, pauses: [Pause]) {
   put(api, "/plays/{play}/pauses", "application/json", json.encode(Rehearsal { pauses }))
 }
 

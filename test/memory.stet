@@ -19,7 +19,7 @@ fn store_too_many(kind: RowKind) {
       pauses = List.filled_by(max_pauses, i => Pause { start_ms: i * 8_000, end_ms: i * 8_000 + 9 })
       _ = tasks.map_index(4, member => {
         api = client.sign_up("ann{member}")
-        for _ in 0..200 { client.measure(api, client.add_play(api), pauses) }
+        for _ in 0..200 { client.set_pauses(api, client.add_play(api), pauses) }
       })
     }
     :descriptions => {
@@ -44,7 +44,7 @@ fn add_full_play(api: web.Client) -> Text {
 fn open_another_play() {
   api = client.sign_up("bo")
   play = client.add_play(api)
-  client.measure(api, play, [Pause { start_ms: 0, end_ms: 9 }])
+  client.set_pauses(api, play, [Pause { start_ms: 0, end_ms: 9 }])
   _ = client.add_description(api, play, 1)
   _ = client.issue(api, play, "opening")
 }
