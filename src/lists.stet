@@ -71,8 +71,8 @@ fn view_of(fitted: Plan, url_of: fn(Int, Cue) -> Text) -> PlanView {
       version: cue.slot.version,
       start_ms: cue.slot.start_ms,
       end_ms: cue.slot.end_ms,
-      event: if_explained(fitted, cue.after.map(after => after.event)),
-      after_event_ms: if_explained(fitted, cue.after?.ms),
+      event: unless_predates_events(fitted, cue.after.map(after => after.event)),
+      after_event_ms: unless_predates_events(fitted, cue.after?.ms),
       bytes: cue.recording.file.blob.size,
       sha256: cue.recording.file.sha256,
       url: url_of(i + 1, cue),
@@ -86,16 +86,16 @@ fn view_of(fitted: Plan, url_of: fn(Int, Cue) -> Text) -> PlanView {
       label,
       importance,
       duration_ms,
-      reason: if_explained(fitted, reason),
+      reason: unless_predates_events(fitted, reason),
       to_fit,
     }
   })
 
-  untimed_events = if_explained(fitted, fitted.untimed_events)
+  untimed_events = unless_predates_events(fitted, fitted.untimed_events)
   PlanView { value: fitted.value, cues, omitted, untimed_events }
 }
 
-fn if_explained<T>(fitted: Plan, take field: T?) -> T?? {
+fn unless_predates_events<T>(fitted: Plan, take field: T?) -> T?? {
   if fitted.predates_events() { none } else { some(field) }
 }
 

@@ -20,7 +20,7 @@ import ./descriptions
 import ./lists
 import ./plays
 import ./recordings
-import ./rehearsal
+import ./rehearsal_routes
 import ./state { database }
 
 // With the claims on these two functions, this says that a play's rows are only read for its crew.
@@ -32,7 +32,7 @@ claim never uses account.sign_up_with_rules except [accounts.join]
 fn add_routes(edit router: http.Router<Text>) {
   accounts.add_routes(edit router)
   plays.add_routes(edit router)
-  rehearsal.add_routes(edit router)
+  rehearsal_routes.add_routes(edit router)
   descriptions.add_routes(edit router)
   recordings.add_routes(edit router)
   corrections.add_routes(edit router)

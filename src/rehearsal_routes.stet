@@ -16,7 +16,7 @@ const max_events = 2_000
 pub fn add_routes(edit router: http.Router<Text>) {
   router.read("GET /plays/:play/pauses", show)
   router.with(http.Options { max_body: 2 << 20 }, group => {
-    group.write("PUT /plays/:play/pauses", replace_pauses)
+    group.write("PUT /plays/:play/pauses", replace_rehearsal)
   })
 }
 
@@ -31,14 +31,19 @@ fn show(caller: SignedIn<Text>, request: Request, play: Str) -> RehearsalView {
 
 type SentPauses = List<Span> where it.size <= max_pauses
 type SentEvents = List<Event> where it.size <= max_events
-data Upload is Json { pauses: SentPauses, events: SentEvents? }
+data SentRehearsal is Json { pauses: SentPauses, events: SentEvents? }
 
-fn replace_pauses(caller: SignedIn<Text>, request: Request, play: Str, upload: Upload) -> Response {
-  pauses = Pauses(upload.pauses) catch overlap {
+fn replace_rehearsal(
+  caller: SignedIn<Text>,
+  request: Request,
+  play: Str,
+  sent: SentRehearsal,
+) -> Response {
+  pauses = Pauses(sent.pauses) catch overlap {
     fail error.bad_request("Two pauses overlap at {overlap.at_ms} ms.", code: "pauses_overlap")
   }
 
-  events = stage.times_of(upload.events else []) catch repeated {
+  events = stage.times_of(sent.events else []) catch repeated {
     fail error.bad_request(
       "events[{repeated.index}] has the name of an earlier event.",
       code: "duplicate_event",
@@ -48,7 +53,7 @@ fn replace_pauses(caller: SignedIn<Text>, request: Request, play: Str, upload: U
   turns.wait_for_list(caller, play)
   database.write(request, caller, (state, tx) => {
     viewer = access.writer_for(state, tx, play, :rehearse)
-    if upload.events is none and not viewer.rehearsal(state).events.is_empty() {
+    if sent.events is none and not viewer.rehearsal(state).events.is_empty() {
       fail error.conflict(
         "This play has events. Send their times with these pauses, or [] to clear them.",
         code: "events_needed",
