@@ -5,7 +5,7 @@ import server/http
 import server/private_rows { Private, Reader }
 import server/saved_state { Tx }
 import ./plan { Fitting }
-import ./stage { EventTimes, Rehearsal }
+import ./rehearsal { EventTimes, Rehearsal }
 import ./state { Action, IssuedList, State, contents }
 import ./story { Description, Entry }
 

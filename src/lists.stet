@@ -9,7 +9,7 @@ import ./access
 import ./plan { Cue, Omission, Plan, Reason }
 import ./recordings
 import ./shortening { Advice }
-import ./stage { EventName }
+import ./rehearsal { EventName }
 import ./state { database, IssuedList, PerformanceName, roll_back, was_rolled_back }
 import ./story { Version }
 import ./turns

@@ -3,7 +3,7 @@
 import random
 import server/attachments
 import ./selection { Candidate }
-import ./stage { Event, EventName }
+import ./rehearsal { Event, EventName }
 import ./story { Description, Details, Entry, Importance, Recording, Window }
 import ./timeline { Length, Span, Time }
 

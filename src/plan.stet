@@ -7,7 +7,7 @@ import ./optimum { Problem }
 import ./schedule { Slot, are_playable, plays, value_of }
 import ./selection { Candidate }
 import ./shortening { Advice, is_within }
-import ./stage { EventName, EventTimes, Rehearsal }
+import ./rehearsal { EventName, EventTimes, Rehearsal }
 import ./story { Details, Entry, Importance, Offset, Recording }
 import ./timeline { Length, Pauses, Time }
 

@@ -102,7 +102,7 @@ test "long recordings go by importance and then story order, and no clip could s
 
 // A description's id is its index, which is a single digit.
 fn fit_tied(play: TiedPlay) -> Plan {
-  events = stage.times_of(play.events)
+  events = rehearsal.times_of(play.events)
   entries = List.filled_by(play.descriptions.size, i => Entry("{i}", play.descriptions[i], events))
   fit(story.in_story_order(entries), Rehearsal { pauses: Pauses(play.pauses), events })
 }

@@ -5,7 +5,7 @@ import server/http { Request, Response, SignedIn }
 import server/private_rows { Private }
 import server/verbs { Verbs }
 import ./access
-import ./stage { Event, Rehearsal }
+import ./rehearsal { Event, Rehearsal }
 import ./state { database }
 import ./timeline { Pauses, Span }
 import ./turns
@@ -43,7 +43,7 @@ fn replace_rehearsal(
     fail error.bad_request("Two pauses overlap at {overlap.at_ms} ms.", code: "pauses_overlap")
   }
 
-  events = stage.times_of(sent.events else []) catch repeated {
+  events = rehearsal.times_of(sent.events else []) catch repeated {
     fail error.bad_request(
       "events[{repeated.index}] has the name of an earlier event.",
       code: "duplicate_event",

@@ -6,7 +6,7 @@ import server/saved_state { Tx }
 import server/store
 import ./plan { Plan }
 import ./slug { Slug }
-import ./stage { Rehearsal }
+import ./rehearsal { Rehearsal }
 import ./story { Description, Entry }
 
 const max_plays_per_owner = 200

@@ -1,7 +1,7 @@
 // What the describers supply.
 import json { Json }
 import server/attachments
-import ./stage { EventName, EventTimes }
+import ./rehearsal { EventName, EventTimes }
 import ./timeline { Length, Time, last_ms }
 
 pub type Label = Text where 1 <= it.char_count() <= 200
