@@ -7,7 +7,7 @@ import server/saved_state { Tx }
 import server/verbs { Verbs }
 import ./access
 import ./recordings
-import ./state { contents, database, roll_back, State, was_rolled_back }
+import ./state { contents, database, State, try_write }
 import ./stored_audio { Measured }
 import ./story { Description, Recording, Version }
 import ./timeline { Length }
@@ -41,11 +41,11 @@ fn correct(
     }
 
     turns.wait_for_list(caller, play)
-    reply = database.write(request, caller, (state, tx) => {
-      save(edit state, edit tx, play, id, version, correction.duration_ms, measured)
+    outcome = try_write(request, caller, (state, tx) => {
+      save(edit state, tx, play, id, version, correction.duration_ms, measured)
     })
 
-    if not was_rolled_back(reply) { return reply }
+    if outcome is some(reply) { return reply }
   }
 }
 
@@ -83,24 +83,24 @@ spec fn is_corrected(
   }
 }
 
-// Rolls back if the take isn't the one that was measured.
+// Returns none if the take isn't the one that was measured.
 fn save(
   edit state: State,
-  edit tx: Tx,
+  tx: Tx,
   play: Str,
   id: Str,
   version: Version,
   duration_ms: Length,
   measured: Measured?,
-) -> Response {
+) -> Response? {
   spec before = contents((old state).descriptions.row((play, id)), play)
-  claim if succeeds and result.status == 204 {
+  claim if succeeds and result?.status == 204 {
     before is some(was)
       and contents(state.descriptions.row((play, id)), play) is some(now)
       and is_corrected(was, now, version, duration_ms)
   }
 
-  claim if fails or result.status != 204 { identical(state, old state) }
+  claim if fails or result?.status != 204 { identical(state, old state) }
   claim identical(state.pauses, old state.pauses) and identical(state.lists, old state.lists)
   claim every key: (Text, Text) {
     if key != (play, id) {
@@ -117,7 +117,7 @@ fn save(
   var description = access.writer_for(state, tx, play, :describe).description(state, id)
   var recording = error.found(description.recording(version))
   if recording.duration_ms == duration_ms { return http.empty(204) }
-  if measured?.file != recording.file { return roll_back(edit tx) }
+  if measured?.file != recording.file { return none }
 
   recordings.refuse_if_longer(measured?.length_ms, duration_ms)
   recording.duration_ms = duration_ms

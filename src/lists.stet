@@ -10,7 +10,7 @@ import ./plan { Cue, Omission, Plan, Reason }
 import ./recordings
 import ./shortening { Advice }
 import ./rehearsal { EventName }
-import ./state { database, IssuedList, PerformanceName, roll_back, was_rolled_back }
+import ./state { database, IssuedList, PerformanceName, try_write }
 import ./story { Version }
 import ./turns
 
@@ -121,24 +121,23 @@ fn issue(caller: SignedIn<Text>, request: Request, play: Str, new: NewPerformanc
   turns.hold_edits(caller, play, () => {
     // Only the edits that were already being saved can spoil a fit, so this soon ends.
     loop {
-      reply = fit_and_save(caller, request, play, new.name)
-      if not was_rolled_back(reply) { return reply }
+      if fit_and_save(caller, request, play, new.name) is some(reply) { return reply }
     }
   })
 }
 
-// Rolls back if the play changed while it was being fitted.
-fn fit_and_save(caller: SignedIn<Text>, request: Request, play: Str, name: Str) -> Response {
+// Returns none, and saves nothing, if the play changed while it was being fitted.
+fn fit_and_save(caller: SignedIn<Text>, request: Request, play: Str, name: Str) -> Response? {
   // Fit outside the change, since every other writer waits for that.
   fitting = database.read(request, state => access.viewer_for(state, caller, play).fitting(state))
 
-  database.write(request, caller, (state, tx) => {
+  try_write(request, caller, (state, tx) => {
     viewer = access.writer_for(state, tx, play, :issue)
     if state.lists.has((play, name)) {
       fail error.conflict("That performance already has its list.", code: "already_issued")
     }
 
-    if not viewer.is_current(state, fitting) { return roll_back(edit tx) }
+    if not viewer.is_current(state, fitting) { return none }
 
     issued = IssuedList { issued_at: tx.now, plan: fitting.plan }
     state.lists.insert((play, name), Private(play, issued))

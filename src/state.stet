@@ -1,6 +1,6 @@
 // The stored data, and the rules that every change to it follows.
 import json { Json }
-import server/http
+import server/http { Request, Response, SignedIn }
 import server/private_rows { Private }
 import server/saved_state { Tx }
 import server/store
@@ -93,13 +93,25 @@ pub State is store.Tables
 
 pub const database = saved_state.Database<State>.new()
 
-// A request may go on to another `database.write` only if the last one's function returned this.
-pub fn roll_back(edit tx: Tx) -> http.Response {
-  tx.rollback()
-  http.empty(412)
-}
+// Like `database.write`, but `change` may call it off by returning none, and then so does this.
+// Nothing is saved, any idempotency key stays unused, and the request may write again.
+pub fn try_write(
+  request: Request,
+  caller: SignedIn<Text>,
+  change: saved_state.Edit<State, Response?>,
+) -> Response? {
+  // The library allows a second write only if the first was rolled back and then returned a 4xx
+  // reply, so failing wouldn't do. This status is one that no route uses, and it's never sent.
+  called_off: u16 = 412
+  reply = database.write(request, caller, (state, tx) => {
+    change(edit state, edit tx) else {
+      tx.rollback()
+      return http.empty(called_off)
+    }
+  })
 
-pub fn was_rolled_back(reply: http.Response) -> Bool { reply.status == 412 }
+  if reply.status == called_off { none } else { reply }
+}
 
 pub fn State.role(self, member: Str, play: Str) -> Role? {
   found = try @plays.get(play)

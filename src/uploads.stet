@@ -7,7 +7,7 @@ import server/http { Request, Response, SignedIn }
 import server/marks
 import server/rules
 import server/saved_state { Tx }
-import ./state { database, roll_back, State, was_rolled_back }
+import ./state { database, State, try_write }
 import ./turns
 
 type Authorize = pure fn(State, Tx) fails error.Error allowing marks.Rows
@@ -89,17 +89,17 @@ fn key_reused() -> error.Error {
 
 type Admission = new | key_used
 
-// Only a write can look a key up, so this makes one and rolls it back. It has no hash of the body
+// Only a write can look a key up, so this makes one and calls it off. It has no hash of the body
 // yet, so a key that's been used is always a conflict.
 fn admit(request: Request, caller: SignedIn<Text>, authorize: Authorize) -> Admission {
-  reply = database.write(request.with_body(""), caller, (state, tx) => {
+  earlier_reply = try_write(request.with_body(""), caller, (state, tx) => {
     authorize(state, tx)
-    roll_back(edit tx)
+    none
   }) catch error.Error { status: 409, .. } {
     return :key_used
   }
 
-  if not was_rolled_back(reply) { return :key_used }
+  if earlier_reply is not none { return :key_used }
 
   refuse_unless_whole_file(request)
   :new
