@@ -10,7 +10,7 @@ import ./state { database }
 import ./story { AudioFormat, Recording, Version }
 import ./timeline { Length }
 import ./turns
-import ./uploads
+import ./upload_keys
 import ./wav
 
 const max_recording_bytes = 100 << 20
@@ -46,7 +46,7 @@ fn upload(
   }
 
   format = AudioFormat.of_content_type(request.header("content-type") else "")
-  reply = uploads.receive(
+  reply = upload_keys.store_once(
     request,
     caller,
     edit out,
@@ -99,6 +99,8 @@ fn with_header_read(
   edit body: http.Stream,
   store: fn(wav.Meter, Source) -> Text fails error.Error,
 ) -> Text {
+  refuse_unless_whole_file(request)
+
   // A header may be nearly all of a file, so one that's long waits on disk.
   file_changes.spool_with(database.upload_folder().path, max_header_in_memory, header => {
     var meter = wav.Meter(), has_ended = false, at: Size = 0
@@ -117,6 +119,15 @@ fn with_header_read(
       if chunk is not none or has_ended { chunk } else { body.next_chunk(request) }
     })
   })
+}
+
+fn refuse_unless_whole_file(request: Request) {
+  error.check(request.header("content-range") is none, "partial uploads aren't supported")
+  encodings = (request.header("content-encoding") else "").lower_ascii()
+  is_encoded = encodings.split(',').any(name => name.trim() is not "" | "identity")
+  if is_encoded or request.media_type() == "multipart/form-data" {
+    fail error.new(415, "send the unencoded file as the whole body", code: "bad_type")
+  }
 }
 
 // Audio that couldn't be measured is taken on trust.

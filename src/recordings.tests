@@ -1,5 +1,5 @@
 // Scenes about uploading, downloading and deleting a recording. See also measuring.tests,
-// uploads.tests and quota.tests.
+// upload_keys.tests and quota.tests.
 import tasks
 import server/scenarios { power_loss, start }
 import ./helpers { Draft, new_production, with_server }

@@ -65,8 +65,7 @@ pub ListIndexes is store.Indexes<(Text, Text), Private<IssuedList>> {
   fn add_keys(edit self, key: (Text, Text), _list: Private<IssuedList>) { @play.add(key.0) }
 }
 
-// Says that an upload with an idempotency key was saved, until the library has that key. It has
-// just a hash of the request.
+// The top of upload_keys.stet says what this is for.
 pub data Receipt { request_hash: Text, expires_at: Moment }
 
 pub data ReceiptIndexes { expires_at: store.Index<Moment> }
@@ -221,7 +220,9 @@ pub State is saved_state.Stored {
   keeps_files = true
 
   fn rules(before: State, after: State, edit tx: Tx) {
-    // A new table won't compile until it's listed here.
+    // A new table won't compile until it's listed here. These rules are about plays, and a receipt
+    // belongs to none. It may be removed after its sender has lost their role, or by anyone's
+    // upload once it has expired.
     State { plays, pauses, descriptions, lists, receipts: _ } = after
 
     lists_are_fixed = lists.all_old_rows(before.lists, _ => false)

@@ -1,5 +1,11 @@
-// What `attachments.receive` does around storing a file, for a route that has to see the bytes as
-// they arrive, and so stores them with `attachments.create`.
+// Keeps an upload from being saved twice for one idempotency key.
+//
+// On other routes the library saves the key in the change itself, and so would
+// `attachments.receive`. But that hides the bytes, which have to be measured, so an upload uses
+// `attachments.create`, whose change can't save a key. That change saves a receipt instead, which
+// says that the key's upload was saved. A second change then hands the key over to the library, and
+// removes the receipt. Wherever the server stops, a saved upload has one or the other, so its
+// repeat is recognized. A receipt that's never handed over lasts as long as the key would have.
 import codec
 import error
 import sha256
@@ -7,24 +13,27 @@ import server/http { Request, Response, SignedIn }
 import server/marks
 import server/rules
 import server/saved_state { Tx }
-import ./state { database, State, try_write }
+import ./state { database, Receipt, State, try_write }
 import ./turns
 
 type Authorize = pure fn(State, Tx) fails error.Error allowing marks.Rows
 
-// `authorize` fails if the caller may not upload, and runs before the body is read. `store` reads
-// the body, saves it and returns its `File.sha256`. If it's given a key, it has to call
-// `Key.save_receipt` in the same change. Neither runs for a request whose key has been used.
-pub fn receive(
+// `id` is its receipt's, and `target` is the request's path and query.
+pub type Key { id: (Text, Text), target: Text }
+
+// Returns the reply to an upload. `authorize` fails if the caller may not upload, and runs before
+// the body is read. `store` reads the body, saves it and returns its `File.sha256`. If it's given a
+// key, it has to call `Key.save_receipt` in the same change. Neither runs if the key has been used.
+pub fn store_once(
   request: Request,
   caller: SignedIn<Text>,
-  edit out: http.Stream,
+  edit body: http.Stream,
   authorize: Authorize,
   store: fn(edit http.Stream, Key?) -> Text fails error.Error,
 ) -> Response {
   sent_key = request.header("idempotency-key") else {
     _ = admit(request, caller, authorize)
-    _ = store(edit out, none)
+    _ = store(edit body, none)
     return http.empty(204)
   }
 
@@ -33,26 +42,15 @@ pub fn receive(
   turns.take_turn("key {caller.id} {sent_key}", () => {
     now = Clock.now()
     if database.read(request, state => state.receipt(key.id, now)) is some(receipt) {
-      hash = hash_of_body(request, edit out)
-      if receipt.request_hash != key.request_hash(hash) { fail key_reused() }
-      return key.hand_over(request, caller, hash)
+      return key.answer_by_receipt(request, caller, hash_of_body(request, edit body), receipt)
     }
 
-    if admit(request, caller, authorize) is :new {
-      return key.hand_over(request, caller, store(edit out, key))
+    match admit(request, caller, authorize) {
+      :new => key.hand_over(request, caller, store(edit body, key))
+      :key_used => answer_by_library(request, caller, hash_of_body(request, edit body))
     }
-
-    // The library answers a repeat, or refuses a different request.
-    database.write(request.with_body(hash_of_body(request, edit out)), caller, (_, _) => {
-      fail error.new(503, "The key expired during the upload.")
-    })
   })
 }
-
-// An upload's idempotency key. The library can't save that in the change that `attachments.create`
-// makes, so that change saves a receipt, and the next one swaps it for the library's key. Wherever
-// the server stops, a saved upload then has one or the other.
-pub type Key { id: (Text, Text), target: Text }
 
 fn Key.request_hash(self, body_hash: Str) -> Text { rules.hash_key("{body_hash} {@target}") }
 
@@ -81,10 +79,27 @@ fn Key.hand_over(self, request: Request, caller: SignedIn<Text>, body_hash: Str)
   http.empty(204)
 }
 
-// This is the library's own refusal.
-fn key_reused() -> error.Error {
-  reason: error.Sentence = "this key was already used for a different request"
-  error.new_with_cause(409, reason, :key_conflict, code: "key_reused")
+fn Key.answer_by_receipt(
+  self,
+  request: Request,
+  caller: SignedIn<Text>,
+  body_hash: Str,
+  receipt: Receipt,
+) -> Response {
+  if receipt.request_hash != @request_hash(body_hash) {
+    // This is the library's own refusal.
+    reason: error.Sentence = "this key was already used for a different request"
+    fail error.new_with_cause(409, reason, :key_conflict, code: "key_reused")
+  }
+
+  @hand_over(request, caller, body_hash)
+}
+
+// The library has the key, so it answers a repeat or refuses a different request, with no change.
+fn answer_by_library(request: Request, caller: SignedIn<Text>, body_hash: Str) -> Response {
+  database.write(request.with_body(body_hash), caller, (_, _) => {
+    fail error.new(503, "The key expired during the upload.")
+  })
 }
 
 type Admission = new | key_used
@@ -99,23 +114,11 @@ fn admit(request: Request, caller: SignedIn<Text>, authorize: Authorize) -> Admi
     return :key_used
   }
 
-  if earlier_reply is not none { return :key_used }
-
-  refuse_unless_whole_file(request)
-  :new
+  if earlier_reply is none { :new } else { :key_used }
 }
 
-fn hash_of_body(request: Request, edit out: http.Stream) -> Text {
+fn hash_of_body(request: Request, edit body: http.Stream) -> Text {
   var hash = sha256.Sha256.new()
-  out.each_chunk(request, chunk => hash.add(chunk))
+  body.each_chunk(request, chunk => hash.add(chunk))
   codec.hex(hash.digest())
-}
-
-fn refuse_unless_whole_file(request: Request) {
-  error.check(request.header("content-range") is none, "partial uploads aren't supported")
-  encodings = (request.header("content-encoding") else "").lower_ascii()
-  is_encoded = encodings.split(',').any(name => name.trim() is not "" | "identity")
-  if is_encoded or request.media_type() == "multipart/form-data" {
-    fail error.new(415, "send the unencoded file as the whole body", code: "bad_type")
-  }
 }
