@@ -6,7 +6,7 @@ import server/http { Request, Response, SignedIn }
 import server/saved_state { Tx }
 import server/verbs { Verbs }
 import ./access
-import ./recordings
+import ./measuring
 import ./state { contents, database, State, try_write }
 import ./stored_audio { Measured }
 import ./story { Description, Recording, Version }
@@ -119,7 +119,7 @@ fn save(
   if recording.duration_ms == duration_ms { return http.empty(204) }
   if measured?.file != recording.file { return none }
 
-  recordings.refuse_if_longer(measured?.length_ms, duration_ms)
+  measuring.refuse_if_longer(measured?.length_ms, duration_ms)
   recording.duration_ms = duration_ms
   description.set_recording(version, recording)
   state.save_description(play, id, description)

@@ -2,7 +2,6 @@
 import random
 import server/scenarios { power_loss, set_disk_fault, start }
 import ./helpers { Draft, is_refused_as, new_production, with_server }
-import ./recordings
 import ./wav_files { Chunk, Sample, Wav, eight_bit, filler, wav_of }
 
 test "a WAV that's longer than stated is refused, whatever its type, and the earlier take stays"
@@ -153,7 +152,7 @@ test "a WAV whose header is too long for memory is measured and stored whole" wi
     play = new_production("ann")
     id = play.describe(Draft { label: "Ghost" }).text_at("id")
     audio = each(
-      Wav { ..eight_bit(400_000), before: [filler("bext", recordings.max_header_in_memory)] },
+      Wav { ..eight_bit(400_000), before: [filler("bext", max_header_in_memory)] },
       Wav { ..eight_bit(400_000), has_format_last: true },
     ).bytes()
 

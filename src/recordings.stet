@@ -1,20 +1,18 @@
-// The routes that upload and download a description's audio.
+// The routes that upload, download and delete a description's audio.
 import error
-import file_changes
-import tasks
-import server/attachments
+import server/attachments { File }
 import server/http { Request, Response, SignedIn }
+import server/saved_state { Tx }
 import server/verbs { Verbs }
 import ./access
-import ./state { database }
-import ./story { AudioFormat, Recording, Version }
+import ./measuring
+import ./state { database, State }
+import ./story { AudioFormat, Description, Recording, Version }
 import ./timeline { Length }
 import ./turns
-import ./upload_keys
-import ./wav
+import ./upload_keys { Key }
 
 const max_recording_bytes = 100 << 20
-pub const max_header_in_memory = 256 << 10
 
 pub const quota = attachments.Options { max_bytes_per_owner: 8 << 30 }  // The owner is a play.
 
@@ -46,79 +44,70 @@ fn upload(
   }
 
   format = AudioFormat.of_content_type(request.header("content-type") else "")
+  new = NewTake { play, id, version, duration_ms: timing.duration_ms, format }
   reply = upload_keys.store_once(
     request,
     caller,
     edit out,
-    (state, tx) => {
-      _ = access.writer_for(state, tx, play, :describe).description(state, id)
-    },
-    (body, key) => with_header_read(
-      request,
-      edit body,
-      (meter, next_chunk) => attachments.create(
-        caller,
-        play,
-        database.upload_folder(),
-        max_recording_bytes,
-        () => {
-          chunk = next_chunk()
-          if chunk is none { turns.wait_for_list(caller, play) }
-          chunk
-        },
-        database,
-        (state, tx, file) => {
-          error.check(file.blob.size > 0, "Send the audio as the request's body.", code: "no_audio")
-          measured_ms = meter.length_ms(file.blob.size)
-          refuse_if_longer(measured_ms, timing.duration_ms)
-          var description = access.writer_for(state, tx, play, :describe).description(state, id)
-          description.set_recording(version, Recording {
-            duration_ms: timing.duration_ms,
-            format,
-            file,
-            measured_ms,
-          })
-
-          state.save_description(play, id, description)
-          if key is some(used) { used.save_receipt(edit state, tx.now, file.sha256) }
-          file.sha256
-        },
-      ),
-    ),
+    authorize: (state, tx) => { _ = new.description(state, tx) },
+    store: (body, key) => new.store(request, caller, edit body, key),
   )
 
   out.send(reply)
 }
 
-type Source = fn() -> List<u8>? fails error.Error
+// All that an upload says of its take, apart from the audio.
+data NewTake { play: Str, id: Str, version: Version, duration_ms: Length, format: AudioFormat }
 
-// A change can't see what was learned while its file was being stored. So this reads the body's
-// header first, and gives `store` a meter that has seen it, and the whole body from its start.
-fn with_header_read(
+// Fails unless there's such a description, and the caller may change it.
+fn NewTake.description(self, state: State, tx: Tx) -> Description {
+  access.writer_for(state, tx, @play, :describe).description(state, @id)
+}
+
+// Writes the body to a file, saves the take, and returns the audio's hash.
+fn NewTake.store(
+  self,
   request: Request,
+  caller: SignedIn<Text>,
   edit body: http.Stream,
-  store: fn(wav.Meter, Source) -> Text fails error.Error,
+  key: Key?,
 ) -> Text {
   refuse_unless_whole_file(request)
+  measuring.with_header_read(
+    request,
+    edit body,
+    (meter, next_chunk) => attachments.create(
+      caller,
+      @play,
+      database.upload_folder(),
+      max_recording_bytes,
+      () => wait_for_list_at_end(caller, @play, next_chunk()),
+      database,
+      (state, tx, file) => @save(edit state, tx, file, meter.length_ms(file.blob.size), key),
+    ),
+  )
+}
 
-  // A header may be nearly all of a file, so one that's long waits on disk.
-  file_changes.spool_with(database.upload_folder().path, max_header_in_memory, header => {
-    var meter = wav.Meter(), has_ended = false, at: Size = 0
-    while not meter.is_past_header() and not has_ended {
-      if body.next_chunk(request) is some(bytes) {
-        meter.add(bytes)
-        header.add(bytes) catch e { fail e.no_effect_error() }
-      } else {
-        has_ended = true
-      }
-    }
+// An edit has to wait for its play's list just before its change. `attachments.create` goes
+// straight from the body's end to the change, so that's the only place for it. If it waited any
+// sooner, a list could begin while the audio was arriving, and the upload would overtake it.
+fn wait_for_list_at_end(caller: SignedIn<Text>, play: Str, take chunk: List<u8>?) -> List<u8>? {
+  if chunk is none { turns.wait_for_list(caller, play) }
+  chunk
+}
 
-    store(meter, () => {
-      _ = tasks.yield_now()  // Reading the header back never waits, however long it is.
-      chunk = header.next(edit at) catch e { fail e.no_effect_error() }
-      if chunk is not none or has_ended { chunk } else { body.next_chunk(request) }
-    })
-  })
+// The change that replaces the take. It returns the audio's hash.
+fn NewTake.save(self, edit state: State, tx: Tx, file: File, measured_ms: Int?, key: Key?) -> Text {
+  error.check(file.blob.size > 0, "Send the audio as the request's body.", code: "no_audio")
+  measuring.refuse_if_longer(measured_ms, @duration_ms)
+
+  // This checks the caller again, since they may have lost their role while the audio was arriving.
+  var description = @description(state, tx)
+  recording = Recording { duration_ms: @duration_ms, format: @format, file, measured_ms }
+  description.set_recording(@version, recording)
+  state.save_description(@play, @id, description)
+  if key is some(used) { used.save_receipt(edit state, tx.now, file.sha256) }
+  file.sha256
 }
 
 fn refuse_unless_whole_file(request: Request) {
@@ -127,16 +116,6 @@ fn refuse_unless_whole_file(request: Request) {
   is_encoded = encodings.split(',').any(name => name.trim() is not "" | "identity")
   if is_encoded or request.media_type() == "multipart/form-data" {
     fail error.new(415, "send the unencoded file as the whole body", code: "bad_type")
-  }
-}
-
-// Audio that couldn't be measured is taken on trust.
-pub fn refuse_if_longer(measured_ms: Int?, stated_ms: Length) {
-  if measured_ms is some(length_ms) and length_ms > stated_ms {
-    fail error.bad_request(
-      "This recording lasts {length_ms} ms, which is longer than its duration_ms.",
-      code: "longer_than_stated",
-    )
   }
 }
 
