@@ -252,16 +252,16 @@ quota of audio. The gate fills a tiny quota, and slow/quota.sh fills the real 8 
 - The pauses' `events_needed`, the order in which events are listed, which moments are refused, and
   that a reply shows the window that's fitted.
 - That data from before there were events opens, and that its lists are sent byte for byte as they
-  were. test/old_data.stet has such data.
+  were. test/before_events.stet has such data.
 - That a performance's routes send the list that was stored for it, and the right cue's audio.
 - A plan's JSON, including that a cue's `bytes` and `sha256` match what its `url` downloads.
 - That no edit gets a list refused or is lost to one, and that other plays don't wait for a fit.
 - That an issued list's audio outlasts new recordings, deletions, races, crashes and a full disk.
 - Measuring a WAV, as it's uploaded or corrected, whatever a crashed recorder's samples are, and
   refusing an upload that's longer than stated.
-- That `measured_ms` is that length, and is null for older takes. test/old_takes.stet has such data.
+- That `measured_ms` is that length, and is null for older takes. test/before_measured_ms.stet has such data.
 - Which corrections' bodies are refused, that a correction uses no quota, and that it works on
-  recordings that older builds saved. test/old_recordings.stet has such data.
+  recordings that older builds saved. test/before_corrections.stet has such data.
 - That the check of the join code passes just the right code, and never logs it or sends it back.
 - That for a day, an upload replaces a take at most once for its idempotency key, through crashes,
   power losses and other uses of that key.

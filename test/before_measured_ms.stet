@@ -1,4 +1,4 @@
-// Opens data that was saved before takes had a `measured_ms`. before_measured/ has that data
+// Opens data that was saved before takes had a `measured_ms`. before_measured_ms/ has that data
 // folder, less its reserves of disk space, and the replies of the build that saved it. Keep them as
 // is.
 //
@@ -12,9 +12,9 @@ import system
 import web
 import ./client
 
-const old_files = embed "before_measured/data/"
-const opening: [u8] = embed "before_measured/replies/opening.json"
-const plan: [u8] = embed "before_measured/replies/plan.json"
+const old_files = embed "before_measured_ms/data/"
+const opening: [u8] = embed "before_measured_ms/replies/opening.json"
+const plan: [u8] = embed "before_measured_ms/replies/plan.json"
 
 fn read(api: web.Client, path: Url) -> List<u8> { api.request(path, web.Request {}).body }
 

@@ -1,4 +1,4 @@
-// Corrects recordings that were saved before there were corrections. before_corrections/ is that
+// Corrects recordings that were saved before there were corrections. before_corrections/ has that
 // data folder, less its reserves of disk space. Keep it as is.
 //
 // Ann and Bo each have a ghost whose short recording is a WAV of 2,500 ms, with room for 4,000. Ann
@@ -10,7 +10,7 @@ import system
 import web
 import ./client { Plan }
 
-const old_files = embed "before_corrections/"
+const old_files = embed "before_corrections/data/"
 
 data Ghost { api: web.Client, play: Text, id: Text }
 
