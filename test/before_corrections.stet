@@ -1,24 +1,20 @@
-// Corrects recordings that were saved before there were corrections. before_corrections/ has that
-// data folder, less its reserves of disk space. Keep it as is.
+// Corrects recordings that were saved before there were corrections.
 //
 // Ann and Bo each have a ghost whose short recording is a WAV of 2,500 ms, with room for 4,000. Ann
 // gave it 25,000 ms. Bo gave it 900, in a build that didn't yet measure uploads.
 import exec
-import io
 import json
-import system
 import web
-import ./client { Plan }
+import ./client { Plan, read }
+import ./old_data
 
 const old_files = embed "before_corrections/data/"
 
 data Ghost { api: web.Client, play: Text, id: Text }
 
-fn read(api: web.Client, path: Url) -> List<u8> { api.request(path, web.Request {}).body }
-
 fn ghost_of(name: Str) -> Ghost {
   api = client.log_in(name)
-  play = json.parse(read(api, "/plays")).at("plays").item(0).at("id").text()
+  play = old_data.first_play(api)
   listed = json.parse(read(api, "/plays/{play}/descriptions"))
   Ghost { api, play, id: listed.at("descriptions").item(0).at("id").text() }
 }
@@ -51,11 +47,7 @@ fn check_understated(ghost: Ghost) {
 }
 
 fn main() {
-  io.make_folders("data/blobs")
-  io.make_folders("data/store")
-  for (name, bytes) in old_files { io.save(system.any_path("data/{name}"), bytes) }
-
-  var server = client.start_server()
+  var server = old_data.open(old_files)
   check_understated(ghost_of("bo"))
 
   ghost = ghost_of("ann")
@@ -75,5 +67,5 @@ fn main() {
     if ghost.download() != audio { panic("the download changed") }
   }
 
-  if exec.stop(server, :term, 10s) is not :exited(0) { panic("the server didn't stop cleanly") }
+  client.stop_server(server)
 }

@@ -1,17 +1,13 @@
-// Opens data that was saved before there were stage events. before_events/ has that data folder,
-// less its reserves of disk space, and the replies of the build that saved it. Keep them as is.
+// Opens data that was saved before there were stage events.
 import exec
-import io
 import json
-import system
 import web
-import ./client
+import ./client { read }
+import ./old_data
 
 const old_files = embed "before_events/data/"
 const opening: [u8] = embed "before_events/replies/opening.json"
 const empty: [u8] = embed "before_events/replies/empty.json"
-
-fn read(api: web.Client, path: Url) -> List<u8> { api.request(path, web.Request {}).body }
 
 fn check_old_lists(api: web.Client, play: Str) {
   for (name, reply) in [("opening", opening), ("empty", empty)] {
@@ -56,13 +52,9 @@ fn check_fixed_moments(api: web.Client, play: Str) {
 }
 
 fn main() {
-  io.make_folders("data/blobs")
-  io.make_folders("data/store")
-  for (name, bytes) in old_files { io.save(system.any_path("data/{name}"), bytes) }
-
-  var server = client.start_server()
+  var server = old_data.open(old_files)
   api = client.log_in("ann")
-  play = json.parse(read(api, "/plays")).at("plays").item(0).at("id").text()
+  play = old_data.first_play(api)
   check_old_lists(api, play)
   if outline(read(api, "/plays/{play}/plan")) != outline(opening) { panic("the plan changed") }
   check_fixed_moments(api, play)
@@ -73,5 +65,5 @@ fn main() {
   server = client.start_server()
   check_old_lists(api, play)
 
-  if exec.stop(server, :term, 10s) is not :exited(0) { panic("the server didn't stop cleanly") }
+  client.stop_server(server)
 }

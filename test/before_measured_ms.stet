@@ -1,22 +1,16 @@
-// Opens data that was saved before takes had a `measured_ms`. before_measured_ms/ has that data
-// folder, less its reserves of disk space, and the replies of the build that saved it. Keep them as
-// is.
+// Opens data that was saved before takes had a `measured_ms`.
 //
 // Its one take is a crashed recorder's WAV of 10,000 ms, which that build accepted as 2,000.
 import codec
-import exec
-import io
 import json
 import sha256
-import system
 import web
-import ./client
+import ./client { read }
+import ./old_data
 
 const old_files = embed "before_measured_ms/data/"
 const opening: [u8] = embed "before_measured_ms/replies/opening.json"
 const plan: [u8] = embed "before_measured_ms/replies/plan.json"
-
-fn read(api: web.Client, path: Url) -> List<u8> { api.request(path, web.Request {}).body }
 
 fn check_opening(api: web.Client, play: Str) {
   if read(api, "/plays/{play}/performances/opening") != opening { panic("the old list changed") }
@@ -34,13 +28,9 @@ fn check_take(api: web.Client, play: Str, duration_ms: Int) {
 }
 
 fn main() {
-  io.make_folders("data/blobs")
-  io.make_folders("data/store")
-  for (name, bytes) in old_files { io.save(system.any_path("data/{name}"), bytes) }
-
-  server = client.start_server()
+  server = old_data.open(old_files)
   api = client.log_in("ann")
-  play = json.parse(read(api, "/plays")).at("plays").item(0).at("id").text()
+  play = old_data.first_play(api)
   id = json.parse(plan).at("cues").item(0).at("id").text()
   check_opening(api, play)
   if read(api, "/plays/{play}/plan") != plan { panic("the plan changed") }
@@ -51,5 +41,5 @@ fn main() {
   check_take(api, play, 10_000)
   check_opening(api, play)
 
-  if exec.stop(server, :term, 10s) is not :exited(0) { panic("the server didn't stop cleanly") }
+  client.stop_server(server)
 }

@@ -2,7 +2,6 @@
 // only the built server can show that edits don't overtake it again and again.
 import codec
 import error
-import exec
 import sha256
 import tasks
 import web
@@ -73,7 +72,7 @@ fn Play.check_audio(self, name: Str, list: Plan) {
   if list.cues.size < @descriptions.size { panic("a list has lost a cue") }
   _ = tasks.map_index(list.cues.size, 8, i => {
     cue = list.cues[i]
-    audio = @api.request("/plays/{@id}/performances/{name}/cues/{i + 1}", web.Request {}).body
+    audio = client.read(@api, "/plays/{@id}/performances/{name}/cues/{i + 1}")
     if audio.size != cue.bytes or codec.hex(sha256.sha256(audio)) != cue.sha256 {
       panic("a cue has the wrong audio")
     }
@@ -132,5 +131,5 @@ fn main() {
     panic("others wait for a play's fit")
   }
 
-  if exec.stop(server, :term, 10s) is not :exited(0) { panic("the server didn't stop cleanly") }
+  client.stop_server(server)
 }

@@ -1,4 +1,4 @@
-// How the scripts start the built server, and what they send it.
+// How the scripts start and stop the built server, and what they send it.
 import exec
 import json { Json }
 import settings
@@ -45,6 +45,10 @@ pub fn start_server(variables: [exec.EnvVar] = []) -> exec.Child {
   server
 }
 
+pub fn stop_server(take server: exec.Child) {
+  if exec.stop(server, :term, 10s) is not :exited(0) { panic("the server didn't stop cleanly") }
+}
+
 pub fn sign_up(name: Str) -> web.Client { enter("/join", name) }
 
 pub fn log_in(name: Str) -> web.Client { enter("/login", name) }
@@ -57,6 +61,8 @@ fn enter(path: Url, name: Str) -> web.Client {
   api.auth = web.bearer_from_secret(copy token, url)
   api
 }
+
+pub fn read(api: web.Client, path: Url) -> List<u8> { api.request(path, web.Request {}).body }
 
 pub fn put(api: web.Client, path: Url, media_type: Str, body: [u8]) {
   _ = api.request(path, web.Request { method: "PUT", body: :bytes(media_type, body) })

@@ -65,7 +65,7 @@ fn upload_longest_header(api: web.Client, play: Str, id: Str) {
   for word in [16, 0x1_0001, 8_000, 8_000, 0x8_0001] { audio.put_le32(u32(word)) }  // 8-bit mono
 
   put(api, "/plays/{play}/descriptions/{id}/long?duration_ms=86400000", "audio/wav", audio)
-  listed = json.parse(api.request("/plays/{play}/descriptions", web.Request {}).body)
+  listed = json.parse(client.read(api, "/plays/{play}/descriptions"))
   if listed.at("descriptions").item(0).at("long").at("measured_ms").int() != frames / 8 {
     panic("the largest WAV was measured wrongly")
   }
@@ -106,5 +106,5 @@ fn main() {
   first_cue = api.request("/plays/{play}/performances/tight/cues/1", download)
   if first_cue.body != audio { panic("the audio changed") }
 
-  if exec.stop(server, :term, 10s) is not :exited(0) { panic("the server didn't stop cleanly") }
+  client.stop_server(server)
 }

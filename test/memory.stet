@@ -65,7 +65,7 @@ fn main() -> u8 {
       exit_code = 1
     }
 
-    if exec.stop(server, :term, 10s) is not :exited(0) { panic("the server didn't stop cleanly") }
+    client.stop_server(server)
   }
 
   exit_code
