@@ -145,10 +145,10 @@ and no events.
 
 ## The API
 
-All times are milliseconds from the start of the performance. `POST /join` and `/login` take a
-`name` and a `password`, and return the member's `id` and a bearer `token`, which `POST /logout`
-ends. `POST /plays` takes a `title` and makes the caller the play's owner, and `GET /plays` lists
-the caller's plays (pass `next` as `?from=` for more).
+Times are milliseconds from the start of the performance. `POST /join` and `/login` take a `name`
+and a `password`, and return the member's `id` and a bearer `token`, which `POST /logout` ends.
+`POST /plays` takes a `title` and makes the caller the play's owner, and `GET /plays` lists the
+caller's plays (pass `next` as `?from=` for more).
 
 The rest is under `/plays/:play`. All of the crew may read everything, and the owner may do every
 job.
@@ -188,9 +188,10 @@ A description's `earliest_ms` counts from its `earliest_event`, and its `latest_
 and a `window`, which is what's fitted. That has its `earliest_ms` and `latest_ms` as times in the
 performance by today's events, or is null if either event has no time.
 
-An event may be left out of a new description, or for a moment that's already fixed, and then counts
-as null. A revision that leaves it out for a tied moment gets 409 `events_needed`, whose message
-names the field, and changes nothing. Send the event's name to keep the tie, or null to untie it.
+A revision is a PUT of a description, and replaces all of its details. An event may be left out of a
+new description, or for a moment that's already fixed, and then counts as null. A revision that
+leaves it out for a tied moment gets 409 `events_needed`, whose message names the field, and changes
+nothing. Send the event's name to keep the tie, or null to untie it.
 
 ### Recordings
 
@@ -396,8 +397,8 @@ memory without stopping it.
   GiB of audio in 100,000 recordings.
 - An issued list is never deleted, and so neither is a play that has one. An operator can use up a
   play's 2,000 lists, and it then never gets another.
-- The old takes in a play's lists use up its quota of audio for good. An upload that's over the
-  quota gets 403 `over_quota`.
+- The old takes in a play's lists count toward its 8 GiB and its 100,000 recordings, so they use up
+  its quota for good. An upload that's over the quota gets 403 `over_quota`.
 
 **A large or busy server can be slow, or refuse a request.**
 

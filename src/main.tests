@@ -1,4 +1,4 @@
-// Scenes that try every route. A scene about one feature is in the file that's named for it.
+// Scenes about the whole server. A scene about one feature is in the file that's named for it.
 import server/access_test { Customer }
 import server/request_search
 import server/scenarios { anonymous }
